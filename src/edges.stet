@@ -1,0 +1,46 @@
+// Puts a caller's edges in one standard form. Everything else works from that form alone, which is
+// why the order of the input can't affect an answer.
+
+// Edges and nodes are numbered in 32 bits, and there can be two nodes for each edge.
+pub const max_edges = (1 << 31) - 1
+
+// A self_loop holds the position in the input of the first edge that joins a node to itself.
+pub type Problem = self_loop(Int) | too_many_edges
+
+Problem is Shown {
+  fn text(self) -> Text {
+    match self {
+      :self_loop(position) => "the edge at position {position} joins a node to itself"
+      :too_many_edges => "there are more than {max_edges.with_commas()} edges"
+    }
+  }
+}
+
+// Returns each edge once, with its smaller end first, in ascending order.
+pub fn standardize<Node: Ordered + Key + Copy + Owned>(pairs: [(Node, Node)]) -> List<(Node, Node)>
+    fails Problem {
+  if pairs.size > max_edges { fail :too_many_edges }
+
+  // A loop has no far end to compare, and would put its node in the same community twice.
+  if pairs.find_where(pair => pair.0 == pair.1) is some(position) { fail :self_loop(position) }
+
+  var edges = pairs.map(pair => smaller_first(pair))
+  edges.sort()
+  edges.dedup()
+  edges
+}
+
+pub fn smaller_first<Node: Ordered + Key + Copy + Owned>(pair: (Node, Node)) -> (Node, Node) {
+  if pair.1 < pair.0 { (pair.1, pair.0) } else { pair }
+}
+
+// Returns the nodes that the edges touch, in ascending order.
+pub fn nodes_of<Node: Ordered + Key + Copy + Owned>(edges: [(Node, Node)]) -> List<Node> {
+  var nodes = Set<Node>()
+  for (a, b) in edges {
+    nodes.add(a)
+    nodes.add(b)
+  }
+
+  nodes.keys().sorted()
+}
