@@ -1,8 +1,59 @@
-// Finds overlapping communities by clustering a graph's edges.
+// Finds overlapping communities in a graph by clustering its edges, so that a node can belong to
+// several. This is the method of Ahn, Bagrow and Lehmann (2010).
+//
+//     found = linkcommunities.cluster([("ann", "bo"), ("bo", "cy"), ("cy", "ann")]).best_cut()
+//     for community in found.communities { Console.print("{community.nodes}") }
 
 pub module
 
-import ./src/edges
+import ./src/communities
+import ./src/cut { cut_by_labels }
+import ./src/edges { standardize }
+import ./src/levels { Dendrogram, densest }
+import ./src/network { Network }
+
+// One way to divide the edges, with its similarity, density and number of communities.
+pub type Level = levels.Level
+
+// The communities at one level.
+pub type Cut<Node: Ordered + Key + Copy> = cut.Cut<Node>
+
+// A connected group of edges, with the nodes that they touch.
+pub type Community<Node: Ordered + Key + Copy> = communities.Community<Node>
 
 // Why a list of edges was refused.
 pub type Problem = edges.Problem
+
+// Every level at which a graph's edges can be divided into communities.
+pub type Hierarchy<Node: Ordered + Key + Copy> {
+  // Each edge once, with its smaller end first, in ascending order.
+  pub readonly edges: List<(Node, Node)>,
+  dendrogram: Dendrogram,
+}
+
+// Clusters a graph, given as the pairs of nodes that its edges join. Edges have no direction, and
+// one that's listed more than once counts once. It fails if an edge joins a node to itself.
+//
+// The time grows with the sum of the squares of the nodes' degrees, and the memory with the number
+// of edges.
+pub fn cluster<Node: Ordered + Key + Copy>(pairs: [(Node, Node)]) -> Hierarchy<Node> fails Problem {
+  standard = standardize(pairs)
+  Hierarchy { dendrogram: Dendrogram.of(Network.of(standard)), edges: standard }
+}
+
+// At level 0 each edge is alone, and at the last there's a community for each connected part of the
+// graph. There's a level between them for each similarity at which some communities merge.
+pub fn Hierarchy.levels(self) -> [Level] { @dendrogram.levels }
+
+// Returns the position of the densest level. If several tie, it's the one with fewest communities.
+pub fn Hierarchy.best_level(self) -> Size { densest(@levels()) }
+
+// Returns the communities at the densest level.
+pub fn Hierarchy.best_cut(self) -> Cut<Node> { @cut(@best_level()) }
+
+// Returns the communities at one of the positions in `levels()`.
+pub fn Hierarchy.cut(self, level: Size) -> Cut<Node> {
+  require level < @levels().size
+
+  cut_by_labels(@levels()[level], @edges, @dendrogram.labels(level))
+}

@@ -17,7 +17,7 @@ Problem is Shown {
 }
 
 // Returns each edge once, with its smaller end first, in ascending order.
-pub fn standardize<Node: Ordered + Key + Copy + Owned>(pairs: [(Node, Node)]) -> List<(Node, Node)>
+pub fn standardize<Node: Ordered + Key + Copy>(pairs: [(Node, Node)]) -> List<(Node, Node)>
     fails Problem {
   if pairs.size > max_edges { fail :too_many_edges }
 
@@ -30,12 +30,12 @@ pub fn standardize<Node: Ordered + Key + Copy + Owned>(pairs: [(Node, Node)]) ->
   edges
 }
 
-pub fn smaller_first<Node: Ordered + Key + Copy + Owned>(pair: (Node, Node)) -> (Node, Node) {
+pub fn smaller_first<Node: Ordered + Key + Copy>(pair: (Node, Node)) -> (Node, Node) {
   if pair.1 < pair.0 { (pair.1, pair.0) } else { pair }
 }
 
 // Returns the nodes that the edges touch, in ascending order.
-pub fn nodes_of<Node: Ordered + Key + Copy + Owned>(edges: [(Node, Node)]) -> List<Node> {
+pub fn nodes_of<Node: Ordered + Key + Copy>(edges: [(Node, Node)]) -> List<Node> {
   var nodes = Set<Node>()
   for (a, b) in edges {
     nodes.add(a)

@@ -12,7 +12,7 @@ pub type Network {
 }
 
 // The edges must be in standard form. Each is numbered by its position, and each node by its rank.
-pub fn Network.of<Node: Ordered + Key + Copy + Owned>(edges: [(Node, Node)]) -> Network {
+pub fn Network.of<Node: Ordered + Key + Copy>(edges: [(Node, Node)]) -> Network {
   var numbers = Map<Node, u32>()
   for number, node in nodes_of(edges) { numbers[node] = u32(number) }
   ends = edges.map(((a, b)) => (numbers[a], numbers[b]))
