@@ -10,16 +10,20 @@ import ./src/communities
 import ./src/cut { cut_by_labels }
 import ./src/edges { standardize }
 import ./src/levels { Dendrogram, densest }
+import ./src/memberships
 import ./src/network { Network }
 
 // One way to divide the edges, with its similarity, density and number of communities.
 pub type Level = levels.Level
 
-// The communities at one level.
+// The communities at one level, each node's memberships, and the nodes that bridge communities.
 pub type Cut<Node: Ordered + Key + Copy> = cut.Cut<Node>
 
 // A connected group of edges, with the nodes that they touch.
 pub type Community<Node: Ordered + Key + Copy> = communities.Community<Node>
+
+// How many of a node's edges are in one community, and what share of them that is.
+pub type Membership = memberships.Membership
 
 // Why a list of edges was refused.
 pub type Problem = edges.Problem
