@@ -1,0 +1,132 @@
+// Compares everything that a caller can see with the plain version, at every level.
+import linkcommunities { Cut, Membership, cluster }
+import random
+import ./model { Edge, edges_at, model_levels, nodes_in, partition_density }
+
+test "every graph on five nodes agrees with the model" {
+  set_time_limit(120s)
+  all = clique([0, 1, 2, 3, 4])
+  for chosen in 0..1 << all.size {
+    var edges = List<Edge>()
+    for at, edge in all {
+      if (chosen >> at) & 1 == 1 { edges.push(edge) }
+    }
+
+    expect_agreement(edges)
+  }
+}
+
+// With so few nodes, edges often touch, tie and repeat.
+type Node = Int where -4 <= it <= 7
+
+test "any edges agree with the model" (pairs: List<(Node, Node)>) {
+  expect_agreement(pairs.filter(((a, b)) => a != b).map(((a, b)) => (Int(a), Int(b))))
+}
+
+test "overlapping groups agree with the model" (seed: u32) {
+  set_time_limit(120s)
+  expect_agreement(overlapping_groups(seed))
+}
+
+test "shuffling, flipping and repeating edges changes nothing" (seed: u32) {
+  edges = overlapping_groups(seed)
+  var rng = random.new(seed)
+  var mixed = edges + edges.filter(_ => rng.below(4) == 0)
+  for edit edge in mixed {
+    if rng.below(2) == 0 { edge = (edge.1, edge.0) }
+  }
+
+  rng.shuffle(edit mixed)
+
+  (expected, found) = (cluster(edges), cluster(mixed))
+  expect found.levels() == expected.levels() and found.best_level() == expected.best_level()
+  for level in 0..found.levels().size { expect found.cut(level) == expected.cut(level) }
+}
+
+test "renaming the nodes gives the same groups" (seed: u32) {
+  edges = overlapping_groups(seed)
+  var names = List.filled_by(node_count, node => node), rng = random.new(seed)
+  rng.shuffle(edit names)
+
+  (expected, found) = (cluster(edges), cluster(edges.map(((a, b)) => (names[a], names[b]))))
+  expect found.levels() == expected.levels()
+  renamed =
+    expected.best_cut().communities.map(each => each.nodes.map(node => names[node]).sorted())
+  expect found.best_cut().communities.map(each => each.nodes).sorted() == renamed.sorted()
+}
+
+fn expect_agreement(edges: [Edge]) {
+  hierarchy = cluster(edges)
+  model = model_levels(edges)
+  densities = model.map(level => partition_density(level.groups))
+  expect hierarchy.levels().map(level => level.similarity) == model.map(level => level.similarity)
+  expect hierarchy.levels().map(level => level.density)
+    == densities.map(each => each.nearest_float())
+
+  best = densities.find_last_where(density => densities.all(other => density.is_at_least(other)))
+  expect best == hierarchy.best_level()
+  expect hierarchy.best_cut() == hierarchy.cut(hierarchy.best_level())
+
+  for at, level in model {
+    found = hierarchy.cut(at)
+    groups = level.groups.sorted_by(group => -group.size)
+    expect found.level == hierarchy.levels()[at] and found.level.community_count == groups.size
+    expect_communities(found, groups)
+    expect_memberships(found, groups)
+  }
+}
+
+fn expect_communities(found: Cut<Int>, groups: [List<Edge>]) {
+  expect found.communities.map(community => community.edges) == groups
+  for community in found.communities {
+    expect community.nodes == nodes_in(community.edges)
+    expect community.density == partition_density([community.edges]).nearest_float()
+  }
+}
+
+fn expect_memberships(found: Cut<Int>, groups: [List<Edge>]) {
+  edges = groups.flat_map(group => group)
+  nodes = nodes_in(edges)
+  expect found.memberships.keys() == nodes
+  for node in nodes {
+    degree = edges_at(node, edges).size
+    var expected = List<Membership>()
+    for community, group in groups {
+      edge_count = edges_at(node, group).size
+      share = F64(edge_count) / F64(degree)
+      if edge_count > 0 { expected.push(Membership { community, edge_count, share }) }
+    }
+
+    expect found.memberships[node] == expected.sorted_by(membership => -membership.share)
+    expect found.memberships[node].sum(membership => membership.edge_count) == degree
+  }
+
+  for min_edges in 1..=3 {
+    counted = groups.filter(group => group.size >= min_edges).map(group => nodes_in(group))
+    expect found.bridges(min_edges)
+      == nodes.filter(node => counted.count(each => each.has(node)) > 1)
+  }
+}
+
+const node_count = 24
+
+// Up to eight groups of two to seven nodes, each with most of its possible edges.
+fn overlapping_groups(seed: u32) -> List<Edge> {
+  var rng = random.new(seed), edges = List<Edge>()
+  var nodes = List.filled_by(node_count, node => node)
+  for _ in 0..1 + rng.below(8) {
+    rng.shuffle(edit nodes)
+    edges.extend(clique(nodes[..2 + rng.below(6)]).filter(_ => rng.below(5) > 0))
+  }
+
+  edges
+}
+
+fn clique(nodes: [Int]) -> List<Edge> {
+  var edges = List<Edge>()
+  for at, b in nodes {
+    for a in nodes[..at] { edges.push((a, b)) }
+  }
+
+  edges
+}
