@@ -50,14 +50,28 @@ pub fn cluster<Node: Ordered + Key + Copy>(pairs: [(Node, Node)]) -> Hierarchy<N
 pub fn Hierarchy.levels(self) -> [Level] { @dendrogram.levels }
 
 // Returns the position of the densest level. If several tie, it's the one with fewest communities.
-pub fn Hierarchy.best_level(self) -> Size { densest(@levels()) }
+pub fn Hierarchy.best_level(self) -> Size {
+  claim result < @levels().size
+  claim every level in @levels() { not level.is_denser_than(@levels()[result]) }
+  claim every later in result + 1..@levels().size {
+    @levels()[result].is_denser_than(@levels()[later])
+  }
+
+  densest(@levels())
+}
 
 // Returns the communities at the densest level.
-pub fn Hierarchy.best_cut(self) -> Cut<Node> { @cut(@best_level()) }
+pub fn Hierarchy.best_cut(self) -> Cut<Node> {
+  claim identical(result.level, @levels()[@best_level()])
+  claim every level in @levels() { not level.is_denser_than(result.level) }
+
+  @cut(@best_level())
+}
 
 // Returns the communities at one of the positions in `levels()`.
 pub fn Hierarchy.cut(self, level: Size) -> Cut<Node> {
   require level < @levels().size
+  claim identical(result.level, @levels()[level])
 
   cut_by_labels(@levels()[level], @edges, @dendrogram.labels(level))
 }

@@ -4,8 +4,11 @@ import big { Integer }
 
 // It's kept in lowest terms, so that its size depends only on its value.
 pub type Fraction { pub readonly numerator: Integer, pub readonly denominator: Integer }
+  claim @denominator.value() > 0
 
 pub fn Fraction.zero() -> Fraction {
+  claim result.numerator.value() == 0
+
   Fraction { numerator: Integer.from_int(0), denominator: Integer.from_int(1) }
 }
 
@@ -13,12 +16,16 @@ pub fn Fraction.zero() -> Fraction {
 // method (The Art of Computer Programming, 4.5.1).
 pub fn Fraction.plus(self, top: Int, bottom: Int) -> Fraction {
   require top > Int.min_value(), bottom > 0
+  claim is_sum(result, self, top, bottom)
 
   common = top.gcd(bottom)
   @plus_reduced(top / common, bottom / common)
 }
 
 fn Fraction.plus_reduced(self, top: Int, bottom: Int) -> Fraction {
+  require bottom > 0
+  claim is_sum(result, self, top, bottom)
+
   (own_rest, other_rest, common) = cancel(@denominator, bottom)
   sum = @numerator.mul_int(other_rest).add(own_rest.mul_int(top))
   (numerator, common_rest, _) = cancel(sum, common)
@@ -28,19 +35,20 @@ fn Fraction.plus_reduced(self, top: Int, bottom: Int) -> Fraction {
 // Divides two numbers by their greatest common divisor, and returns both quotients and the divisor.
 fn cancel(large: Integer, small: Int) -> (Integer, Int, Int) {
   require small > 0
+  claim result.0.value() * result.2 == large.value() and result.1 * result.2 == small
+  claim result.1 > 0 and result.2 > 0
 
-  remainder = divide(large, small).remainder.to_int() else panic("it's less than an Int")
+  division = large.div_rem_floor(Integer.from_int(small)) else never
+  remainder = division.remainder.to_int() else never
   common = remainder.gcd(small)
-  (divide(large, common).quotient, small / common, common)
-}
-
-fn divide(large: Integer, small: Int) -> big.Division {
-  require small > 0
-
-  large.div_rem_floor(Integer.from_int(small)) else never
+  reduced = small / common
+  prove reduced * common == small and (remainder / common) * common == remainder
+  (division.quotient.mul_int(reduced).add_int(remainder / common), reduced, common)
 }
 
 pub fn Fraction.exceeds(self, other: Fraction) -> Bool {
+  claim result == is_greater(self, other)
+
   @numerator.mul(other.denominator).compare(other.numerator.mul(@denominator)) > 0
 }
 
@@ -50,4 +58,14 @@ pub fn Fraction.divide_to_float(self, divisor: Int) -> F64 {
   require divisor > 0
 
   @numerator.divide_to_float(@denominator.mul_int(divisor)) else panic("it's within F64's range")
+}
+
+pub spec fn is_greater(a: Fraction, b: Fraction) -> Bool {
+  a.numerator.value() * b.denominator.value() > b.numerator.value() * a.denominator.value()
+}
+
+// Whether sum is a + top / bottom.
+pub spec fn is_sum(sum: Fraction, a: Fraction, top: Int, bottom: Int) -> Bool {
+  sum.numerator.value() * a.denominator.value() * bottom
+    == (a.numerator.value() * bottom + top * a.denominator.value()) * sum.denominator.value()
 }

@@ -1,7 +1,7 @@
 // Merges edges, most similar first, and records each level of the hierarchy on the way.
 import graph { UnionFind }
 import ./density { DensitySum, Shape }
-import ./fraction { Fraction }
+import ./fraction { Fraction, is_greater }
 import ./links { strongest_links }
 import ./network { Network }
 
@@ -18,6 +18,11 @@ pub type Level {
 }
 
 Level is Equal
+
+// Compares the exact densities of two levels of one graph.
+pub spec fn Level.is_denser_than(self, other: Level) -> Bool {
+  is_greater(@density_sum, other.density_sum)
+}
 
 pub type Dendrogram {
   // From the most communities to the fewest.
@@ -75,6 +80,9 @@ pub fn Dendrogram.labels(self, level: Size) -> List<Size> {
 // Returns the position of the densest level, and of the last one if several tie.
 pub fn densest(levels: [Level]) -> Size {
   require levels.size > 0
+  claim result < levels.size
+  claim every level in levels { not level.is_denser_than(levels[result]) }
+  claim every later in result + 1..levels.size { levels[result].is_denser_than(levels[later]) }
 
   var best: Size = 0
   for at, level in levels {
