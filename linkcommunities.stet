@@ -8,7 +8,7 @@ pub module
 
 import ./src/communities
 import ./src/cut { cut_by_labels }
-import ./src/edges { standardize }
+import ./src/edges { is_standard_form, max_edges, standardize }
 import ./src/levels { Dendrogram, densest }
 import ./src/memberships
 import ./src/network { Network }
@@ -41,6 +41,9 @@ pub type Hierarchy<Node: Ordered + Key + Copy> {
 // The time grows with the sum of the squares of the nodes' degrees, and the memory with the number
 // of edges.
 pub fn cluster<Node: Ordered + Key + Copy>(pairs: [(Node, Node)]) -> Hierarchy<Node> fails Problem {
+  claim fails == (pairs.size > max_edges or any pair in pairs { pair.0 == pair.1 })
+  claim if succeeds { is_standard_form(result.edges, pairs) }
+
   standard = standardize(pairs)
   Hierarchy { dendrogram: Dendrogram.of(Network.of(standard)), edges: standard }
 }

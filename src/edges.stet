@@ -19,6 +19,9 @@ Problem is Shown {
 // Returns each edge once, with its smaller end first, in ascending order.
 pub fn standardize<Node: Ordered + Key + Copy>(pairs: [(Node, Node)]) -> List<(Node, Node)>
     fails Problem {
+  claim fails == (pairs.size > max_edges or any pair in pairs { pair.0 == pair.1 })
+  claim if succeeds { is_standard_form(result, pairs) }
+
   if pairs.size > max_edges { fail :too_many_edges }
 
   // A loop has no far end to compare, and would put its node in the same community twice.
@@ -43,4 +46,19 @@ pub fn nodes_of<Node: Ordered + Key + Copy>(edges: [(Node, Node)]) -> List<Node>
   }
 
   nodes.keys().sorted()
+}
+
+// Whether a list has this edge, either way round.
+pub spec fn joins<Node: Ordered + Exact>(pairs: [(Node, Node)], a: Node, b: Node) -> Bool {
+  pairs.has((a, b)) or pairs.has((b, a))
+}
+
+// Whether `edges` has just the edges of `pairs`, once each, smaller end first, in ascending order.
+pub spec fn is_standard_form<Node: Ordered + Exact>(
+  edges: [(Node, Node)],
+  pairs: [(Node, Node)],
+) -> Bool {
+  edges.strictly_sorted((a, b) => a < b)
+    and (every edge in edges { edge.0 < edge.1 and joins(pairs, edge.0, edge.1) })
+    and (every pair in pairs { joins(edges, pair.0, pair.1) })
 }
