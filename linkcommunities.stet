@@ -67,6 +67,7 @@ pub fn Hierarchy.best_level(self) -> Size {
 pub fn Hierarchy.best_cut(self) -> Cut<Node> {
   claim identical(result.level, @levels()[@best_level()])
   claim every level in @levels() { not level.is_denser_than(result.level) }
+  claim result.partitions(@edges) and result.counts_add_up(@edges)
 
   @cut(@best_level())
 }
@@ -75,6 +76,7 @@ pub fn Hierarchy.best_cut(self) -> Cut<Node> {
 pub fn Hierarchy.cut(self, level: Size) -> Cut<Node> {
   require level < @levels().size
   claim identical(result.level, @levels()[level])
+  claim result.partitions(@edges) and result.counts_add_up(@edges)
 
   cut_by_labels(@levels()[level], @edges, @dendrogram.labels(level))
 }

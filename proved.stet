@@ -1,5 +1,6 @@
 // This file is only here for its proofs, and the package's users can't import it.
-import ./linkcommunities { cluster }
+import ./linkcommunities { Cut, cluster }
+import ./src/communities { times_listed }
 import ./src/edges { is_standard_form, joins, standardize }
 
 // Two lists of the same edges give the very same hierarchy, however they're ordered, flipped or
@@ -19,6 +20,32 @@ pub proof fn order_of_texts_is_ignored(a: [(Text, Text)], b: [(Text, Text)]) {
 
   if standardize(a) returns first and standardize(b) returns second {
     standard_form_is_unique(first, a, second, b)
+  }
+}
+
+// From the caller's own list to any level: an edge that was listed is in exactly one community, and
+// one that wasn't is in none.
+pub fn cut_numbers(pairs: [(Int, Int)], level: Size) -> Cut<Int> {
+  claim if succeeds { has_each_edge_once(result, pairs) }
+
+  cluster(pairs).cut(level)
+}
+
+pub fn cut_texts(pairs: [(Text, Text)], level: Size) -> Cut<Text> {
+  claim if succeeds { has_each_edge_once(result, pairs) }
+
+  cluster(pairs).cut(level)
+}
+
+// A generic function is proved only for the types that something calls it with.
+pub fn best_cut_of_texts(pairs: [(Text, Text)]) -> Cut<Text> { cluster(pairs).best_cut() }
+
+pub spec fn has_each_edge_once<Node: Ordered + Key + Copy>(
+  found: Cut<Node>,
+  pairs: [(Node, Node)],
+) -> Bool {
+  every edge: (Node, Node) {
+    times_listed(found.communities, edge) == Int(edge.0 < edge.1 and joins(pairs, edge.0, edge.1))
   }
 }
 

@@ -1,6 +1,6 @@
 // Gathers edges into communities.
 import ./density { Shape }
-import ./edges { nodes_of }
+import ./edges { degree, nodes_of }
 
 pub data Community<Node: Ordered + Key + Copy> {
   // In ascending order, each with its smaller end first.
@@ -12,6 +12,8 @@ pub data Community<Node: Ordered + Key + Copy> {
 }
 
 fn Community.of(take edges: List<(Node, Node)>) -> Community<Node> {
+  claim identical(result.edges, old edges)
+
   nodes = nodes_of(edges)
   density = Shape { edge_count: edges.size, node_count: nodes.size }.density()
   Community { edges, nodes, density }
@@ -24,11 +26,48 @@ pub fn gather<Node: Ordered + Key + Copy>(
   labels: [Size],
 ) -> List<Community<Node>> {
   require labels.size == edges.size
+  claim every edge: (Node, Node) { times_listed(result, edge) == edges.count_of(edge) }
+  claim every node: Node {
+    result.sum(community => degree(community.edges, node)) == degree(edges, node)
+  }
 
   var groups = Map<Size, List<(Node, Node)>>()
-  for at, edge in edges { groups.get_or_insert(labels[at], []).push(edge) }
+  for at, edge in edges {
+    invariant every each: (Node, Node) {
+      groups.values().sum(group => group.count_of(each)) == edges[..at].count_of(each)
+    }
 
-  var communities = groups.map((_, group) => Community<Node>.of(group))
-  communities.sort_by_int(community => -community.edges.size)
-  communities
+    invariant every node: Node {
+      groups.values().sum(group => degree(group, node)) == degree(edges[..at], node)
+    }
+
+    groups.get_or_insert(labels[at], []).push(edge)
+  }
+
+  var largest_first = groups.values()
+  largest_first.sort_by_int(group => -group.size)
+  communities_of(largest_first)
+}
+
+fn communities_of<Node: Ordered + Key + Copy>(
+  groups: [List<(Node, Node)>],
+) -> List<Community<Node>> {
+  claim every edge: (Node, Node) {
+    times_listed(result, edge) == groups.sum(group => group.count_of(edge))
+  }
+
+  claim every node: Node {
+    result.sum(community => degree(community.edges, node))
+      == groups.sum(group => degree(group, node))
+  }
+
+  groups.map(group => Community<Node>.of(group))
+}
+
+// How many times an edge appears in all of the communities together.
+pub spec fn times_listed<Node: Ordered + Key + Copy>(
+  communities: [Community<Node>],
+  edge: (Node, Node),
+) -> Int {
+  communities.sum(community => community.edges.count_of(edge))
 }

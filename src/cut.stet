@@ -1,7 +1,8 @@
 // The communities at one level of the hierarchy, and each node's part in them.
-import ./communities { Community, gather }
+import ./communities { Community, gather, times_listed }
+import ./edges { degree }
 import ./levels { Level }
-import ./memberships { Membership, memberships_of }
+import ./memberships { Membership, counted_edges, memberships_of }
 
 pub type Cut<Node: Ordered + Key + Copy> {
   pub readonly level: Level,
@@ -20,6 +21,8 @@ pub fn cut_by_labels<Node: Ordered + Key + Copy>(
   labels: [Size],
 ) -> Cut<Node> {
   require labels.size == edges.size
+  claim identical(result.level, old level)
+  claim result.partitions(edges) and result.counts_add_up(edges)
 
   gathered = gather(edges, labels)
   Cut { level, memberships: memberships_of(gathered), communities: gathered }
@@ -35,4 +38,14 @@ pub fn Cut.bridges(self, min_edges: Int = 1) -> List<Node> {
   }
 
   bridges
+}
+
+// Whether the communities together hold exactly these edges, each as often as it's listed.
+pub spec fn Cut.partitions(self, edges: [(Node, Node)]) -> Bool {
+  every edge: (Node, Node) { times_listed(@communities, edge) == edges.count_of(edge) }
+}
+
+// Whether each node's membership counts add up to its degree among these edges.
+pub spec fn Cut.counts_add_up(self, edges: [(Node, Node)]) -> Bool {
+  every node: Node { counted_edges(@memberships, node) == degree(edges, node) }
 }

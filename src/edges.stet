@@ -62,3 +62,8 @@ pub spec fn is_standard_form<Node: Ordered + Exact>(
     and (every edge in edges { edge.0 < edge.1 and joins(pairs, edge.0, edge.1) })
     and (every pair in pairs { joins(edges, pair.0, pair.1) })
 }
+
+// How many of the edges end at a node.
+pub spec fn degree<Node: Ordered + Exact>(edges: [(Node, Node)], node: Node) -> Int {
+  edges.sum(edge => Int(edge.0 == node) + Int(edge.1 == node))
+}

@@ -31,6 +31,7 @@ pub type Dendrogram {
   merges: List<(u32, u32)>,
   edge_count: Size,
 }
+  claim @levels.size > 0
 
 pub fn Dendrogram.of(network: Network) -> Dendrogram {
   edge_count = network.ends.size
