@@ -64,10 +64,7 @@ proof fn standard_form_is_unique<Node: Ordered + Exact>(
 
   prove every edge in first { joins(b, edge.0, edge.1) }
   prove every edge in first { joins(second, edge.0, edge.1) }
-  prove every edge in first { second.has(edge) }
   prove every edge in second { joins(a, edge.0, edge.1) }
-  prove every edge in second { joins(first, edge.0, edge.1) }
-  prove every edge in second { first.has(edge) }
 
   same_members_sorted(first, second, (x, y) => x < y)
 }

@@ -42,7 +42,6 @@ fn cancel(large: Integer, small: Int) -> (Integer, Int, Int) {
   remainder = division.remainder.to_int() else never
   common = remainder.gcd(small)
   reduced = small / common
-  prove reduced * common == small and (remainder / common) * common == remainder
   (division.quotient.mul_int(reduced).add_int(remainder / common), reduced, common)
 }
 

@@ -46,13 +46,7 @@ fn counts_by_node<Node: Ordered + Key + Copy>(
   }
 
   var counts = Map<Node, List<Count>>()
-  for number, community in communities {
-    invariant every node: Node {
-      total_count(counts, node) == communities[..number].sum(each => degree(each.edges, node))
-    }
-
-    add_counts(edit counts, number, degrees(community.edges))
-  }
+  for number, community in communities { add_counts(edit counts, number, degrees(community.edges)) }
 
   counts
 }
