@@ -1,0 +1,43 @@
+// Runs large graphs whose answers are known through the built package.
+import linkcommunities { cluster }
+
+fn main() {
+  ring_of_cliques(20_000)
+  hub(10_000)
+}
+
+// Each clique has ten nodes, and shares one with the next. That's 900,000 edges for 20,000 cliques.
+fn ring_of_cliques(count: Size) {
+  node_count = 9 * count
+  var edges = List<(Int, Int)>()
+  for first in 0..node_count by 9 {
+    for b in first..=first + 9 {
+      for a in first..b { edges.push((a, b % node_count)) }
+    }
+  }
+
+  found = cluster(edges).best_cut()
+  confirm(found.level.density == 1.0, "the ring's density is 1")
+  confirm(found.communities.size == count, "each clique is a community")
+  confirm(
+    found.bridges() == List.filled_by(count, at => 9 * at),
+    "the shared nodes are the bridges",
+  )
+}
+
+// Each of the hub's edges touches all the others, which is 50 million pairs for 10,000 leaves.
+fn hub(leaf_count: Size) {
+  found = cluster(List.filled_by(leaf_count, leaf => (0, leaf + 1))).best_cut()
+  confirm(found.communities.size == 1, "a star is one community")
+  confirm(found.memberships[0][0].edge_count == leaf_count, "it has all of the hub's edges")
+}
+
+type Unexpected { expectation: Text }
+
+Unexpected is Shown {
+  fn text(self) -> Text { "expected that {@expectation}" }
+}
+
+fn confirm(holds: Bool, expectation: Str) {
+  if not holds { fail Unexpected { expectation } }
+}
