@@ -14,3 +14,8 @@
 4. The most similar edges merge first, and equally similar ones merge at the same level.
 5. No level is denser than the chosen one, not even by a rounding error.
 6. The bridges are exactly the nodes that are in more than one community.
+
+## Other rules
+- Communities with equally many edges are in the order of their smallest edges, and a node's equal shares are in the order of their communities.
+- A community's edges and nodes are in ascending order, and each edge has its smaller end first.
+- A graph is just its edges, so a node that has none doesn't appear. An empty graph has one level, with density 0 and no communities.
