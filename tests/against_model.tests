@@ -28,6 +28,15 @@ test "overlapping groups agree with the model" (seed: u32) {
   expect_agreement(overlapping_groups(seed))
 }
 
+// A hub's spanning tree is deep and is rebuilt many times, which a small graph never shows.
+test "a graph with hubs and hundreds of levels agrees with the model" {
+  set_time_limit(120s)
+  edges = hubs_and_groups(1)
+  hierarchy = cluster(edges)
+  expect hierarchy.levels().size >= 200 and edges_at(0, hierarchy.edges).size >= 100
+  expect_agreement(edges)
+}
+
 test "shuffling, flipping and repeating edges changes nothing" (seed: u32) {
   edges = overlapping_groups(seed)
   var rng = random.new(seed)
@@ -92,7 +101,7 @@ fn expect_memberships(found: Cut<Int>, groups: [List<Edge>]) {
     degree = edges_at(node, edges).size
     var expected = List<Membership>()
     for community, group in groups {
-      edge_count = edges_at(node, group).size
+      edge_count = group.count(((a, b)) => a == node or b == node)
       share = F64(edge_count) / F64(degree)
       if edge_count > 0 { expected.push(Membership { community, edge_count, share }) }
     }
@@ -117,6 +126,21 @@ fn overlapping_groups(seed: u32) -> List<Edge> {
   for _ in 0..1 + rng.below(8) {
     rng.shuffle(edit nodes)
     edges.extend(clique(nodes[..2 + rng.below(6)]).filter(_ => rng.below(5) > 0))
+  }
+
+  edges
+}
+
+// Overlapping groups among 200 nodes, where a node with a lower number is in more of them.
+fn hubs_and_groups(seed: u32) -> List<Edge> {
+  var rng = random.new(seed), edges = List<Edge>()
+  for _ in 0..220 {
+    members = Set.of(List.filled_by(2 + rng.below(7), _ => rng.below(1 + rng.below(200))))
+    edges.extend(clique(members.keys()).filter(_ => rng.below(5) > 0))
+  }
+
+  for node in 1..200 {
+    if rng.below(2) == 0 { edges.push((0, node)) }
   }
 
   edges
