@@ -23,6 +23,15 @@ pub proof fn order_of_texts_is_ignored(a: [(Text, Text)], b: [(Text, Text)]) {
   }
 }
 
+pub proof fn order_of_strs_is_ignored(a: [(Str, Str)], b: [(Str, Str)]) {
+  require have_same_edges(a, b)
+  claim if cluster(a) returns first and cluster(b) returns second { identical(first, second) }
+
+  if standardize(a) returns first and standardize(b) returns second {
+    standard_form_is_unique(first, a, second, b)
+  }
+}
+
 // From the caller's own list to any level: an edge that was listed is in exactly one community, and
 // one that wasn't is in none.
 pub fn cut_numbers(pairs: [(Int, Int)], level: Size) -> Cut<Int> {
@@ -37,8 +46,16 @@ pub fn cut_texts(pairs: [(Text, Text)], level: Size) -> Cut<Text> {
   cluster(pairs).cut(level)
 }
 
+pub fn cut_strs(pairs: [(Str, Str)], level: Size) -> Cut<Str> {
+  claim if succeeds { has_each_edge_once(result, pairs) }
+
+  cluster(pairs).cut(level)
+}
+
 // A generic function is proved only for the types that something calls it with.
 pub fn best_cut_of_texts(pairs: [(Text, Text)]) -> Cut<Text> { cluster(pairs).best_cut() }
+
+pub fn best_cut_of_strs(pairs: [(Str, Str)]) -> Cut<Str> { cluster(pairs).best_cut() }
 
 pub spec fn has_each_edge_once<Node: Ordered + Key + Copy>(
   found: Cut<Node>,
