@@ -1,6 +1,7 @@
 // Gathers edges into communities.
 import ./density { Shape }
-import ./edges { degree, nodes_of }
+import ./edges { are_nodes_of, degree, nodes_of }
+import ./labels { is_group, with_label }
 
 pub data Community<Node: Ordered + Key + Copy> {
   // In ascending order, each with its smaller end first.
@@ -12,7 +13,7 @@ pub data Community<Node: Ordered + Key + Copy> {
 }
 
 fn Community.of(take edges: List<(Node, Node)>) -> Community<Node> {
-  claim identical(result.edges, old edges)
+  claim identical(result.edges, old edges) and are_nodes_of(result.nodes, result.edges)
 
   nodes = nodes_of(edges)
   density = Shape { edge_count: edges.size, node_count: nodes.size }.density()
@@ -31,8 +32,13 @@ pub fn gather<Node: Ordered + Key + Copy>(
     result.sum(community => degree(community.edges, node)) == degree(edges, node)
   }
 
+  claim every community in result { community.is_well_formed() }
+  claim every community in result { is_group(community.edges, edges, labels) }
+
   var groups = Map<Size, List<(Node, Node)>>()
   for at, edge in edges {
+    invariant every label: Size { groups.has(label) == labels[..at].has(label) }
+    invariant every label, group in groups { group == with_label(edges[..at], labels[..at], label) }
     invariant every each: (Node, Node) {
       groups.values().sum(group => group.count_of(each)) == edges[..at].count_of(each)
     }
@@ -45,7 +51,13 @@ pub fn gather<Node: Ordered + Key + Copy>(
   }
 
   var largest_first = groups.values()
+  prove every label, group in groups {
+    labels.has(label) and group == with_label(edges, labels, label)
+  }
+
+  prove every group in largest_first { is_group(group, edges, labels) }
   largest_first.sort_by_int(group => -group.size)
+  prove every group in largest_first { is_group(group, edges, labels) }
   communities_of(largest_first)
 }
 
@@ -61,7 +73,17 @@ fn communities_of<Node: Ordered + Key + Copy>(
       == groups.sum(group => degree(group, node))
   }
 
+  claim result.size == groups.size
+  claim every at, community in result {
+    identical(community.edges, groups[at]) and are_nodes_of(community.nodes, community.edges)
+  }
+
   groups.map(group => Community<Node>.of(group))
+}
+
+// Whether it has some edges, and lists just the nodes that they touch.
+pub spec fn Community.is_well_formed(self) -> Bool {
+  @edges.size > 0 and are_nodes_of(@nodes, @edges)
 }
 
 // How many times an edge appears in all of the communities together.

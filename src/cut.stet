@@ -11,6 +11,7 @@ pub type Cut<Node: Ordered + Key + Copy> {
   // Every node, in ascending order, with the communities that it's in. Its largest share is first.
   pub readonly memberships: Map<Node, List<Membership>>,
 }
+  claim every community in @communities { community.is_well_formed() }
 
 Cut is Equal
 

@@ -39,8 +39,12 @@ pub fn smaller_first<Node: Ordered + Key + Copy>(pair: (Node, Node)) -> (Node, N
 
 // Returns the nodes that the edges touch, in ascending order.
 pub fn nodes_of<Node: Ordered + Key + Copy>(edges: [(Node, Node)]) -> List<Node> {
+  claim are_nodes_of(result, edges)
+
   var nodes = Set<Node>()
-  for (a, b) in edges {
+  for at, (a, b) in edges {
+    invariant every node: Node { nodes.has(node) == touches(edges[..at], node) }
+
     nodes.add(a)
     nodes.add(b)
   }
@@ -61,6 +65,18 @@ pub spec fn is_standard_form<Node: Ordered + Exact>(
   edges.strictly_sorted((a, b) => a < b)
     and (every edge in edges { edge.0 < edge.1 and joins(pairs, edge.0, edge.1) })
     and (every pair in pairs { joins(edges, pair.0, pair.1) })
+}
+
+// Whether any of the edges ends at a node.
+pub spec fn touches<Node: Ordered + Exact>(edges: [(Node, Node)], node: Node) -> Bool {
+  any edge in edges { edge.0 == node or edge.1 == node }
+}
+
+// Whether `nodes` has just the nodes that the edges touch, once each, in ascending order.
+pub spec fn are_nodes_of<Node: Ordered + Exact>(nodes: [Node], edges: [(Node, Node)]) -> Bool {
+  nodes.strictly_sorted((a, b) => a < b)
+    and (every node in nodes { touches(edges, node) })
+    and (every edge in edges { nodes.has(edge.0) and nodes.has(edge.1) })
 }
 
 // How many of the edges end at a node.
