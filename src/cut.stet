@@ -2,7 +2,7 @@
 import ./communities { Community, gather, times_listed }
 import ./edges { degree }
 import ./levels { Level }
-import ./memberships { Membership, counted_edges, memberships_of }
+import ./memberships { Membership, are_memberships_in, counted_edges, memberships_of }
 
 pub type Cut<Node: Ordered + Key + Copy> {
   pub readonly level: Level,
@@ -12,6 +12,7 @@ pub type Cut<Node: Ordered + Key + Copy> {
   pub readonly memberships: Map<Node, List<Membership>>,
 }
   claim every community in @communities { community.is_well_formed() }
+  claim are_memberships_in(@memberships, @communities)
 
 Cut is Equal
 
