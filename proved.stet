@@ -53,9 +53,11 @@ pub fn cut_strs(pairs: [(Str, Str)], level: Size) -> Cut<Str> {
 }
 
 // A generic function is proved only for the types that something calls it with.
-pub fn best_cut_of_texts(pairs: [(Text, Text)]) -> Cut<Text> { cluster(pairs).best_cut() }
+pub fn bridges_of_numbers(pairs: [(Int, Int)]) -> List<Int> { cluster(pairs).best_cut().bridges() }
 
-pub fn best_cut_of_strs(pairs: [(Str, Str)]) -> Cut<Str> { cluster(pairs).best_cut() }
+pub fn bridges_of_texts(pairs: [(Text, Text)]) -> List<Text> { cluster(pairs).best_cut().bridges() }
+
+pub fn bridges_of_strs(pairs: [(Str, Str)]) -> List<Str> { cluster(pairs).best_cut().bridges() }
 
 pub spec fn has_each_edge_once<Node: Ordered + Key + Copy>(
   found: Cut<Node>,

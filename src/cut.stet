@@ -1,8 +1,11 @@
 // The communities at one level of the hierarchy, and each node's part in them.
 import ./communities { Community, gather, times_listed }
-import ./edges { degree }
+import ./counting { counts_match, range_has_each_once }
+import ./edges { degree, touches }
 import ./levels { Level }
-import ./memberships { Membership, are_memberships_in, counted_edges, memberships_of }
+import ./memberships {
+  Membership, are_memberships_in, are_memberships_of, counted_edges, memberships_of,
+}
 
 pub type Cut<Node: Ordered + Key + Copy> {
   pub readonly level: Level,
@@ -33,13 +36,27 @@ pub fn cut_by_labels<Node: Ordered + Key + Copy>(
 // Returns the nodes that are in more than one community, in ascending order. Only communities that
 // have at least `min_edges` edges count, so 2 leaves out the edges that are alone.
 pub fn Cut.bridges(self, min_edges: Int = 1) -> List<Node> {
+  claim every node: Node { result.has(node) == (@communities_with(node, min_edges) > 1) }
+  claim result.strictly_sorted((a, b) => a < b)
+
   var bridges = List<Node>()
   for node, memberships in @memberships {
+    spec done = @memberships.size - _rest.size()
+
+    invariant bridges
+      == @memberships.keys()[..done].filter(each => @communities_with(each, min_edges) > 1)
+
     counted = memberships.count(each => @communities[each.community].edges.size >= min_edges)
+    proof memberships_count_communities(node, memberships, @communities, min_edges)
     if counted > 1 { bridges.push(node) }
   }
 
   bridges
+}
+
+// How many communities of at least `min_edges` edges have an edge that ends at the node.
+pub spec fn Cut.communities_with(self, node: Node, min_edges: Int) -> Int {
+  @communities.count(each => each.edges.size >= min_edges and touches(each.edges, node))
 }
 
 // Whether the communities together hold exactly these edges, each as often as it's listed.
@@ -50,4 +67,26 @@ pub spec fn Cut.partitions(self, edges: [(Node, Node)]) -> Bool {
 // Whether each node's membership counts add up to its degree among these edges.
 pub spec fn Cut.counts_add_up(self, edges: [(Node, Node)]) -> Bool {
   every node: Node { counted_edges(@memberships, node) == degree(edges, node) }
+}
+
+proof fn memberships_count_communities<Node: Ordered + Key + Copy>(
+  node: Node,
+  listed: [Membership],
+  communities: [Community<Node>],
+  min_edges: Int,
+) {
+  require are_memberships_of(node, listed, communities)
+  claim listed.count(each => communities[each.community].edges.size >= min_edges)
+    == communities.count(each => each.edges.size >= min_edges and touches(each.edges, node))
+
+  range_has_each_once(communities.size)
+  counts_match(
+    listed,
+    each => communities.get(each.community) is some(home) and home.edges.size >= min_edges,
+    range_list(0, communities.size),
+    number => communities.get(number) is some(home)
+      and home.edges.size >= min_edges
+      and touches(home.edges, node),
+    each => Int(each.community),
+  )
 }
