@@ -67,6 +67,11 @@ pub spec fn is_standard_form<Node: Ordered + Exact>(
     and (every pair in pairs { joins(edges, pair.0, pair.1) })
 }
 
+// Whether each edge has its smaller end first, and they're in ascending order with no repeats.
+pub spec fn is_standard<Node: Ordered + Exact>(edges: [(Node, Node)]) -> Bool {
+  edges.strictly_sorted((a, b) => a < b) and every edge in edges { edge.0 < edge.1 }
+}
+
 // Whether any of the edges ends at a node.
 pub spec fn touches<Node: Ordered + Exact>(edges: [(Node, Node)], node: Node) -> Bool {
   any edge in edges { edge.0 == node or edge.1 == node }

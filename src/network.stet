@@ -1,5 +1,7 @@
 // A graph whose nodes and edges are numbered, so that the clustering needn't know their names.
-import ./edges { nodes_of }
+part proofs/network
+
+import ./edges { is_standard, nodes_of }
 
 // One of a node's edges, and the node at its far end.
 pub data Spoke { neighbor: u32, edge: u32 }
@@ -10,19 +12,69 @@ pub type Network {
   // Each node's edges, in ascending order of their far ends.
   pub readonly spokes: List<List<Spoke>>,
 }
+  claim every (a, b) in @ends { a < b < @spokes.size }
+  claim are_spokes_of(@spokes, @ends)
 
 // The edges must be in standard form. Each is numbered by its position, and each node by its rank.
 pub fn Network.of<Node: Ordered + Key + Copy>(edges: [(Node, Node)]) -> Network {
+  proved require is_standard(edges)
+  claim is_numbering(result.ends, edges, nodes_of(edges))
+
+  nodes = nodes_of(edges)
   var numbers = Map<Node, u32>()
-  for number, node in nodes_of(edges) { numbers[node] = u32(number) }
+  for number, node in nodes {
+    invariant numbers.size == number
+    invariant every each, at in numbers { at < number and nodes[at] == each }
+
+    numbers[node] = u32(number)
+  }
+
   ends = edges.map(((a, b)) => (numbers[a], numbers[b]))
+  prove is_numbering(ends, edges, nodes)
+  proof numbering_keeps_order(ends, edges, nodes)
 
   // As the edges are sorted, each node's spokes arrive in order.
   var spokes = List.filled(numbers.size, List<Spoke>())
   for edge, (a, b) in ends {
+    invariant spokes.size == nodes.size and are_spokes_of(spokes, ends[..edge])
+
+    spec before = spokes
     spokes[a].push(Spoke { neighbor: b, edge: u32(edge) })
     spokes[b].push(Spoke { neighbor: a, edge: u32(edge) })
+    proof next_edge_comes_last(before, spokes, ends, edge)
   }
 
   Network { ends, spokes }
+}
+
+// Whether `ends` is `edges` with each node replaced by its position in `nodes`.
+pub spec fn is_numbering<Node: Ordered + Exact>(
+  ends: [(u32, u32)],
+  edges: [(Node, Node)],
+  nodes: [Node],
+) -> Bool {
+  ends.size == edges.size and nodes.strictly_sorted((a, b) => a < b) and every at, (a, b) in ends {
+    a < nodes.size and b < nodes.size and edges[at] == (nodes[a], nodes[b])
+  }
+}
+
+// Whether each edge is a spoke of both its ends, there are no other spokes, and they're in order.
+pub spec fn are_spokes_of(spokes: [List<Spoke>], ends: [(u32, u32)]) -> Bool {
+  (every listed in spokes { listed.strictly_sorted((a, b) => a.neighbor < b.neighbor) })
+    and (every node, listed in spokes {
+      every spoke in listed { is_spoke(ends, node, spoke) }
+    })
+    and every edge, (a, b) in ends {
+      has_spoke(spokes, a, b, edge) and has_spoke(spokes, b, a, edge)
+    }
+}
+
+pub spec fn is_spoke(ends: [(u32, u32)], node: Int, spoke: Spoke) -> Bool {
+  ends.get(spoke.edge) is some((a, b))
+    and ((a == node and b == spoke.neighbor) or (b == node and a == spoke.neighbor))
+}
+
+pub spec fn has_spoke(spokes: [List<Spoke>], node: Int, neighbor: Int, edge: Int) -> Bool {
+  0 <= node < spokes.size
+    and any spoke in spokes[node] { spoke.neighbor == neighbor and spoke.edge == edge }
 }
