@@ -1,0 +1,33 @@
+// The method as README.md defines it, in words that claims can use. None of this is ever run, and
+// it shares nothing with the code that it describes.
+import ./edges { joins, touches }
+
+// The nodes that the edges touch, once each.
+pub spec fn nodes_in<Node: Ordered + Exact>(edges: [(Node, Node)]) -> [Node] {
+  claim result.all_distinct(node => node)
+  claim every node in result { touches(edges, node) }
+  claim every edge in edges { result.has(edge.0) and result.has(edge.1) }
+
+  (a, b) = edges.last() else return []
+  earlier = nodes_in(edges[..edges.size - 1])
+  with_a = if earlier.has(a) { earlier } else { earlier + [a] }
+  if with_a.has(b) { with_a } else { with_a + [b] }
+}
+
+// Whether `node` is in the neighborhood of `center`, which is its neighbors and itself.
+pub spec fn is_near<Node: Ordered + Exact>(
+  edges: [(Node, Node)],
+  center: Node,
+  node: Node,
+) -> Bool {
+  node == center or joins(edges, center, node)
+}
+
+// The sizes of the intersection and the union of two nodes' neighborhoods.
+pub spec fn near_both<Node: Ordered + Exact>(edges: [(Node, Node)], a: Node, b: Node) -> Int {
+  nodes_in(edges).count(node => is_near(edges, a, node) and is_near(edges, b, node))
+}
+
+pub spec fn near_either<Node: Ordered + Exact>(edges: [(Node, Node)], a: Node, b: Node) -> Int {
+  nodes_in(edges).count(node => is_near(edges, a, node) or is_near(edges, b, node))
+}
