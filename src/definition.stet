@@ -1,6 +1,7 @@
 // The method as README.md defines it, in words that claims can use. None of this is ever run, and
 // it shares nothing with the code that it describes.
 import ./edges { joins, touches }
+import ./similarity { Similarity }
 
 // The nodes that the edges touch, once each.
 pub spec fn nodes_in<Node: Ordered + Exact>(edges: [(Node, Node)]) -> [Node] {
@@ -30,4 +31,42 @@ pub spec fn near_both<Node: Ordered + Exact>(edges: [(Node, Node)], a: Node, b: 
 
 pub spec fn near_either<Node: Ordered + Exact>(edges: [(Node, Node)], a: Node, b: Node) -> Int {
   nodes_in(edges).count(node => is_near(edges, a, node) or is_near(edges, b, node))
+}
+
+// The far ends of two different edges that meet, or none if they don't.
+pub spec fn far_ends<Node: Ordered + Exact>(
+  first: (Node, Node),
+  second: (Node, Node),
+) -> (Node, Node)? {
+  if first == second { return none }
+  if first.0 == second.0 { return (first.1, second.1) }
+  if first.0 == second.1 { return (first.1, second.0) }
+  if first.1 == second.0 { return (first.0, second.1) }
+  if first.1 == second.1 { return (first.0, second.0) }
+  none
+}
+
+// Whether the overlap of two nodes' neighborhoods is at least the threshold.
+pub spec fn are_alike<Node: Ordered + Exact>(
+  edges: [(Node, Node)],
+  a: Node,
+  b: Node,
+  threshold: Similarity,
+) -> Bool {
+  near_both(edges, a, b) * threshold.total >= threshold.shared * near_either(edges, a, b)
+}
+
+// Whether every two edges that meet, and are at least this similar, have the same label.
+pub spec fn keeps_similar_together<Node: Ordered + Exact>(
+  labels: [Size],
+  edges: [(Node, Node)],
+  threshold: Similarity,
+) -> Bool {
+  labels.size == edges.size and every i, first in edges {
+    every j, second in edges {
+      if far_ends(first, second) is some((a, b)) and are_alike(edges, a, b, threshold) {
+        labels[i] == labels[j]
+      }
+    }
+  }
 }

@@ -1,7 +1,7 @@
 // A graph whose nodes and edges are numbered, so that the clustering needn't know their names.
 part proofs/network
 
-import ./edges { is_standard, nodes_of }
+import ./edges { is_standard, joins, nodes_of }
 
 // One of a node's edges, and the node at its far end.
 pub data Spoke { neighbor: u32, edge: u32 }
@@ -77,4 +77,15 @@ pub spec fn is_spoke(ends: [(u32, u32)], node: Int, spoke: Spoke) -> Bool {
 pub spec fn has_spoke(spokes: [List<Spoke>], node: Int, neighbor: Int, edge: Int) -> Bool {
   0 <= node < spokes.size
     and any spoke in spokes[node] { spoke.neighbor == neighbor and spoke.edge == edge }
+}
+
+pub spec fn leads_to(spokes: [Spoke], node: u32) -> Bool {
+  any spoke in spokes { spoke.neighbor == node }
+}
+
+pub proof fn spokes_are_neighbors(network: Network, node: u32) {
+  require node < network.spokes.size
+  claim every other: u32 {
+    leads_to(network.spokes[node], other) == joins(network.ends, node, other)
+  }
 }

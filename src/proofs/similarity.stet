@@ -3,20 +3,9 @@ part of similarity
 
 spec fn Overlaps.shared_with(self, other: u32) -> Int { @shared.get(other) else 0 }
 
-spec fn leads_to(spokes: [Spoke], node: u32) -> Bool {
-  any spoke in spokes { spoke.neighbor == node }
-}
-
 // What one of the current node's spokes adds to the count for another node.
 spec fn paths(network: Network, spoke: Spoke, other: u32) -> Int {
   2 * Int(spoke.neighbor == other) + Int(joins(network.ends, spoke.neighbor, other))
-}
-
-proof fn spokes_are_neighbors(network: Network, node: u32) {
-  require node < network.spokes.size
-  claim every other: u32 {
-    leads_to(network.spokes[node], other) == joins(network.ends, node, other)
-  }
 }
 
 // Counting among a node's spokes is the same as counting among its neighbors.

@@ -1,0 +1,431 @@
+// Why a spanning tree connects the same edges as all of the pairs do.
+part of links
+
+spec fn Trial.follows_tree(self, tree: [Branch]) -> Bool {
+  every at, branch in tree { @follows_link(at, branch.parent, branch.similarity) }
+}
+
+// Whether it follows a tree, and the offers from `start` on to the spoke that's being added.
+spec fn Trial.follows(self, tree: [Branch], offers: [Similarity], start: Int) -> Bool {
+  @follows_tree(tree)
+    and every at, offer in offers { at < start or @follows_link(at, tree.size, offer) }
+}
+
+spec fn is_tree(tree: [Branch]) -> Bool {
+  every at, branch in tree { is_branch(branch, at, tree.size) }
+}
+
+spec fn is_branch(branch: Branch, at: Int, size: Int) -> Bool {
+  if at == size - 1 {
+    branch.parent == at and branch.similarity.shared == 0
+  } else {
+    at < branch.parent < size and branch.similarity.shared > 0
+  }
+}
+
+// Whether the branches before `done` belong to a tree that has one more spoke.
+spec fn is_half_added(tree: [Branch], offers: [Similarity], done: Int) -> Bool {
+  (every offer in offers { offer.shared > 0 })
+    and every at, branch in tree { is_branch(branch, at, tree.size + Int(at < done)) }
+}
+
+// One pass of the loop in `add_spoke`.
+spec fn is_step(
+  tree: [Branch],
+  offers: [Similarity],
+  new_tree: [Branch],
+  new_offers: [Similarity],
+  at: Int,
+) -> Bool {
+  if not (0 <= at < tree.size == offers.size and tree[at].parent < tree.size < 1 << 32) {
+    return false
+  }
+
+  (branch, offer) = (tree[at], offers[at])
+  takes_offer = is_above(offer, branch.similarity)
+  kept = if takes_offer { Branch { parent: u32(tree.size), similarity: offer } } else { branch }
+  weaker = if takes_offer { branch.similarity } else { offer }
+  passed_on = if is_above(weaker, offers[branch.parent]) { weaker } else { offers[branch.parent] }
+  new_tree == tree.with_item_at(at, kept)
+    and new_offers == offers.with_item_at(branch.parent, passed_on)
+}
+
+proof fn step_keeps_shape(
+  tree: [Branch],
+  offers: [Similarity],
+  new_tree: [Branch],
+  new_offers: [Similarity],
+  at: Int,
+) {
+  require is_step(tree, offers, new_tree, new_offers, at), is_half_added(tree, offers, at)
+  claim is_half_added(new_tree, new_offers, at + 1)
+}
+
+// A spoke, its parent and the newest spoke make a triangle, whose weakest side is never needed.
+proof fn step_connects_the_same(
+  trial: Trial,
+  tree: [Branch],
+  offers: [Similarity],
+  new_tree: [Branch],
+  new_offers: [Similarity],
+  at: Int,
+) {
+  require is_step(tree, offers, new_tree, new_offers, at), is_half_added(tree, offers, at)
+  claim trial.follows(new_tree, new_offers, at + 1) == trial.follows(tree, offers, at)
+
+  (branch, offer, parent) = (tree[at], offers[at], tree[at].parent)
+  one_is_stronger(trial.threshold, offer, branch.similarity)
+  one_is_stronger(trial.threshold, offer, offers[parent])
+  one_is_stronger(trial.threshold, branch.similarity, offers[parent])
+  was = trial.follows_link(at, parent, branch.similarity)
+    and trial.follows_link(at, tree.size, offer)
+    and trial.follows_link(parent, tree.size, offers[parent])
+  now = trial.follows_link(at, new_tree[at].parent, new_tree[at].similarity)
+    and (parent == at or trial.follows_link(parent, tree.size, new_offers[parent]))
+  prove was == now
+  prove if trial.follows(tree, offers, at) { was }
+  prove if trial.follows(new_tree, new_offers, at + 1) { now }
+  prove if trial.follows(tree, offers, at) { trial.follows(new_tree, new_offers, at + 1) }
+}
+
+// The stronger of two similarities meets every threshold that the weaker does.
+proof fn one_is_stronger(threshold: Similarity, a: Similarity, b: Similarity) {
+  claim if is_above(a, b) {
+    is_above(threshold, b) or not is_above(threshold, a)
+  } else {
+    is_above(threshold, a) or not is_above(threshold, b)
+  }
+
+  order_is_transitive(threshold, a, b)
+  order_is_transitive(threshold, b, a)
+}
+
+// The same trial, for the positions in a node's spokes.
+spec fn Trial.around(self, spokes: [Spoke]) -> Trial {
+  claim result.threshold == @threshold
+  claim every at, spoke in spokes { result.label(at) == @label(spoke.edge) }
+
+  Trial { labels: spokes.map(spoke => @label(spoke.edge)), threshold: @threshold }
+}
+
+// Whether it follows every pair of a node's first `count` spokes.
+spec fn Trial.follows_pairs(self, ends: [(u32, u32)], spokes: [Spoke], count: Int) -> Bool {
+  every j in 0..min(count, spokes.size) {
+    every i in 0..j {
+      if are_alike(ends, spokes[j].neighbor, spokes[i].neighbor, @threshold) {
+        @label(spokes[i].edge) == @label(spokes[j].edge)
+      }
+    }
+  }
+}
+
+// Whether a tree connects just what the pairs do, among as many of the spokes as it has so far.
+spec fn spans(tree: [Branch], ends: [(u32, u32)], spokes: [Spoke]) -> Bool {
+  opaque
+  every trial: Trial {
+    trial.around(spokes).follows_tree(tree) == trial.follows_pairs(ends, spokes, tree.size)
+  }
+}
+
+// Whether a tree spans just those of its node's spokes whose far ends are below `limit`.
+spec fn is_grown(tree: [Branch], ends: [(u32, u32)], spokes: [Spoke], limit: Int) -> Bool {
+  tree.size <= spokes.size
+    and (every at, spoke in spokes { (at < tree.size) == (spoke.neighbor < limit) })
+    and is_tree(tree)
+    and spans(tree, ends, spokes)
+}
+
+// Whether each tree has the spokes to the nodes before `far_end`, and those that `done` leads to
+// have the spoke to far_end too.
+spec fn are_grown(trees: [List<Branch>], network: Network, far_end: Int, done: [Spoke]) -> Bool {
+  trees.size == network.spokes.size and every node, tree in trees {
+    is_grown(
+      tree,
+      network.ends,
+      network.spokes[node],
+      far_end + Int(any spoke in done { spoke.neighbor == node }),
+    )
+  }
+}
+
+spec fn are_offers(
+  offers: [Similarity],
+  ends: [(u32, u32)],
+  far_end: u32,
+  spokes: [Spoke],
+) -> Bool {
+  offers.size <= spokes.size
+    and every at, offer in offers { offer.is_between(ends, far_end, spokes[at].neighbor) }
+}
+
+proof fn far_end_is_next(trees: [List<Branch>], network: Network, far_end: u32, at: Int) {
+  require far_end < network.spokes.size, 0 <= at < network.spokes[far_end].size
+  require are_grown(trees, network, far_end, network.spokes[far_end][..at])
+
+  node = network.spokes[far_end][at].neighbor
+  claim node < trees.size and touches(network.ends, far_end)
+  claim is_grown(trees[node], network.ends, network.spokes[node], far_end)
+  claim trees[node].size < network.spokes[node].size
+    and network.spokes[node][trees[node].size].neighbor == far_end
+  claim every spoke in network.spokes[node] { touches(network.ends, spoke.neighbor) }
+
+  prove is_spoke(network.ends, far_end, network.spokes[far_end][at])
+  prove has_spoke(network.spokes, node, far_end, network.spokes[far_end][at].edge)
+  prove not any spoke in network.spokes[far_end][..at] { spoke.neighbor == node }
+  prove is_grown(trees[node], network.ends, network.spokes[node], far_end)
+}
+
+proof fn offers_share_the_node(offers: [Similarity], network: Network, far_end: u32, node: u32) {
+  require node < network.spokes.size, leads_to(network.spokes[node], far_end)
+  require are_offers(offers, network.ends, far_end, network.spokes[node])
+  claim every offer in offers { offer.shared > 0 }
+
+  spokes_are_neighbors(network, node)
+  prove nodes_in(network.ends).has(node) and is_near(network.ends, far_end, node)
+  prove every spoke in network.spokes[node] { leads_to(network.spokes[node], spoke.neighbor) }
+  prove every spoke in network.spokes[node] { is_near(network.ends, spoke.neighbor, node) }
+  prove every spoke in network.spokes[node] { near_both(network.ends, far_end, spoke.neighbor) > 0 }
+}
+
+proof fn tree_spans_one_more(
+  tree: [Branch],
+  offers: [Similarity],
+  grown: [Branch],
+  ends: [(u32, u32)],
+  spokes: [Spoke],
+) {
+  require offers.size == tree.size < spokes.size, grown.size == tree.size + 1
+  require spans(tree, ends, spokes), are_offers(offers, ends, spokes[tree.size].neighbor, spokes)
+  require every trial: Trial { trial.follows_tree(grown) == trial.follows(tree, offers, 0) }
+  claim spans(grown, ends, spokes)
+
+  unfold spans(tree, ends, spokes)
+  prove every trial: Trial {
+    trial.around(spokes).follows_tree(grown) == trial.follows_pairs(ends, spokes, grown.size)
+  } by {
+    offers_are_the_new_pairs(trial, tree, offers, ends, spokes)
+  }
+}
+
+proof fn offers_are_the_new_pairs(
+  trial: Trial,
+  tree: [Branch],
+  offers: [Similarity],
+  ends: [(u32, u32)],
+  spokes: [Spoke],
+) {
+  require offers.size == tree.size < spokes.size,
+    are_offers(offers, ends, spokes[tree.size].neighbor, spokes)
+  require trial.around(spokes).follows_tree(tree) == trial.follows_pairs(ends, spokes, tree.size)
+  claim trial.around(spokes).follows(tree, offers, 0)
+    == trial.follows_pairs(ends, spokes, tree.size + 1)
+
+  prove every at, offer in offers {
+    is_above(trial.threshold, offer)
+      != are_alike(ends, spokes[tree.size].neighbor, spokes[at].neighbor, trial.threshold)
+  }
+}
+
+proof fn one_tree_grew(
+  before: [List<Branch>],
+  trees: [List<Branch>],
+  network: Network,
+  far_end: u32,
+  at: Int,
+) {
+  require far_end < network.spokes.size, 0 <= at < network.spokes[far_end].size
+  require are_grown(before, network, far_end, network.spokes[far_end][..at])
+
+  node = network.spokes[far_end][at].neighbor
+
+  require node < trees.size == before.size,
+    every other, tree in trees { other == node or tree == before[other] }
+  require trees[node].size == before[node].size + 1,
+    is_tree(trees[node]),
+    spans(trees[node], network.ends, network.spokes[node])
+
+  claim are_grown(trees, network, far_end, network.spokes[far_end][..at + 1])
+
+  far_end_is_next(before, network, far_end, at)
+  prove is_grown(trees[node], network.ends, network.spokes[node], far_end + 1)
+}
+
+proof fn other_trees_have_no_spoke(trees: [List<Branch>], network: Network, far_end: u32) {
+  require far_end < network.spokes.size, are_grown(trees, network, far_end, network.spokes[far_end])
+  claim are_grown(trees, network, far_end + 1, [])
+
+  prove every node, spokes in network.spokes {
+    every spoke in spokes {
+      if spoke.neighbor == far_end { has_spoke(network.spokes, far_end, node, spoke.edge) }
+    }
+  }
+}
+
+// The links for a tree's first `count` branches.
+spec fn links_in(tree: [Branch], spokes: [Spoke], count: Int) -> [Link] {
+  require count <= tree.size <= spokes.size, is_tree(tree)
+  claim result.size == max(count, 0)
+  claim every at, link in result {
+    link.first == spokes[at].edge
+      and link.second == spokes[tree[at].parent].edge
+      and link.similarity == tree[at].similarity
+  }
+
+  if count <= 0 { return [] }
+  branch = tree[count - 1]
+  links_in(tree, spokes, count - 1) + [
+    Link {
+      first: spokes[count - 1].edge,
+      second: spokes[branch.parent].edge,
+      similarity: branch.similarity,
+    },
+  ]
+}
+
+spec fn Trial.follows_trees(self, trees: [List<Branch>], network: Network) -> Bool {
+  trees.size <= network.spokes.size
+    and every node, tree in trees { @around(network.spokes[node]).follows_tree(tree) }
+}
+
+proof fn tree_adds_its_links(
+  before: [Link],
+  links: [Link],
+  trees: [List<Branch>],
+  network: Network,
+  node: Int,
+) {
+  require are_grown(trees, network, network.spokes.size, []), 0 <= node < trees.size
+  require links == before + links_in(trees[node], network.spokes[node], trees[node].size - 1)
+  require are_between(before, network.ends.size)
+  require every trial: Trial {
+    trial.follows_links(before) == trial.follows_trees(trees[..node], network)
+  }
+
+  claim are_between(links, network.ends.size)
+  claim every trial: Trial {
+    trial.follows_links(links) == trial.follows_trees(trees[..node + 1], network)
+  } by {
+    links_are_the_branches(trial, trees[node], network.spokes[node])
+    joined_links_are_followed(
+      trial,
+      before,
+      links_in(trees[node], network.spokes[node], trees[node].size - 1),
+    )
+  }
+}
+
+proof fn joined_links_are_followed(trial: Trial, a: [Link], b: [Link]) {
+  claim trial.follows_links(a + b) == (trial.follows_links(a) and trial.follows_links(b))
+}
+
+proof fn links_are_the_branches(trial: Trial, tree: [Branch], spokes: [Spoke]) {
+  require tree.size <= spokes.size, is_tree(tree)
+  claim trial.follows_links(links_in(tree, spokes, tree.size - 1))
+    == trial.around(spokes).follows_tree(tree)
+
+  prove every at, link in links_in(tree, spokes, tree.size - 1) {
+    trial.follows_link(link.first, link.second, link.similarity)
+      == trial.around(spokes).follows_link(at, tree[at].parent, tree[at].similarity)
+  }
+}
+
+proof fn links_can_be_sorted(links: [Link]) {
+  claim is_strict_weak_order(links, (a, b) => a.similarity.exceeds(b.similarity))
+}
+
+proof fn trees_decide_every_threshold(
+  links: [Link],
+  unsorted: [Link],
+  trees: [List<Branch>],
+  network: Network,
+) {
+  require are_grown(trees, network, network.spokes.size, []), is_permutation(links, unsorted)
+  require every trial: Trial {
+    trial.follows_links(unsorted) == trial.follows_trees(trees, network)
+  }
+
+  claim every trial: Trial {
+    if trial.labels.size == network.ends.size {
+      trial.follows_links(links)
+        == keeps_similar_together(trial.labels, network.ends, trial.threshold)
+    }
+  } by {
+    permutation_has_same_items(links, unsorted)
+    prove trial.follows_links(links) == trial.follows_links(unsorted)
+    prove every node, spokes in network.spokes {
+      trial.around(spokes).follows_tree(trees[node])
+        == trial.follows_pairs(network.ends, spokes, spokes.size)
+    } by {
+      whole_tree_spans_all(trial, trees[node], network, node)
+    }
+
+    pairs_meet_at_nodes(trial, network)
+  }
+}
+
+proof fn whole_tree_spans_all(trial: Trial, tree: [Branch], network: Network, node: Int) {
+  require 0 <= node < network.spokes.size,
+    is_grown(tree, network.ends, network.spokes[node], network.spokes.size)
+
+  spokes = network.spokes[node]
+  claim trial.around(spokes).follows_tree(tree)
+    == trial.follows_pairs(network.ends, spokes, spokes.size)
+
+  unfold spans(tree, network.ends, spokes)
+  if spokes.last() is some(last) { prove last.neighbor < network.spokes.size }
+  prove tree.size == spokes.size
+}
+
+// Two edges touch just when they're spokes of one node.
+proof fn pairs_meet_at_nodes(trial: Trial, network: Network) {
+  require trial.labels.size == network.ends.size
+
+  ends = network.ends
+  claim keeps_similar_together(trial.labels, ends, trial.threshold)
+    == every spokes in network.spokes { trial.follows_pairs(ends, spokes, spokes.size) }
+
+  if keeps_similar_together(trial.labels, ends, trial.threshold) {
+    prove every node, spokes in network.spokes {
+      trial.follows_pairs(ends, spokes, spokes.size)
+    } by {
+      prove every j in 0..spokes.size {
+        every i in 0..j {
+          spokes[i].edge < ends.size
+            and spokes[j].edge < ends.size
+            and far_ends(ends[spokes[j].edge], ends[spokes[i].edge])
+              == (spokes[j].neighbor, spokes[i].neighbor)
+        }
+      }
+    }
+  } else if every spokes in network.spokes { trial.follows_pairs(ends, spokes, spokes.size) } {
+    prove every i in 0..ends.size {
+      every j in 0..ends.size {
+        if far_ends(ends[i], ends[j]) is some((a, b)) and are_alike(ends, a, b, trial.threshold) {
+          trial.labels[i] == trial.labels[j]
+        }
+      }
+    } by {
+      touching_edges_are_a_pair(trial, network, i, j)
+    }
+  }
+}
+
+proof fn touching_edges_are_a_pair(trial: Trial, network: Network, first: Int, second: Int) {
+  ends = network.ends
+
+  require 0 <= first < ends.size, 0 <= second < ends.size
+  require every spokes in network.spokes { trial.follows_pairs(ends, spokes, spokes.size) }
+
+  claim if far_ends(ends[first], ends[second]) is some((a, b))
+      and are_alike(ends, a, b, trial.threshold) {
+    trial.label(first) == trial.label(second)
+  }
+
+  if far_ends(ends[first], ends[second]) is some((a, b)) {
+    node = if ends[first].0 == a { ends[first].1 } else { ends[first].0 }
+    prove has_spoke(network.spokes, node, a, first) and has_spoke(network.spokes, node, b, second)
+    prove near_both(ends, a, b) == near_both(ends, b, a)
+      and near_either(ends, a, b) == near_either(ends, b, a)
+    prove trial.follows_pairs(ends, network.spokes[node], network.spokes[node].size)
+  }
+}
