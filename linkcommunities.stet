@@ -34,6 +34,7 @@ pub type Hierarchy<Node: Ordered + Key + Copy> {
   pub readonly edges: List<(Node, Node)>,
   dendrogram: Dendrogram,
 }
+  claim @dendrogram.edge_count == @edges.size
 
 // Clusters a graph, given as the pairs of nodes that its edges join. Edges have no direction, and
 // one that's listed more than once counts once. It fails if an edge joins a node to itself.
@@ -50,7 +51,12 @@ pub fn cluster<Node: Ordered + Key + Copy>(pairs: [(Node, Node)]) -> Hierarchy<N
 
 // At level 0 each edge is alone, and at the last there's a community for each connected part of the
 // graph. There's a level between them for each similarity at which some communities merge.
-pub fn Hierarchy.levels(self) -> [Level] { @dendrogram.levels }
+pub fn Hierarchy.levels(self) -> [Level] {
+  claim result.size > 0 and result[0].community_count == @edges.size
+  claim every at in 1..result.size { result[at].community_count < result[at - 1].community_count }
+
+  @dendrogram.levels
+}
 
 // Returns the position of the densest level. If several tie, it's the one with fewest communities.
 pub fn Hierarchy.best_level(self) -> Size {
@@ -68,6 +74,7 @@ pub fn Hierarchy.best_cut(self) -> Cut<Node> {
   claim identical(result.level, @levels()[@best_level()])
   claim every level in @levels() { not level.is_denser_than(result.level) }
   claim result.partitions(@edges) and result.counts_add_up(@edges)
+  claim result.level.community_count == result.communities.size
 
   @cut(@best_level())
 }
@@ -77,6 +84,7 @@ pub fn Hierarchy.cut(self, level: Size) -> Cut<Node> {
   require level < @levels().size
   claim identical(result.level, @levels()[level])
   claim result.partitions(@edges) and result.counts_add_up(@edges)
+  claim result.level.community_count == result.communities.size
 
   cut_by_labels(@levels()[level], @edges, @dendrogram.labels(level))
 }

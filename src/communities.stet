@@ -1,7 +1,7 @@
 // Gathers edges into communities.
 import ./density { Shape }
 import ./edges { are_nodes_of, degree, nodes_of }
-import ./labels { is_group, with_label }
+import ./labels { group_count, is_group, is_rooted, one_group_for_each_label, with_label }
 
 pub data Community<Node: Ordered + Key + Copy> {
   // In ascending order, each with its smaller end first.
@@ -34,6 +34,7 @@ pub fn gather<Node: Ordered + Key + Copy>(
 
   claim every community in result { community.is_well_formed() }
   claim every community in result { is_group(community.edges, edges, labels) }
+  claim if is_rooted(labels) { result.size == group_count(labels) }
 
   var groups = Map<Size, List<(Node, Node)>>()
   for at, edge in edges {
@@ -50,6 +51,7 @@ pub fn gather<Node: Ordered + Key + Copy>(
     groups.get_or_insert(labels[at], []).push(edge)
   }
 
+  proof if is_rooted(labels) { one_group_for_each_label(groups.keys(), labels) }
   var largest_first = groups.values()
   prove every label, group in groups {
     labels.has(label) and group == with_label(edges, labels, label)

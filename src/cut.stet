@@ -2,6 +2,7 @@
 import ./communities { Community, gather, times_listed }
 import ./counting { counts_match, range_has_each_once }
 import ./edges { degree, touches }
+import ./labels { group_count, is_rooted }
 import ./levels { Level }
 import ./memberships {
   Membership, are_memberships_in, are_memberships_of, counted_edges, memberships_of,
@@ -28,6 +29,7 @@ pub fn cut_by_labels<Node: Ordered + Key + Copy>(
   require labels.size == edges.size
   claim identical(result.level, old level)
   claim result.partitions(edges) and result.counts_add_up(edges)
+  claim if is_rooted(labels) { result.communities.size == group_count(labels) }
 
   gathered = gather(edges, labels)
   Cut { level, memberships: memberships_of(gathered), communities: gathered }

@@ -58,7 +58,7 @@ pub spec fn are_alike<Node: Ordered + Exact>(
 
 // Whether every two edges that meet, and are at least this similar, have the same label.
 pub spec fn keeps_similar_together<Node: Ordered + Exact>(
-  labels: [Size],
+  labels: [Int],
   edges: [(Node, Node)],
   threshold: Similarity,
 ) -> Bool {

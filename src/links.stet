@@ -157,7 +157,7 @@ pub spec fn are_between(links: [Link], edge_count: Int) -> Bool {
 // So the proofs try every labeling with every threshold, and never have to speak of a path.
 pub spec data Trial { labels: List<Size>, threshold: Similarity }
 
-pub spec fn Trial.label(self, item: Int) -> Size { @labels.get(item) else 0 }
+pub spec fn Trial.label(self, item: Int) -> Int { @labels.get(item) else 0 }
 
 // Whether a link's two items have the same label, unless it's weaker than the threshold.
 pub spec fn Trial.follows_link(self, first: Int, second: Int, similarity: Similarity) -> Bool {
