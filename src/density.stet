@@ -4,7 +4,7 @@
 // Its density is the share of that room that it fills: 0 for a tree, and 1 for a clique. A lone
 // edge has no room, and scores 0. A level's density is the average, over all the edges, of the
 // density of the community that each is in.
-import ./fraction { Fraction }
+import ./fraction { Fraction, parts_add, whole }
 
 pub data Shape { edge_count: Int, node_count: Int }
 
@@ -22,23 +22,72 @@ pub type DensitySum {
   // The numerators that are still to be added, by node count. Most communities that are made within
   // a level are merged away again before it ends, and so never cost any big arithmetic.
   pending: Map<Int, Int> = Map(),
+  settled_parts: ProofOnly<Parts> = proof_only(Parts { count: 0 }),
+}
+  claim @settled.is_parts(@settled_parts.count)
+
+spec data Parts { count: Int }
+
+pub fn DensitySum.new() -> DensitySum {
+  claim result.parts() == 0
+
+  DensitySum {}
 }
 
-pub fn DensitySum.new() -> DensitySum { DensitySum {} }
+pub fn DensitySum.add(edit self, shape: Shape) {
+  claim @parts() == (old self).parts() + weight(shape.edge_count, shape.node_count)
 
-pub fn DensitySum.add(edit self, shape: Shape) { @change(shape, 1) }
+  @change(shape, 1)
+}
 
-pub fn DensitySum.remove(edit self, shape: Shape) { @change(shape, -1) }
+pub fn DensitySum.remove(edit self, shape: Shape) {
+  claim @parts() == (old self).parts() - weight(shape.edge_count, shape.node_count)
+
+  @change(shape, -1)
+}
 
 fn DensitySum.change(edit self, shape: Shape, sign: Int) {
+  claim @parts() == (old self).parts() + sign * weight(shape.edge_count, shape.node_count)
+
   if shape.extra_edges() == 0 { return }
   @pending.get_or_insert(shape.node_count, 0) += sign * shape.edge_count * shape.extra_edges()
 }
 
 pub fn DensitySum.total(edit self) -> Fraction {
-  for node_count, numerator in replace(edit @pending, Map()) {
-    if numerator != 0 { @settled = @settled.plus(numerator, room(node_count)) }
+  claim result.is_parts(@parts()) and @parts() == (old self).parts()
+
+  pending = replace(edit @pending, Map())
+  for node_count, numerator in pending {
+    spec done = pending.entry_list()[..pending.size - _rest.size()]
+
+    invariant @pending.is_empty() and @settled.is_parts(@settled_parts.count)
+    invariant @settled_parts.count
+      == (old @settled_parts).count + done.sum(entry => entry.value * parts_per_edge(entry.key))
+
+    if numerator != 0 {
+      spec before = @settled
+      @settled = @settled.plus(numerator, room(node_count))
+      proof parts_add(@settled, before, @settled_parts.count, numerator, room(node_count))
+      @settled_parts =
+        proof_only(Parts { count: @settled_parts.count + numerator * parts_per_edge(node_count) })
+    }
   }
 
   @settled
+}
+
+// The exact sum, in the parts of `fraction.whole`.
+pub spec fn DensitySum.parts(self) -> Int {
+  @settled_parts.count + @pending.entry_list().sum(entry => entry.value * parts_per_edge(entry.key))
+}
+
+// What a community adds to that sum, which is its density once for each of its edges.
+pub spec fn weight(edge_count: Int, node_count: Int) -> Int {
+  edge_count * (edge_count - node_count + 1) * parts_per_edge(node_count)
+}
+
+// How many parts of density each edge beyond a tree's gives to a community of this many nodes.
+pub spec fn parts_per_edge(node_count: Int) -> Int {
+  spare = (node_count - 1) * (node_count - 2) / 2
+  if spare > 0 { whole() / spare } else { 0 }
 }
