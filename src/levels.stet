@@ -2,14 +2,19 @@
 part proofs/levels
 
 import graph { UnionFind }
-import ./density { DensitySum, Shape }
+import ./density { DensitySum, Shape, weight }
+import ./edges { touches }
 import ./fraction { Fraction, is_greater }
 import ./labels {
   each_starts_alone, group_count, is_rooted, joined, joining_leaves_one_fewer, labels_after,
-  one_more_pair,
+  one_more_pair, with_label,
 }
 import ./links { strongest_links }
 import ./network { Network }
+import ./weights {
+  joined_group_has_both, joining_replaces_two_weights, lone_edge_is_its_group,
+  lone_edges_weigh_nothing, other_groups_stay, total_weight, weight_by_nodes, weight_of,
+}
 
 // One way to divide the edges into communities.
 pub type Level {
@@ -30,6 +35,19 @@ pub spec fn Level.is_denser_than(self, other: Level) -> Bool {
   is_greater(@density_sum, other.density_sum)
 }
 
+// Whether its exact sum is this many parts, and its density is that sum for each edge, rounded
+// once.
+pub spec fn Level.has_weight(self, parts: Int, edge_count: Size) -> Bool {
+  @density_sum.is_parts(parts) and @is_rounded(edge_count)
+}
+
+pub spec fn Level.is_rounded(self, edge_count: Size) -> Bool {
+  (@density_sum.numerator.value() == 0 and @density == 0.0)
+    or (edge_count > 0
+      and @density_sum.divide_to_float(edge_count) returns _
+      and identical(@density, @density_sum.divide_to_float(edge_count)))
+}
+
 pub type Dendrogram {
   // From the most communities to the fewest.
   pub readonly levels: List<Level>,
@@ -46,6 +64,7 @@ pub spec data Stage { labels: List<Int> }
 
 pub fn Dendrogram.of(network: Network) -> Dendrogram {
   claim result.edge_count == network.ends.size
+  claim have_weights(result.levels, result.stages, network.ends)
 
   edge_count = network.ends.size
   alone = Level {
@@ -58,10 +77,12 @@ pub fn Dendrogram.of(network: Network) -> Dendrogram {
   var levels: List<Level> = [alone], merger = Merger {}
   spec var stages: List<Stage> = [Stage { labels: labels_after([], edge_count) }]
   proof each_starts_alone(edge_count)
+  proof lone_edges_weigh_nothing(network.ends, labels_after([], edge_count))
 
   links = strongest_links(network)
   for at, link in links {
-    invariant merger.is_in_step(edge_count)
+    invariant merger.is_in_step(edge_count) and merger.has_weights(network.ends)
+    invariant have_weights(levels, stages, network.ends)
     invariant levels.size > 0 and are_recorded(levels, stages, merger.merges, edge_count)
 
     spec merges_before = merger.merges
@@ -78,6 +99,7 @@ pub fn Dendrogram.of(network: Network) -> Dendrogram {
     level = Level { similarity: link.similarity.to_float(), community_count, density, density_sum }
     spec stage = Stage { labels: merger.labels(edge_count) }
     proof new_level_is_recorded(levels, stages, level, stage, merger.merges, edge_count)
+    prove level.has_weight(total_weight(network.ends, stage.labels), edge_count)
     levels.push(level)
     spec stages = stages + [stage]
   }
@@ -139,6 +161,8 @@ fn Merger.merge(edit self, network: Network, first: u32, second: u32) {
   spec before = (old self).labels(count)
 
   proved require first < count and second < count and @is_in_step(count)
+  proved require @has_weights(network.ends)
+  claim @has_weights(network.ends)
   claim @is_in_step(count) and (old @merges).is_prefix_of(@merges)
   claim @labels(count) == joined(before, before[first], before[second])
 
@@ -148,23 +172,68 @@ fn Merger.merge(edit self, network: Network, first: u32, second: u32) {
   if not @sets.union(first, second) { return }
   @merges.push((first, second))
   proof joining_leaves_one_fewer(before, first_root, second_root)
+  prove @labels(count) == joined(before, first_root, second_root) and @is_in_step(count)
+  spec united = @sets
+  root = @sets.find(first)
+  proof finding_keeps_labels(united, @sets, @labels(count))
+  @join_groups(network, first_root, second_root, root, proof_only(before))
+}
+
+// Replaces the groups at roots a and b with one at `root`. The labels are from before the merge.
+fn Merger.join_groups(
+  edit self,
+  network: Network,
+  a: Size,
+  b: Size,
+  root: Size,
+  labels: ProofOnly<List<Int>>,
+) {
+  proved require are_weighed(@groups, @density_sum, network.ends, labels)
+  proved require is_root(labels, a) and is_root(labels, b) and a != b and root == min(a, b)
+  claim are_weighed(@groups, @density_sum, network.ends, joined(labels, a, b))
+  claim identical(@sets, old @sets) and @merges == old @merges
+
+  var larger = @remove_group(network, a), smaller = @remove_group(network, b)
+  spec (first, second) = (larger, smaller)
+  proof is_the_group(first, old @groups, network.ends, labels, a)
+  proof is_the_group(second, old @groups, network.ends, labels, b)
 
   // Moving the smaller group's nodes keeps the total work to O(m log m).
-  var larger = @remove_group(network, first_root), smaller = @remove_group(network, second_root)
   if larger.nodes.size < smaller.nodes.size { swap(edit larger, edit smaller) }
   larger.nodes.add_all(smaller.nodes)
   larger.edge_count += smaller.edge_count
+  proof union_is_the_group(larger, first, second, network.ends, labels, a, b)
 
   @density_sum.add(larger.shape())
-  root = @sets.find(first)
   @groups[root] = larger
+  proof joining_replaces_two_weights(network.ends, labels, a, b)
+  proof groups_follow_the_merge(old @groups, @groups, network.ends, labels, a, b)
 }
 
 fn Merger.remove_group(edit self, network: Network, root: Size) -> Group {
   claim identical(@sets, old @sets) and @merges == old @merges
+  claim is_found_in(result, old @groups, network.ends, root)
+  claim every other: Size {
+    other == root or identical(@groups.get(other), (old @groups).get(other))
+  }
+
+  claim @density_sum.parts()
+    == (old @density_sum).parts() - weight(result.edge_count, result.nodes.size)
 
   (a, b) = network.ends[root]
   group = @groups.swap_remove(root) else Group { edge_count: 1, nodes: Set.of([a, b]) }
   @density_sum.remove(group.shape())
   group
+}
+
+// Whether each level has the density of its stage's groups of these edges.
+pub spec fn have_weights<Node: Ordered + Exact>(
+  levels: [Level],
+  stages: [Stage],
+  edges: [(Node, Node)],
+) -> Bool {
+  stages.size == levels.size and edges.size <= Size.max_items() and every at, stage in stages {
+    stage.labels.size == edges.size
+      and levels[at].has_weight(total_weight(edges, stage.labels), edges.size)
+  }
 }

@@ -44,6 +44,11 @@ spec fn is_recorded(level: Level, stage: Stage, merges: [(u32, u32)], edge_count
     and group_count(stage.labels) == level.community_count
 }
 
+proof fn finding_keeps_labels(before: UnionFind, sets: UnionFind, labels: [Int]) {
+  require has_labels(before, labels), sets.has_same_roots(before)
+  claim has_labels(sets, labels)
+}
+
 proof fn later_merges_keep_records(
   levels: [Level],
   stages: [Stage],
@@ -75,4 +80,130 @@ proof fn new_level_is_recorded(
 
   prove is_recorded(level, stage, merges, edge_count)
   prove is_recorded(levels[levels.size - 1], stages[levels.size - 1], merges, edge_count)
+}
+
+// Whether the groups and the running sum are those of the edges as they're labeled now.
+spec fn Merger.has_weights(self, ends: [(u32, u32)]) -> Bool {
+  ends.size <= Size.max_items() and are_weighed(@groups, @density_sum, ends, @labels(ends.size))
+}
+
+spec fn are_weighed(
+  groups: Map<Size, Group>,
+  sum: DensitySum,
+  ends: [(u32, u32)],
+  labels: [Int],
+) -> Bool {
+  opaque
+  are_groups(groups, ends, labels) and sum.parts() == total_weight(ends, labels)
+}
+
+spec fn is_root(labels: [Int], edge: Size) -> Bool { edge < labels.size and labels[edge] == edge }
+
+spec fn are_groups(groups: Map<Size, Group>, ends: [(u32, u32)], labels: [Int]) -> Bool {
+  labels.size == ends.size
+    and every root, label in labels { label != root or has_group(groups, ends, labels, root) }
+}
+
+spec fn has_group(groups: Map<Size, Group>, ends: [(u32, u32)], labels: [Int], root: Int) -> Bool {
+  require labels.size == ends.size
+
+  if groups.get(root) is some(group) {
+    group.is_of(with_label(ends, labels, root))
+  } else {
+    every at, label in labels { label != root or at == root }
+  }
+}
+
+spec fn Group.is_of(self, edges: [(u32, u32)]) -> Bool {
+  @edge_count == edges.size and every node: u32 { @nodes.has(node) == touches(edges, node) }
+}
+
+spec fn is_found_in(
+  group: Group,
+  groups: Map<Size, Group>,
+  ends: [(u32, u32)],
+  root: Size,
+) -> Bool {
+  if groups.get(root) is some(kept) {
+    identical(group, kept)
+  } else {
+    root < ends.size and group.is_of([ends[root]])
+  }
+}
+
+proof fn is_the_group(
+  group: Group,
+  groups: Map<Size, Group>,
+  ends: [(u32, u32)],
+  labels: [Int],
+  root: Size,
+) {
+  require are_groups(groups, ends, labels), root < labels.size, labels[root] == root
+  require is_found_in(group, groups, ends, root)
+  claim group.is_of(with_label(ends, labels, root))
+  claim weight(group.edge_count, group.nodes.size) == weight_of(with_label(ends, labels, root))
+
+  prove has_group(groups, ends, labels, root)
+
+  if not groups.has(root) { lone_edge_is_its_group(ends, labels, root) }
+  group_has_its_weight(group, with_label(ends, labels, root))
+}
+
+proof fn group_has_its_weight(group: Group, edges: [(u32, u32)]) {
+  require group.is_of(edges)
+  claim weight(group.edge_count, group.nodes.size) == weight_of(edges)
+
+  prove every edge in edges { touches(edges, edge.0) and touches(edges, edge.1) }
+
+  weight_by_nodes(edges, group.nodes.keys())
+}
+
+proof fn union_is_the_group(
+  both: Group,
+  first: Group,
+  second: Group,
+  ends: [(u32, u32)],
+  labels: [Int],
+  a: Size,
+  b: Size,
+) {
+  require labels.size == ends.size, a != b
+  require first.is_of(with_label(ends, labels, a)), second.is_of(with_label(ends, labels, b))
+  require both.edge_count == first.edge_count + second.edge_count
+  require every node: u32 {
+    both.nodes.has(node) == (first.nodes.has(node) or second.nodes.has(node))
+  }
+
+  edges = with_label(ends, joined(labels, a, b), min(a, b))
+  claim both.is_of(edges) and weight(both.edge_count, both.nodes.size) == weight_of(edges)
+
+  joined_group_has_both(ends, labels, a, b)
+  group_has_its_weight(both, edges)
+}
+
+proof fn groups_follow_the_merge(
+  before: Map<Size, Group>,
+  groups: Map<Size, Group>,
+  ends: [(u32, u32)],
+  labels: [Int],
+  a: Size,
+  b: Size,
+) {
+  require are_groups(before, ends, labels), a != b, labels.size <= Size.max_items()
+
+  after = joined(labels, a, b)
+
+  require groups.get(min(a, b)) is some(both) and both.is_of(with_label(ends, after, min(a, b)))
+  require every other: Size {
+    other == a or other == b or identical(groups.get(other), before.get(other))
+  }
+
+  claim are_groups(groups, ends, after)
+
+  prove every root, label in after { label != root or has_group(groups, ends, after, root) } by {
+    if root != a and root != b {
+      other_groups_stay(ends, labels, a, b, root)
+      prove labels[root] == root and has_group(before, ends, labels, root)
+    }
+  }
 }

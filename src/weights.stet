@@ -1,0 +1,109 @@
+// The density of a whole labeling, and how it changes when two groups join. It's only for proofs.
+import ./counting { counts_match, range_has_each_once, sums_match }
+import ./definition { nodes_in }
+import ./density { weight }
+import ./edges { touches }
+import ./labels { is_rooted, joined, labels_after, with_label }
+
+pub spec fn weight_of<Node: Ordered + Exact>(group: [(Node, Node)]) -> Int {
+  opaque
+
+  claim if group.size == 0 { result == 0 }
+
+  weight(group.size, nodes_in(group).size)
+}
+
+pub spec fn total_weight<Node: Ordered + Exact>(edges: [(Node, Node)], labels: [Int]) -> Int {
+  require labels.size == edges.size
+
+  range_list(0, labels.size).sum(label => weight_of(with_label(edges, labels, label)))
+}
+
+// Any list of a group's nodes gives its weight, if it has each of them once.
+pub proof fn weight_by_nodes<Node: Ordered + Exact>(group: [(Node, Node)], nodes: [Node]) {
+  require nodes.all_distinct(node => node), every node in nodes { touches(group, node) }
+  require every edge in group { nodes.has(edge.0) and nodes.has(edge.1) }
+  claim weight_of(group) == weight(group.size, nodes.size)
+
+  unfold weight_of(group)
+  counts_match(nodes, _ => true, nodes_in(group), _ => true, node => node)
+}
+
+pub proof fn lone_edge_is_its_group(ends: [(u32, u32)], labels: [Int], edge: Int) {
+  require labels.size == ends.size, 0 <= edge < labels.size
+  require every at, label in labels { (label == edge) == (at == edge) }
+  claim with_label(ends, labels, edge) == [ends[edge]]
+
+  prove every count in 0..=ends.size {
+    with_label(ends[..count], labels[..count], edge) == if edge < count { [ends[edge]] } else { [] }
+  }
+}
+
+pub proof fn lone_edges_weigh_nothing(ends: [(u32, u32)], labels: [Int]) {
+  require labels.size == ends.size,
+    every at, label in labels { label == at },
+    every (a, b) in ends { a != b }
+  claim total_weight(ends, labels) == 0
+
+  prove every label in 0..labels.size { weight_of(with_label(ends, labels, label)) == 0 } by {
+    lone_edge_is_its_group(ends, labels, label)
+    weight_by_nodes([ends[label]], [ends[label].0, ends[label].1])
+  }
+}
+
+pub proof fn other_groups_stay(ends: [(u32, u32)], labels: [Int], a: Int, b: Int, label: Int) {
+  require labels.size == ends.size, label != a, label != b
+  claim with_label(ends, joined(labels, a, b), label) == with_label(ends, labels, label)
+
+  prove every count in 0..=ends.size {
+    with_label(ends[..count], joined(labels, a, b)[..count], label)
+      == with_label(ends[..count], labels[..count], label)
+  }
+}
+
+pub proof fn joined_group_has_both(ends: [(u32, u32)], labels: [Int], a: Int, b: Int) {
+  require labels.size == ends.size, a != b
+
+  (first, second) = (with_label(ends, labels, a), with_label(ends, labels, b))
+  both = with_label(ends, joined(labels, a, b), min(a, b))
+  claim both.size == first.size + second.size
+  claim every node: u32 {
+    touches(both, node) == (touches(first, node) or touches(second, node))
+  }
+
+  prove every edge in both { first.has(edge) or second.has(edge) }
+  prove every edge in first { both.has(edge) }
+  prove every edge in second { both.has(edge) }
+}
+
+pub proof fn joining_replaces_two_weights(ends: [(u32, u32)], labels: [Int], a: Int, b: Int) {
+  require labels.size == ends.size, 0 <= a < labels.size, 0 <= b < labels.size, a != b
+
+  after = joined(labels, a, b)
+  claim total_weight(ends, after)
+    == total_weight(ends, labels)
+      - weight_of(with_label(ends, labels, a))
+      - weight_of(with_label(ends, labels, b))
+      + weight_of(with_label(ends, after, min(a, b)))
+
+  prove every label in 0..labels.size {
+    label == a or label == b or with_label(ends, after, label) == with_label(ends, labels, label)
+  } by {
+    if label != a and label != b { other_groups_stay(ends, labels, a, b, label) }
+  }
+
+  prove with_label(ends, after, max(a, b)).size == 0
+  all = range_list(0, labels.size)
+  sum_differs_at(
+    all,
+    max(a, b),
+    label => weight_of(with_label(ends, labels, label)),
+    label => if label == max(a, b) { 0 } else { weight_of(with_label(ends, labels, label)) },
+  )
+  sum_differs_at(
+    all,
+    min(a, b),
+    label => if label == max(a, b) { 0 } else { weight_of(with_label(ends, labels, label)) },
+    label => weight_of(with_label(ends, after, label)),
+  )
+}
