@@ -7,11 +7,12 @@
 pub module
 
 import ./src/communities
-import ./src/cut { cut_by_labels }
-import ./src/edges { is_standard_form, max_edges, standardize }
-import ./src/levels { Dendrogram, densest }
+import ./src/cut { cut_by_labels, cuts_compare_as_levels_do }
+import ./src/edges { is_standard_form, max_edges, nodes_of, standardize }
+import ./src/levels { Dendrogram, densest, have_weights }
 import ./src/memberships
 import ./src/network { Network }
+import ./src/numbering { numbering_keeps_levels }
 
 // One way to divide the edges, with its similarity, density and number of communities.
 pub type Level = levels.Level
@@ -35,6 +36,7 @@ pub type Hierarchy<Node: Ordered + Key + Copy> {
   dendrogram: Dendrogram,
 }
   claim @dendrogram.edge_count == @edges.size
+  claim have_weights(@dendrogram.levels, @dendrogram.stages, @edges)
 
 // Clusters a graph, given as the pairs of nodes that its edges join. Edges have no direction, and
 // one that's listed more than once counts once. It fails if an edge joins a node to itself.
@@ -46,14 +48,17 @@ pub fn cluster<Node: Ordered + Key + Copy>(pairs: [(Node, Node)]) -> Hierarchy<N
   claim if succeeds { is_standard_form(result.edges, pairs) }
 
   standard = standardize(pairs)
-  Hierarchy { dendrogram: Dendrogram.of(Network.of(standard)), edges: standard }
+  network = Network.of(standard)
+  dendrogram = Dendrogram.of(network)
+  proof numbering_keeps_levels(dendrogram, network.ends, standard, nodes_of(standard))
+  Hierarchy { dendrogram, edges: standard }
 }
 
 // At level 0 each edge is alone, and at the last there's a community for each connected part of the
 // graph. There's a level between them for each similarity at which some communities merge.
 pub fn Hierarchy.levels(self) -> [Level] {
   claim result.size > 0 and result[0].community_count == @edges.size
-  claim every at in 1..result.size { result[at].community_count < result[at - 1].community_count }
+  claim result.strictly_sorted((a, b) => a.community_count > b.community_count)
 
   @dendrogram.levels
 }
@@ -74,7 +79,20 @@ pub fn Hierarchy.best_cut(self) -> Cut<Node> {
   claim identical(result.level, @levels()[@best_level()])
   claim every level in @levels() { not level.is_denser_than(result.level) }
   claim result.partitions(@edges) and result.counts_add_up(@edges)
-  claim result.level.community_count == result.communities.size
+  claim result.matches_its_level(@edges.size)
+
+  // No other cut is denser, and one that has fewer communities is less dense.
+  claim every level in 0..@levels().size {
+    if @cut(level) returns other {
+      not other.is_denser_than(result)
+        and (other.communities.size >= result.communities.size or result.is_denser_than(other))
+    }
+  } by {
+    if @cut(level) returns other {
+      cuts_compare_as_levels_do(other, result, @edges.size)
+      cuts_compare_as_levels_do(result, other, @edges.size)
+    }
+  }
 
   @cut(@best_level())
 }
@@ -84,7 +102,7 @@ pub fn Hierarchy.cut(self, level: Size) -> Cut<Node> {
   require level < @levels().size
   claim identical(result.level, @levels()[level])
   claim result.partitions(@edges) and result.counts_add_up(@edges)
-  claim result.level.community_count == result.communities.size
+  claim result.matches_its_level(@edges.size)
 
   cut_by_labels(@levels()[level], @edges, @dendrogram.labels(level))
 }

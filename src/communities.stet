@@ -1,7 +1,9 @@
 // Gathers edges into communities.
-import ./density { Shape }
+import ./definition { Ratio, sum_of, weighted_density }
+import ./density { Shape, is_ratio_of_parts, parts_add_as_ratios_do, weight, weight_is_the_formula }
 import ./edges { are_nodes_of, degree, nodes_of }
 import ./labels { group_count, is_group, is_rooted, one_group_for_each_label, with_label }
+import ./weights { groups_have_the_total_weight, total_weight, weight_by_nodes, weight_of }
 
 pub data Community<Node: Ordered + Key + Copy> {
   // In ascending order, each with its smaller end first.
@@ -35,6 +37,9 @@ pub fn gather<Node: Ordered + Key + Copy>(
   claim every community in result { community.is_well_formed() }
   claim every community in result { is_group(community.edges, edges, labels) }
   claim if is_rooted(labels) { result.size == group_count(labels) }
+  claim if is_rooted(labels) {
+    result.sum(community => weight_of(community.edges)) == total_weight(edges, labels)
+  }
 
   var groups = Map<Size, List<(Node, Node)>>()
   for at, edge in edges {
@@ -51,7 +56,11 @@ pub fn gather<Node: Ordered + Key + Copy>(
     groups.get_or_insert(labels[at], []).push(edge)
   }
 
-  proof if is_rooted(labels) { one_group_for_each_label(groups.keys(), labels) }
+  proof if is_rooted(labels) {
+    one_group_for_each_label(groups.keys(), labels)
+    groups_have_the_total_weight(groups, edges, labels)
+  }
+
   var largest_first = groups.values()
   prove every label, group in groups {
     labels.has(label) and group == with_label(edges, labels, label)
@@ -75,6 +84,7 @@ fn communities_of<Node: Ordered + Key + Copy>(
       == groups.sum(group => degree(group, node))
   }
 
+  claim result.sum(community => weight_of(community.edges)) == groups.sum(group => weight_of(group))
   claim result.size == groups.size
   claim every at, community in result {
     identical(community.edges, groups[at]) and are_nodes_of(community.nodes, community.edges)
@@ -94,4 +104,32 @@ pub spec fn times_listed<Node: Ordered + Key + Copy>(
   edge: (Node, Node),
 ) -> Int {
   communities.sum(community => community.edges.count_of(edge))
+}
+
+// The communities' density by the formula, before it's divided by the number of edges.
+pub spec fn density_sum_of<Node: Ordered + Key + Copy>(communities: [Community<Node>]) -> Ratio {
+  sum_of(communities.map(each => weighted_density(each.edges.size, each.nodes.size)))
+}
+
+pub proof fn weights_add_up_to_the_formula<Node: Ordered + Key + Copy>(
+  communities: [Community<Node>],
+) {
+  require every community in communities { community.is_well_formed() }
+  claim is_ratio_of_parts(
+    density_sum_of(communities),
+    communities.sum(each => weight_of(each.edges)),
+  )
+
+  prove every each in communities {
+    is_ratio_of_parts(weighted_density(each.edges.size, each.nodes.size), weight_of(each.edges))
+  } by {
+    prove each.nodes.has(each.edges[0].0)
+    weight_by_nodes(each.edges, each.nodes)
+    weight_is_the_formula(each.edges.size, each.nodes.size)
+  }
+
+  parts_add_as_ratios_do(
+    communities.map(each => weighted_density(each.edges.size, each.nodes.size)),
+    communities.map(each => weight_of(each.edges)),
+  )
 }

@@ -1,12 +1,15 @@
 // The communities at one level of the hierarchy, and each node's part in them.
-import ./communities { Community, gather, times_listed }
+import ./communities {
+  Community, density_sum_of, gather, times_listed, weights_add_up_to_the_formula,
+}
 import ./counting { counts_match, range_has_each_once }
 import ./edges { degree, touches }
 import ./labels { group_count, is_rooted }
-import ./levels { Level }
+import ./levels { Level, levels_compare_as_sums_do, weight_gives_density }
 import ./memberships {
   Membership, are_memberships_in, are_memberships_of, counted_edges, memberships_of,
 }
+import ./weights { total_weight, weight_of }
 
 pub type Cut<Node: Ordered + Key + Copy> {
   pub readonly level: Level,
@@ -27,11 +30,20 @@ pub fn cut_by_labels<Node: Ordered + Key + Copy>(
   labels: [Size],
 ) -> Cut<Node> {
   require labels.size == edges.size
+  proved require is_rooted(labels) and level.community_count == group_count(labels)
+  proved require level.has_weight(total_weight(edges, labels), edges.size)
   claim identical(result.level, old level)
   claim result.partitions(edges) and result.counts_add_up(edges)
-  claim if is_rooted(labels) { result.communities.size == group_count(labels) }
+  claim result.matches_its_level(edges.size)
 
   gathered = gather(edges, labels)
+  proof weights_add_up_to_the_formula(gathered)
+  proof weight_gives_density(
+    level,
+    density_sum_of(gathered),
+    total_weight(edges, labels),
+    edges.size,
+  )
   Cut { level, memberships: memberships_of(gathered), communities: gathered }
 }
 
@@ -61,6 +73,17 @@ pub spec fn Cut.communities_with(self, node: Node, min_edges: Int) -> Int {
   @communities.count(each => each.edges.size >= min_edges and touches(each.edges, node))
 }
 
+// Whether the level's count and density are those of these very communities.
+pub spec fn Cut.matches_its_level(self, edge_count: Size) -> Bool {
+  @level.community_count == @communities.size
+    and @level.has_density(density_sum_of(@communities), edge_count)
+}
+
+// Compares two cuts of one graph by the formula, from nothing but their communities.
+pub spec fn Cut.is_denser_than(self, other: Cut<Node>) -> Bool {
+  density_sum_of(@communities).is_above(density_sum_of(other.communities))
+}
+
 // Whether the communities together hold exactly these edges, each as often as it's listed.
 pub spec fn Cut.partitions(self, edges: [(Node, Node)]) -> Bool {
   every edge: (Node, Node) { times_listed(@communities, edge) == edges.count_of(edge) }
@@ -69,6 +92,23 @@ pub spec fn Cut.partitions(self, edges: [(Node, Node)]) -> Bool {
 // Whether each node's membership counts add up to its degree among these edges.
 pub spec fn Cut.counts_add_up(self, edges: [(Node, Node)]) -> Bool {
   every node: Node { counted_edges(@memberships, node) == degree(edges, node) }
+}
+
+pub proof fn cuts_compare_as_levels_do<Node: Ordered + Key + Copy>(
+  a: Cut<Node>,
+  b: Cut<Node>,
+  edge_count: Size,
+) {
+  require a.matches_its_level(edge_count), b.matches_its_level(edge_count)
+  claim a.is_denser_than(b) == a.level.is_denser_than(b.level)
+
+  levels_compare_as_sums_do(
+    a.level,
+    density_sum_of(a.communities),
+    b.level,
+    density_sum_of(b.communities),
+    edge_count,
+  )
 }
 
 proof fn memberships_count_communities<Node: Ordered + Key + Copy>(

@@ -70,3 +70,26 @@ pub spec fn keeps_similar_together<Node: Ordered + Exact>(
     }
   }
 }
+
+pub spec data Ratio { top: Int, bottom: Int }
+
+// Both bottoms have to be positive.
+pub spec fn Ratio.is_above(self, other: Ratio) -> Bool { @top * other.bottom > other.top * @bottom }
+
+pub spec fn sum_of(ratios: [Ratio]) -> Ratio {
+  last = ratios.last() else return Ratio { top: 0, bottom: 1 }
+  earlier = sum_of(ratios[..ratios.size - 1])
+  Ratio {
+    top: earlier.top * last.bottom + last.top * earlier.bottom,
+    bottom: earlier.bottom * last.bottom,
+  }
+}
+
+// The density of a community of m edges and n nodes, once for each of its edges.
+pub spec fn weighted_density(m: Int, n: Int) -> Ratio {
+  if n <= 2 {
+    Ratio { top: 0, bottom: 1 }
+  } else {
+    Ratio { top: m * (m - n + 1), bottom: (n - 1) * (n - 2) / 2 }
+  }
+}

@@ -3,17 +3,17 @@ import ./counting { counts_match, range_has_each_once }
 
 // The items that have this label, in their order.
 pub spec fn with_label<T: Exact>(items: [T], labels: [Int], label: Int) -> [T] {
-  require labels.size == items.size
-  claim result.size == labels.count(each => each == label)
-  claim every item in result {
-    any at, each in items { labels[at] == label and each == item }
+  claim if labels.size == items.size {
+    result.size == labels.count(each => each == label)
+      and (every item in result {
+        any at, each in items { labels[at] == label and each == item }
+      })
+      and every at, item in items {
+        if labels[at] == label { result.has(item) }
+      }
   }
 
-  claim every at, item in items {
-    if labels[at] == label { result.has(item) }
-  }
-
-  if items.size == 0 { return [] }
+  if items.size == 0 or labels.size != items.size { return [] }
   last = items.size - 1
   earlier = with_label(items[..last], labels[..last], label)
   if labels[last] == label { earlier + [items[last]] } else { earlier }

@@ -2,7 +2,8 @@
 part proofs/levels
 
 import graph { UnionFind }
-import ./density { DensitySum, Shape, weight }
+import ./definition { Ratio }
+import ./density { DensitySum, Shape, is_ratio_of_parts, same_parts_are_equal, weight }
 import ./edges { touches }
 import ./fraction { Fraction, is_greater }
 import ./labels {
@@ -33,6 +34,13 @@ Level is Equal
 // Compares the exact densities of two levels of one graph.
 pub spec fn Level.is_denser_than(self, other: Level) -> Bool {
   is_greater(@density_sum, other.density_sum)
+}
+
+// Whether its exact sum is this one, and its density is that divided by the number of edges.
+internal spec fn Level.has_density(self, sum: Ratio, edge_count: Size) -> Bool {
+  sum.bottom > 0
+    and @density_sum.numerator.value() * sum.bottom == sum.top * @density_sum.denominator.value()
+    and @is_rounded(edge_count)
 }
 
 // Whether its exact sum is this many parts, and its density is that sum for each edge, rounded
@@ -236,4 +244,28 @@ pub spec fn have_weights<Node: Ordered + Exact>(
     stage.labels.size == edges.size
       and levels[at].has_weight(total_weight(edges, stage.labels), edges.size)
   }
+}
+
+pub proof fn weight_gives_density(level: Level, sum: Ratio, parts: Int, edge_count: Size) {
+  require level.has_weight(parts, edge_count), is_ratio_of_parts(sum, parts)
+  claim level.has_density(sum, edge_count)
+
+  same_parts_are_equal(level.density_sum, sum, parts)
+}
+
+pub proof fn levels_compare_as_sums_do(
+  a: Level,
+  a_sum: Ratio,
+  b: Level,
+  b_sum: Ratio,
+  edge_count: Size,
+) {
+  require a.has_density(a_sum, edge_count), b.has_density(b_sum, edge_count)
+  claim a.is_denser_than(b) == a_sum.is_above(b_sum)
+
+  (an, ad) = (a.density_sum.numerator.value(), a.density_sum.denominator.value())
+  (bn, bd) = (b.density_sum.numerator.value(), b.density_sum.denominator.value())
+  prove (an * bd - bn * ad) * (a_sum.bottom * b_sum.bottom)
+    == (a_sum.top * b_sum.bottom - b_sum.top * a_sum.bottom) * (ad * bd)
+  prove a_sum.bottom * b_sum.bottom > 0 and ad * bd > 0
 }

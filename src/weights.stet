@@ -107,3 +107,26 @@ pub proof fn joining_replaces_two_weights(ends: [(u32, u32)], labels: [Int], a: 
     label => weight_of(with_label(ends, after, label)),
   )
 }
+
+// Adding up the groups that there are is the same as adding up those of every possible label.
+pub proof fn groups_have_the_total_weight<Node: Ordered + Key + Copy>(
+  groups: Map<Size, List<(Node, Node)>>,
+  edges: [(Node, Node)],
+  labels: [Int],
+) {
+  require labels.size == edges.size, is_rooted(labels), every label in labels { groups.has(label) }
+  require every label, group in groups {
+    labels.has(label) and group == with_label(edges, labels, label)
+  }
+
+  claim groups.values().sum(group => weight_of(group)) == total_weight(edges, labels)
+
+  range_has_each_once(labels.size)
+  sums_match(
+    groups.entry_list(),
+    entry => weight_of(entry.value),
+    range_list(0, labels.size),
+    label => weight_of(with_label(edges, labels, label)),
+    entry => Int(entry.key),
+  )
+}
