@@ -62,11 +62,34 @@ pub spec fn keeps_similar_together<Node: Ordered + Exact>(
   edges: [(Node, Node)],
   threshold: Similarity,
 ) -> Bool {
+  opaque
+
+  claim if result { labels.size == edges.size }
+
   labels.size == edges.size and every i, first in edges {
     every j, second in edges {
       if far_ends(first, second) is some((a, b)) and are_alike(edges, a, b, threshold) {
         labels[i] == labels[j]
       }
+    }
+  }
+}
+
+pub spec data Grouping { labels: List<Int> }
+
+// Whether the edges at two positions are joined by a chain of edges, in which each meets the next
+// and is at least this similar to it. That's so just when no grouping that keeps such edges
+// together can put the two apart.
+pub spec fn are_linked<Node: Ordered + Exact>(
+  edges: [(Node, Node)],
+  i: Int,
+  j: Int,
+  threshold: Similarity,
+) -> Bool {
+  opaque
+  every grouping: Grouping {
+    if keeps_similar_together(grouping.labels, edges, threshold) {
+      grouping.labels.get(i) == grouping.labels.get(j)
     }
   }
 }

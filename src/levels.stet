@@ -10,6 +10,10 @@ import ./labels {
   each_starts_alone, group_count, is_rooted, joined, joining_leaves_one_fewer, labels_after,
   one_more_pair, with_label,
 }
+import ./linkage {
+  Stage, are_linkages, first_stage_is_linkage, labels_by, next_similarity, one_more_link,
+  stage_goes_on, stage_is_added, tie_goes_on,
+}
 import ./links { strongest_links }
 import ./network { Network }
 import ./weights {
@@ -66,13 +70,12 @@ pub type Dendrogram {
 }
   claim @levels.size > 0
   claim are_recorded(@levels, @stages, @merges, @edge_count)
-
-// What a level stands for: a label for each edge.
-pub spec data Stage { labels: List<Int> }
+  claim have_similarities(@levels, @stages)
 
 pub fn Dendrogram.of(network: Network) -> Dendrogram {
   claim result.edge_count == network.ends.size
   claim have_weights(result.levels, result.stages, network.ends)
+  claim are_linkages(result.stages, network.ends, none)
 
   edge_count = network.ends.size
   alone = Level {
@@ -83,31 +86,45 @@ pub fn Dendrogram.of(network: Network) -> Dendrogram {
   }
 
   var levels: List<Level> = [alone], merger = Merger {}
-  spec var stages: List<Stage> = [Stage { labels: labels_after([], edge_count) }]
+  spec var stages: List<Stage> = [Stage { labels: labels_after([], edge_count), threshold: none }]
   proof each_starts_alone(edge_count)
   proof lone_edges_weigh_nothing(network.ends, labels_after([], edge_count))
 
   links = strongest_links(network)
+  proof first_stage_is_linkage(stages, links, network.ends)
   for at, link in links {
     invariant merger.is_in_step(edge_count) and merger.has_weights(network.ends)
     invariant have_weights(levels, stages, network.ends)
     invariant levels.size > 0 and are_recorded(levels, stages, merger.merges, edge_count)
+    invariant merger.labels(edge_count) == labels_by(links[..at], edge_count)
+    invariant are_linkages(stages, network.ends, next_similarity(links, at))
+      and have_similarities(levels, stages)
 
     spec merges_before = merger.merges
     merger.merge(network, link.first, link.second)
     proof later_merges_keep_records(levels, stages, merges_before, merger.merges, edge_count)
+    proof one_more_link(links, at, edge_count)
 
     // A level ends only after the last of the links that tie, and only if they changed something.
-    if links.get(at + 1) is some(next) and not link.similarity.exceeds(next.similarity) { continue }
+    if links.get(at + 1) is some(next) and not link.similarity.exceeds(next.similarity) {
+      proof tie_goes_on(stages, links, network.ends, at)
+      continue
+    }
+
     community_count = edge_count - merger.merges.size
-    if community_count == levels[levels.size - 1].community_count { continue }
+    if community_count == levels[levels.size - 1].community_count {
+      proof nothing_was_merged(levels, stages, merger.merges, edge_count)
+      proof stage_goes_on(stages, links, network.ends, at)
+      continue
+    }
 
     density_sum = merger.density_sum.total()
     density = density_sum.divide_to_float(edge_count)
     level = Level { similarity: link.similarity.to_float(), community_count, density, density_sum }
-    spec stage = Stage { labels: merger.labels(edge_count) }
+    spec stage = Stage { labels: merger.labels(edge_count), threshold: link.similarity }
     proof new_level_is_recorded(levels, stages, level, stage, merger.merges, edge_count)
     prove level.has_weight(total_weight(network.ends, stage.labels), edge_count)
+    proof stage_is_added(stages, stage, links, network.ends, at)
     levels.push(level)
     spec stages = stages + [stage]
   }
@@ -232,6 +249,18 @@ fn Merger.remove_group(edit self, network: Network, root: Size) -> Group {
   group = @groups.swap_remove(root) else Group { edge_count: 1, nodes: Set.of([a, b]) }
   @density_sum.remove(group.shape())
   group
+}
+
+// Whether each level reports its stage's threshold, as a float.
+pub spec fn have_similarities(levels: [Level], stages: [Stage]) -> Bool {
+  stages.size == levels.size and every at, stage in stages {
+    if stage.threshold is some(exact) {
+      levels[at].similarity is some(rounded)
+        and identical(rounded, F64(exact.shared) / F64(exact.total))
+    } else {
+      levels[at].similarity is none
+    }
+  }
 }
 
 // Whether each level has the density of its stage's groups of these edges.

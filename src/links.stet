@@ -155,7 +155,7 @@ pub spec fn are_between(links: [Link], edge_count: Int) -> Bool {
 
 // Two sets of links connect the same things at a threshold if just the same labelings follow both.
 // So the proofs try every labeling with every threshold, and never have to speak of a path.
-pub spec data Trial { labels: List<Size>, threshold: Similarity }
+pub spec data Trial { labels: List<Int>, threshold: Similarity }
 
 pub spec fn Trial.label(self, item: Int) -> Int { @labels.get(item) else 0 }
 

@@ -64,6 +64,19 @@ proof fn later_merges_keep_records(
   prove every count in 0..=before.size { merges[..count] == before[..count] }
 }
 
+proof fn nothing_was_merged(
+  levels: [Level],
+  stages: [Stage],
+  merges: [(u32, u32)],
+  edge_count: Size,
+) {
+  require levels.size > 0, are_recorded(levels, stages, merges, edge_count)
+  require levels[levels.size - 1].community_count == edge_count - merges.size
+  claim stages[stages.size - 1].labels == labels_after(merges, edge_count)
+
+  prove is_recorded(levels[levels.size - 1], stages[levels.size - 1], merges, edge_count)
+}
+
 proof fn new_level_is_recorded(
   levels: [Level],
   stages: [Stage],

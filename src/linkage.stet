@@ -1,0 +1,332 @@
+// Why merging the links in order gives single linkage at every threshold. It's only for proofs.
+import ./definition { Grouping, are_linked, keeps_similar_together }
+import ./labels { joined, labels_after, one_more_pair }
+import ./links { Link, Trial, are_between, are_strongest_links }
+import ./similarity { Similarity, is_above, order_is_transitive }
+
+// What a level stands for: a label for each edge, and its exact similarity, which is none at
+// level 0.
+pub spec data Stage { labels: List<Int>, threshold: Similarity? }
+
+spec fn Stage.meets(self, threshold: Similarity) -> Bool {
+  @threshold is not some(own) or not is_above(threshold, own)
+}
+
+// Whether a level is the last whose similarity is at least the threshold. Level 0 counts as above
+// all.
+pub spec fn is_level_for(stages: [Stage], level: Int, threshold: Similarity) -> Bool {
+  0 <= level < stages.size
+    and stages[level].meets(threshold)
+    and (level == stages.size - 1 or not stages[level + 1].meets(threshold))
+}
+
+// Whether only level 0 has no similarity, and the others' fall from each level to the next.
+pub spec fn are_falling(stages: [Stage]) -> Bool {
+  stages.size > 0 and every at, stage in stages {
+    (stage.threshold is none) == (at == 0)
+      and (at == 0 or stage.threshold is not some(own) or stages[at - 1].is_above(own))
+  }
+}
+
+spec fn Stage.is_above(self, similarity: Similarity) -> Bool {
+  @threshold is not some(own) or is_above(own, similarity)
+}
+
+// Whether two edges have the same label just when they're linked at this threshold.
+pub spec fn is_linkage<Node: Ordered + Exact>(
+  labels: [Int],
+  edges: [(Node, Node)],
+  threshold: Similarity,
+) -> Bool {
+  opaque
+  labels.size == edges.size and every i in 0..edges.size {
+    every j in 0..edges.size {
+      (labels[i] == labels[j]) == are_linked(edges, i, j, threshold)
+    }
+  }
+}
+
+// Whether the stages are right for every threshold above that of the `next` link to be merged.
+pub spec fn are_linkages<Node: Ordered + Exact>(
+  stages: [Stage],
+  edges: [(Node, Node)],
+  next: Similarity?,
+) -> Bool {
+  are_falling(stages)
+    and (next is not some(similarity) or every stage in stages { stage.is_above(similarity) })
+    and every level, stage in stages {
+      every threshold: Similarity {
+        if is_level_for(stages, level, threshold) and is_settled(threshold, next) {
+          is_linkage(stage.labels, edges, threshold)
+        }
+      }
+    }
+}
+
+pub spec fn is_settled(threshold: Similarity, next: Similarity?) -> Bool {
+  next is not some(similarity) or is_above(threshold, similarity)
+}
+
+pub spec fn next_similarity(links: [Link], at: Int) -> Similarity? {
+  if links.get(at) is some(link) { link.similarity } else { none }
+}
+
+pub spec fn labels_by(links: [Link], edge_count: Size) -> [Int] {
+  labels_after(links.map(link => (link.first, link.second)), edge_count)
+}
+
+pub proof fn one_more_link(links: [Link], at: Int, edge_count: Size) {
+  require 0 <= at < links.size, are_between(links, edge_count)
+
+  (before, link) = (labels_by(links[..at], edge_count), links[at])
+  claim labels_by(links[..at + 1], edge_count)
+    == joined(before, before[link.first], before[link.second])
+
+  pairs = links[..at].map(each => (each.first, each.second))
+  one_more_pair(pairs, link.first, link.second, edge_count)
+  prove links[..at + 1].map(each => (each.first, each.second))
+    == pairs + [(link.first, link.second)]
+}
+
+proof fn merged_links_are_followed(links: [Link], stop: Int, edge_count: Size) {
+  require 0 <= stop <= links.size, are_between(links, edge_count)
+  decreases stop
+
+  labels = labels_by(links[..stop], edge_count)
+  claim every at in 0..stop { labels[links[at].first] == labels[links[at].second] }
+
+  if stop > 0 {
+    merged_links_are_followed(links, stop - 1, edge_count)
+    one_more_link(links, stop - 1, edge_count)
+  }
+}
+
+// Any labeling that follows the merged links has at least their groups together.
+proof fn nothing_else_is_merged(links: [Link], stop: Int, edge_count: Size, other: [Int]) {
+  require 0 <= stop <= links.size, are_between(links, edge_count), other.size == edge_count
+  require every at in 0..stop { other[links[at].first] == other[links[at].second] }
+  decreases stop
+  claim every edge, label in labels_by(links[..stop], edge_count) { other[edge] == other[label] }
+
+  if stop > 0 {
+    nothing_else_is_merged(links, stop - 1, edge_count, other)
+    one_more_link(links, stop - 1, edge_count)
+  }
+}
+
+// Whether just the first `stop` links meet the threshold.
+spec fn stops_at(links: [Link], stop: Int, threshold: Similarity) -> Bool {
+  0 <= stop <= links.size
+    and every at, link in links { is_above(threshold, link.similarity) == (at >= stop) }
+}
+
+proof fn links_stop_there(links: [Link], ends: [(u32, u32)], stop: Int, threshold: Similarity) {
+  require are_strongest_links(links, ends), 0 <= stop <= links.size
+  require stop == 0 or not is_above(threshold, links[stop - 1].similarity),
+    is_settled(threshold, next_similarity(links, stop))
+  claim stops_at(links, stop, threshold)
+
+  prove every at, link in links { is_above(threshold, link.similarity) == (at >= stop) } by {
+    if at < stop {
+      order_is_transitive(threshold, links[stop - 1].similarity, link.similarity)
+    } else {
+      order_is_transitive(threshold, link.similarity, links[stop].similarity)
+    }
+  }
+}
+
+proof fn merged_links_are_the_linkage(
+  links: [Link],
+  ends: [(u32, u32)],
+  stop: Int,
+  threshold: Similarity,
+) {
+  require ends.size <= Size.max_items(), are_strongest_links(links, ends), 0 <= stop <= links.size
+  require stop == 0 or not is_above(threshold, links[stop - 1].similarity),
+    is_settled(threshold, next_similarity(links, stop))
+
+  labels = labels_by(links[..stop], ends.size)
+  claim is_linkage(labels, ends, threshold)
+
+  links_stop_there(links, ends, stop, threshold)
+  merged_links_are_followed(links, stop, ends.size)
+  prove Trial { labels, threshold }.follows_links(links)
+  prove keeps_similar_together(Grouping { labels }.labels, ends, threshold)
+  prove every i in 0..ends.size {
+    every j in 0..ends.size {
+      (labels[i] == labels[j]) == are_linked(ends, i, j, threshold)
+    }
+  } by {
+    if labels[i] == labels[j] {
+      every_grouping_joins_them(links, ends, stop, i, j, threshold)
+    } else {
+      one_grouping_parts_them(Grouping { labels }, ends, i, j, threshold)
+    }
+  }
+}
+
+proof fn every_grouping_joins_them(
+  links: [Link],
+  ends: [(u32, u32)],
+  stop: Int,
+  i: Int,
+  j: Int,
+  threshold: Similarity,
+) {
+  require ends.size <= Size.max_items(),
+    are_strongest_links(links, ends),
+    stops_at(links, stop, threshold)
+
+  labels = labels_by(links[..stop], ends.size)
+
+  require 0 <= i < ends.size, 0 <= j < ends.size, labels[i] == labels[j]
+
+  claim are_linked(ends, i, j, threshold)
+
+  prove every other: Grouping {
+    if keeps_similar_together(other.labels, ends, threshold) {
+      other.labels.get(i) == other.labels.get(j)
+    }
+  } by {
+    grouping_has_the_merges(links, ends, stop, other.labels, threshold)
+  }
+
+  unfold are_linked(ends, i, j, threshold)
+}
+
+proof fn grouping_has_the_merges(
+  links: [Link],
+  ends: [(u32, u32)],
+  stop: Int,
+  other: [Int],
+  threshold: Similarity,
+) {
+  require ends.size <= Size.max_items(),
+    are_strongest_links(links, ends),
+    stops_at(links, stop, threshold)
+  claim if keeps_similar_together(other, ends, threshold) {
+    every edge, label in labels_by(links[..stop], ends.size) { other[edge] == other[label] }
+  }
+
+  if keeps_similar_together(other, ends, threshold) {
+    prove Trial { labels: other, threshold }.follows_links(links)
+    nothing_else_is_merged(links, stop, ends.size, other)
+  }
+}
+
+proof fn one_grouping_parts_them(
+  grouping: Grouping,
+  ends: [(u32, u32)],
+  i: Int,
+  j: Int,
+  threshold: Similarity,
+) {
+  require keeps_similar_together(grouping.labels, ends, threshold),
+    grouping.labels.get(i) != grouping.labels.get(j)
+  claim not are_linked(ends, i, j, threshold)
+
+  unfold are_linked(ends, i, j, threshold)
+}
+
+pub proof fn first_stage_is_linkage(stages: [Stage], links: [Link], ends: [(u32, u32)]) {
+  require ends.size <= Size.max_items(), are_strongest_links(links, ends)
+  require stages == [Stage { labels: labels_after([], ends.size), threshold: none }]
+  claim are_linkages(stages, ends, next_similarity(links, 0))
+
+  prove every threshold: Similarity {
+    if is_settled(threshold, next_similarity(links, 0)) {
+      is_linkage(stages[0].labels, ends, threshold)
+    }
+  } by {
+    merged_links_are_the_linkage(links, ends, 0, threshold)
+  }
+}
+
+pub proof fn tie_goes_on(stages: [Stage], links: [Link], ends: [(u32, u32)], at: Int) {
+  require are_strongest_links(links, ends), 0 <= at < links.size - 1
+
+  (own, next) = (links[at].similarity, links[at + 1].similarity)
+
+  require are_linkages(stages, ends, own), not is_above(own, next)
+
+  claim are_linkages(stages, ends, next)
+
+  prove not is_above(next, own)
+  prove every other: Similarity { is_above(other, own) == is_above(other, next) } by {
+    order_is_transitive(other, own, next)
+    order_is_transitive(other, next, own)
+  }
+}
+
+// Whether the link at `at` is the last of those that tie.
+pub spec fn ends_a_tie(links: [Link], at: Int) -> Bool {
+  0 <= at < links.size and is_settled(links[at].similarity, next_similarity(links, at + 1))
+}
+
+// The thresholds from a tie's similarity down to the next link's all get the labels after that tie.
+proof fn tie_settles_thresholds(links: [Link], ends: [(u32, u32)], at: Int) {
+  require ends.size <= Size.max_items(), are_strongest_links(links, ends), ends_a_tie(links, at)
+
+  (own, next) = (links[at].similarity, next_similarity(links, at + 1))
+  claim every threshold: Similarity {
+    if is_settled(threshold, next) and not is_above(threshold, own) {
+      is_linkage(labels_by(links[..at + 1], ends.size), ends, threshold)
+    }
+  } by {
+    merged_links_are_the_linkage(links, ends, at + 1, threshold)
+  }
+
+  claim every other: Similarity {
+    if not is_above(own, other) { is_settled(other, next) }
+  } by {
+    if next is some(similarity) { order_is_transitive(own, other, similarity) }
+  }
+}
+
+proof fn earlier_stages_meet_it(stages: [Stage], own: Similarity) {
+  require every stage in stages { stage.is_above(own) }
+  claim every threshold: Similarity {
+    if not is_above(threshold, own) {
+      every stage in stages { stage.meets(threshold) }
+    }
+  } by {
+    prove every stage in stages { stage.meets(threshold) } by {
+      if stage.threshold is some(earlier) { order_is_transitive(threshold, own, earlier) }
+    }
+  }
+}
+
+pub proof fn stage_goes_on(stages: [Stage], links: [Link], ends: [(u32, u32)], at: Int) {
+  require ends.size <= Size.max_items(), are_strongest_links(links, ends), ends_a_tie(links, at)
+  require are_linkages(stages, ends, links[at].similarity)
+  require stages[stages.size - 1].labels == labels_by(links[..at + 1], ends.size)
+  claim are_linkages(stages, ends, next_similarity(links, at + 1))
+
+  tie_settles_thresholds(links, ends, at)
+  earlier_stages_meet_it(stages, links[at].similarity)
+}
+
+pub proof fn stage_is_added(
+  stages: [Stage],
+  stage: Stage,
+  links: [Link],
+  ends: [(u32, u32)],
+  at: Int,
+) {
+  require ends.size <= Size.max_items(), are_strongest_links(links, ends), ends_a_tie(links, at)
+  require are_linkages(stages, ends, links[at].similarity)
+  require stage.labels == labels_by(links[..at + 1], ends.size),
+    stage.threshold == links[at].similarity
+  claim are_linkages(stages + [stage], ends, next_similarity(links, at + 1))
+
+  tie_settles_thresholds(links, ends, at)
+  earlier_stages_meet_it(stages, links[at].similarity)
+  prove are_falling(stages + [stage])
+  prove every level in 0..stages.size {
+    every threshold: Similarity {
+      if is_level_for(stages + [stage], level, threshold) {
+        is_level_for(stages, level, threshold) and is_above(threshold, links[at].similarity)
+      }
+    }
+  }
+}
