@@ -7,12 +7,14 @@
 pub module
 
 import ./src/communities
-import ./src/cut { cut_by_labels, cuts_compare_as_levels_do }
-import ./src/edges { is_standard_form, max_edges, nodes_of, standardize }
-import ./src/levels { Dendrogram, densest, have_weights }
+import ./src/cut { cut_by_labels, cuts_compare_as_levels_do, is_linked_at }
+import ./src/edges { is_standard, is_standard_form, max_edges, nodes_of, standardize }
+import ./src/levels { Dendrogram, densest, have_similarities, have_weights }
+import ./src/linkage { are_falling, are_linkages, is_level_for }
 import ./src/memberships
 import ./src/network { Network }
-import ./src/numbering { numbering_keeps_levels }
+import ./src/numbering { numbering_keeps_linkages, numbering_keeps_weights }
+import ./src/similarity { Similarity }
 
 // One way to divide the edges, with its similarity, density and number of communities.
 pub type Level = levels.Level
@@ -35,7 +37,8 @@ pub type Hierarchy<Node: Ordered + Key + Copy> {
   pub readonly edges: List<(Node, Node)>,
   dendrogram: Dendrogram,
 }
-  claim @dendrogram.edge_count == @edges.size
+  claim is_standard(@edges) and @dendrogram.edge_count == @edges.size
+  claim are_linkages(@dendrogram.stages, @edges, none)
   claim have_weights(@dendrogram.levels, @dendrogram.stages, @edges)
 
 // Clusters a graph, given as the pairs of nodes that its edges join. Edges have no direction, and
@@ -50,7 +53,8 @@ pub fn cluster<Node: Ordered + Key + Copy>(pairs: [(Node, Node)]) -> Hierarchy<N
   standard = standardize(pairs)
   network = Network.of(standard)
   dendrogram = Dendrogram.of(network)
-  proof numbering_keeps_levels(dendrogram, network.ends, standard, nodes_of(standard))
+  proof numbering_keeps_linkages(dendrogram.stages, network.ends, standard, nodes_of(standard))
+  proof numbering_keeps_weights(dendrogram, network.ends, standard, nodes_of(standard))
   Hierarchy { dendrogram, edges: standard }
 }
 
@@ -59,6 +63,7 @@ pub fn cluster<Node: Ordered + Key + Copy>(pairs: [(Node, Node)]) -> Hierarchy<N
 pub fn Hierarchy.levels(self) -> [Level] {
   claim result.size > 0 and result[0].community_count == @edges.size
   claim result.strictly_sorted((a, b) => a.community_count > b.community_count)
+  claim have_similarities(result, @dendrogram.stages) and are_falling(@dendrogram.stages)
 
   @dendrogram.levels
 }
@@ -77,6 +82,7 @@ pub fn Hierarchy.best_level(self) -> Size {
 // Returns the communities at the densest level.
 pub fn Hierarchy.best_cut(self) -> Cut<Node> {
   claim identical(result.level, @levels()[@best_level()])
+  claim identical(result, @cut(@best_level()))
   claim every level in @levels() { not level.is_denser_than(result.level) }
   claim result.partitions(@edges) and result.counts_add_up(@edges)
   claim result.matches_its_level(@edges.size)
@@ -103,6 +109,15 @@ pub fn Hierarchy.cut(self, level: Size) -> Cut<Node> {
   claim identical(result.level, @levels()[level])
   claim result.partitions(@edges) and result.counts_add_up(@edges)
   claim result.matches_its_level(@edges.size)
+
+  // These are the communities for the level's own similarity, and for any that's between it and the
+  // next level's. So the most similar edges merge first, ties merge together, and no level is
+  // missed.
+  claim every threshold: Similarity {
+    if is_level_for(@dendrogram.stages, level, threshold) {
+      is_linked_at(result, threshold, @edges)
+    }
+  }
 
   cut_by_labels(@levels()[level], @edges, @dendrogram.labels(level))
 }

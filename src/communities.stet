@@ -1,7 +1,7 @@
 // Gathers edges into communities.
 import ./definition { Ratio, sum_of, weighted_density }
 import ./density { Shape, is_ratio_of_parts, parts_add_as_ratios_do, weight, weight_is_the_formula }
-import ./edges { are_nodes_of, degree, nodes_of }
+import ./edges { are_nodes_of, degree, is_standard, nodes_of }
 import ./labels { group_count, is_group, is_rooted, one_group_for_each_label, with_label }
 import ./weights { groups_have_the_total_weight, total_weight, weight_by_nodes, weight_of }
 
@@ -98,6 +98,15 @@ pub spec fn Community.is_well_formed(self) -> Bool {
   @edges.size > 0 and are_nodes_of(@nodes, @edges)
 }
 
+// Whether two edges are in the same community.
+pub spec fn are_together<Node: Ordered + Key + Copy>(
+  communities: [Community<Node>],
+  first: (Node, Node),
+  second: (Node, Node),
+) -> Bool {
+  any community in communities { community.edges.has(first) and community.edges.has(second) }
+}
+
 // How many times an edge appears in all of the communities together.
 pub spec fn times_listed<Node: Ordered + Key + Copy>(
   communities: [Community<Node>],
@@ -132,4 +141,47 @@ pub proof fn weights_add_up_to_the_formula<Node: Ordered + Key + Copy>(
     communities.map(each => weighted_density(each.edges.size, each.nodes.size)),
     communities.map(each => weight_of(each.edges)),
   )
+}
+
+pub proof fn communities_follow_labels<Node: Ordered + Key + Copy>(
+  communities: [Community<Node>],
+  edges: [(Node, Node)],
+  labels: [Int],
+) {
+  require labels.size == edges.size, is_standard(edges)
+  require every community in communities { is_group(community.edges, edges, labels) }
+  require every edge: (Node, Node) { times_listed(communities, edge) == edges.count_of(edge) }
+  claim every i, first in edges {
+    every j, second in edges {
+      are_together(communities, first, second) == (labels[i] == labels[j])
+    }
+  } by {
+    count_of_positive(edges, first)
+    prove times_listed(communities, first) > 0
+    prove any community in communities { community.edges.has(first) }
+    prove every community in communities {
+      if community.edges.has(first) { community.edges.has(second) == (labels[i] == labels[j]) }
+    } by {
+      group_has_one_label(community.edges, edges, labels, i, j)
+    }
+  }
+}
+
+proof fn group_has_one_label<Node: Ordered + Exact>(
+  group: [(Node, Node)],
+  edges: [(Node, Node)],
+  labels: [Int],
+  i: Int,
+  j: Int,
+) {
+  require labels.size == edges.size,
+    is_standard(edges),
+    is_group(group, edges, labels),
+    0 <= i < edges.size,
+    0 <= j < edges.size
+  claim if group.has(edges[i]) { group.has(edges[j]) == (labels[i] == labels[j]) }
+
+  prove every at, edge in edges {
+    (edge == edges[i]) == (at == i) and (edge == edges[j]) == (at == j)
+  }
 }

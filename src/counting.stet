@@ -42,6 +42,18 @@ pub proof fn counts_match<A: Exact, B: Exact>(
   sums_match(xs, x => Int(f(x)), ys, y => Int(g(y)), partner)
 }
 
+pub proof fn counts_in_step<A: Exact, B: Exact>(
+  xs: [A],
+  f: fn(A) -> Bool,
+  ys: [B],
+  g: fn(B) -> Bool,
+) {
+  require xs.size == ys.size, every at, x in xs { f(x) == g(ys[at]) }
+  claim xs.count(f) == ys.count(g)
+
+  prove every size in 0..=xs.size { xs[..size].count(f) == ys[..size].count(g) }
+}
+
 pub proof fn range_has_each_once(size: Int) {
   claim every number in 0..size { range_list(0, size).has(number) }
   claim range_list(0, size).all_distinct(number => number)

@@ -1,14 +1,18 @@
 // The communities at one level of the hierarchy, and each node's part in them.
 import ./communities {
-  Community, density_sum_of, gather, times_listed, weights_add_up_to_the_formula,
+  Community, are_together, communities_follow_labels, density_sum_of, gather, times_listed,
+  weights_add_up_to_the_formula,
 }
 import ./counting { counts_match, range_has_each_once }
-import ./edges { degree, touches }
+import ./definition { are_linked }
+import ./edges { degree, is_standard, touches }
 import ./labels { group_count, is_rooted }
 import ./levels { Level, levels_compare_as_sums_do, weight_gives_density }
+import ./linkage { is_linkage }
 import ./memberships {
   Membership, are_memberships_in, are_memberships_of, counted_edges, memberships_of,
 }
+import ./similarity { Similarity }
 import ./weights { total_weight, weight_of }
 
 pub type Cut<Node: Ordered + Key + Copy> {
@@ -30,13 +34,21 @@ pub fn cut_by_labels<Node: Ordered + Key + Copy>(
   labels: [Size],
 ) -> Cut<Node> {
   require labels.size == edges.size
-  proved require is_rooted(labels) and level.community_count == group_count(labels)
+  proved require is_standard(edges)
+    and is_rooted(labels)
+    and level.community_count == group_count(labels)
   proved require level.has_weight(total_weight(edges, labels), edges.size)
   claim identical(result.level, old level)
   claim result.partitions(edges) and result.counts_add_up(edges)
   claim result.matches_its_level(edges.size)
+  claim every threshold: Similarity {
+    if is_linkage(labels, edges, threshold) { is_linked_at(result, threshold, edges) }
+  } by {
+    unfold is_linkage(labels, edges, threshold)
+  }
 
   gathered = gather(edges, labels)
+  proof communities_follow_labels(gathered, edges, labels)
   proof weights_add_up_to_the_formula(gathered)
   proof weight_gives_density(
     level,
@@ -71,6 +83,19 @@ pub fn Cut.bridges(self, min_edges: Int = 1) -> List<Node> {
 // How many communities of at least `min_edges` edges have an edge that ends at the node.
 pub spec fn Cut.communities_with(self, node: Node, min_edges: Int) -> Int {
   @communities.count(each => each.edges.size >= min_edges and touches(each.edges, node))
+}
+
+// Whether two edges are in the same community just when they're linked at this threshold.
+pub spec fn is_linked_at<Node: Ordered + Key + Copy>(
+  found: Cut<Node>,
+  threshold: Similarity,
+  edges: [(Node, Node)],
+) -> Bool {
+  every i, first in edges {
+    every j, second in edges {
+      are_together(found.communities, first, second) == are_linked(edges, i, j, threshold)
+    }
+  }
 }
 
 // Whether the level's count and density are those of these very communities.

@@ -1,11 +1,17 @@
 // Lemmas that carry what's proved of the numbered network over to the caller's own nodes.
-import ./definition { nodes_in }
+import ./counting { counts_in_step }
+import ./definition {
+  Grouping, are_alike, are_linked, far_ends, is_near, keeps_similar_together, near_both,
+  near_either, nodes_in,
+}
 import ./labels { with_label }
 import ./levels { Dendrogram, have_weights }
+import ./linkage { Stage, are_linkages, is_linkage }
 import ./network { is_numbering }
+import ./similarity { Similarity }
 import ./weights { total_weight, weight_of }
 
-pub proof fn numbering_keeps_levels<Node: Ordered + Exact>(
+pub proof fn numbering_keeps_weights<Node: Ordered + Exact>(
   dendrogram: Dendrogram,
   ends: [(u32, u32)],
   edges: [(Node, Node)],
@@ -18,6 +24,163 @@ pub proof fn numbering_keeps_levels<Node: Ordered + Exact>(
     total_weight(edges, stage.labels) == total_weight(ends, stage.labels)
   } by {
     numbering_keeps_weight(ends, edges, nodes, stage.labels)
+  }
+}
+
+pub proof fn numbering_keeps_linkages<Node: Ordered + Exact>(
+  stages: [Stage],
+  ends: [(u32, u32)],
+  edges: [(Node, Node)],
+  nodes: [Node],
+) {
+  require is_numbering(ends, edges, nodes), are_linkages(stages, ends, none)
+  claim are_linkages(stages, edges, none)
+
+  prove every stage in stages {
+    every threshold: Similarity {
+      if is_linkage(stage.labels, ends, threshold) { is_linkage(stage.labels, edges, threshold) }
+    }
+  } by {
+    numbering_keeps_linkage(stage.labels, ends, edges, nodes, threshold)
+  }
+}
+
+proof fn numbering_keeps_linkage<Node: Ordered + Exact>(
+  labels: [Int],
+  ends: [(u32, u32)],
+  edges: [(Node, Node)],
+  nodes: [Node],
+  threshold: Similarity,
+) {
+  require is_numbering(ends, edges, nodes), is_linkage(labels, ends, threshold)
+  claim is_linkage(labels, edges, threshold)
+
+  prove every grouping: Grouping {
+    keeps_similar_together(grouping.labels, edges, threshold)
+      == keeps_similar_together(grouping.labels, ends, threshold)
+  } by {
+    same_pairs_are_similar(grouping.labels, ends, edges, nodes, threshold)
+  }
+
+  prove every i in 0..ends.size {
+    every j in 0..ends.size {
+      are_linked(edges, i, j, threshold) == are_linked(ends, i, j, threshold)
+    }
+  } by {
+    unfold are_linked(edges, i, j, threshold)
+    unfold are_linked(ends, i, j, threshold)
+  }
+
+  unfold is_linkage(labels, ends, threshold)
+  unfold is_linkage(labels, edges, threshold)
+}
+
+spec fn are_similar<Node: Ordered + Exact>(
+  edges: [(Node, Node)],
+  first: (Node, Node),
+  second: (Node, Node),
+  threshold: Similarity,
+) -> Bool {
+  far_ends(first, second) is some((a, b)) and are_alike(edges, a, b, threshold)
+}
+
+proof fn same_pairs_are_similar<Node: Ordered + Exact>(
+  labels: [Int],
+  ends: [(u32, u32)],
+  edges: [(Node, Node)],
+  nodes: [Node],
+  threshold: Similarity,
+) {
+  require is_numbering(ends, edges, nodes)
+  claim keeps_similar_together(labels, edges, threshold)
+    == keeps_similar_together(labels, ends, threshold)
+
+  prove every i in 0..ends.size {
+    every j in 0..ends.size {
+      are_similar(edges, edges[i], edges[j], threshold)
+        == are_similar(ends, ends[i], ends[j], threshold)
+    }
+  } by {
+    one_pair_is_as_similar(ends, edges, nodes, i, j, threshold)
+  }
+
+  unfold keeps_similar_together(labels, edges, threshold)
+  unfold keeps_similar_together(labels, ends, threshold)
+}
+
+proof fn one_pair_is_as_similar<Node: Ordered + Exact>(
+  ends: [(u32, u32)],
+  edges: [(Node, Node)],
+  nodes: [Node],
+  i: Int,
+  j: Int,
+  threshold: Similarity,
+) {
+  require is_numbering(ends, edges, nodes), 0 <= i < ends.size, 0 <= j < ends.size
+  claim are_similar(edges, edges[i], edges[j], threshold)
+    == are_similar(ends, ends[i], ends[j], threshold)
+
+  prove (edges[i].0 == edges[j].0) == (ends[i].0 == ends[j].0)
+    and (edges[i].0 == edges[j].1) == (ends[i].0 == ends[j].1)
+  prove (edges[i].1 == edges[j].0) == (ends[i].1 == ends[j].0)
+    and (edges[i].1 == edges[j].1) == (ends[i].1 == ends[j].1)
+
+  if far_ends(ends[i], ends[j]) is some((a, b)) {
+    overlaps_are_the_same(ends, edges, nodes, a, b, nodes[a], nodes[b])
+  }
+}
+
+proof fn overlaps_are_the_same<Node: Ordered + Exact>(
+  ends: [(u32, u32)],
+  edges: [(Node, Node)],
+  nodes: [Node],
+  a: u32,
+  b: u32,
+  x: Node,
+  y: Node,
+) {
+  require is_numbering(ends, edges, nodes), a < nodes.size, b < nodes.size
+  require x == nodes[a], y == nodes[b]
+  claim near_both(edges, x, y) == near_both(ends, a, b)
+    and near_either(edges, x, y) == near_either(ends, a, b)
+
+  nodes_are_numbered(ends, edges, nodes)
+  (numbers, names) = (nodes_in(ends), nodes_in(edges))
+  prove every at, number in numbers {
+    is_near(edges, x, names[at]) == is_near(ends, a, number)
+      and is_near(edges, y, names[at]) == is_near(ends, b, number)
+  } by {
+    same_nodes_are_near(ends, edges, nodes, a, number)
+    same_nodes_are_near(ends, edges, nodes, b, number)
+  }
+
+  counts_in_step(
+    names,
+    name => is_near(edges, x, name) and is_near(edges, y, name),
+    numbers,
+    number => is_near(ends, a, number) and is_near(ends, b, number),
+  )
+  counts_in_step(
+    names,
+    name => is_near(edges, x, name) or is_near(edges, y, name),
+    numbers,
+    number => is_near(ends, a, number) or is_near(ends, b, number),
+  )
+}
+
+proof fn same_nodes_are_near<Node: Ordered + Exact>(
+  ends: [(u32, u32)],
+  edges: [(Node, Node)],
+  nodes: [Node],
+  a: u32,
+  b: u32,
+) {
+  require is_numbering(ends, edges, nodes), a < nodes.size, b < nodes.size
+  claim is_near(edges, nodes[a], nodes[b]) == is_near(ends, a, b)
+
+  prove every at in 0..ends.size {
+    (edges[at] == (nodes[a], nodes[b])) == (ends[at] == (a, b))
+      and (edges[at] == (nodes[b], nodes[a])) == (ends[at] == (b, a))
   }
 }
 
