@@ -16,6 +16,7 @@ pub data Community<Node: Ordered + Key + Copy> {
 
 fn Community.of(take edges: List<(Node, Node)>) -> Community<Node> {
   claim identical(result.edges, old edges) and are_nodes_of(result.nodes, result.edges)
+  claim if result.edges.size > 0 { result.has_own_density() }
 
   nodes = nodes_of(edges)
   density = Shape { edge_count: edges.size, node_count: nodes.size }.density()
@@ -87,15 +88,23 @@ fn communities_of<Node: Ordered + Key + Copy>(
   claim result.sum(community => weight_of(community.edges)) == groups.sum(group => weight_of(group))
   claim result.size == groups.size
   claim every at, community in result {
-    identical(community.edges, groups[at]) and are_nodes_of(community.nodes, community.edges)
+    identical(community.edges, groups[at])
+      and if groups[at].size > 0 { community.is_well_formed() } else { true }
   }
 
   groups.map(group => Community<Node>.of(group))
 }
 
-// Whether it has some edges, and lists just the nodes that they touch.
+// Whether it has some edges, lists just the nodes that they touch, and reports their density.
 pub spec fn Community.is_well_formed(self) -> Bool {
-  @edges.size > 0 and are_nodes_of(@nodes, @edges)
+  @edges.size > 0 and are_nodes_of(@nodes, @edges) and @has_own_density()
+}
+
+spec fn Community.has_own_density(self) -> Bool {
+  (m, n) = (@edges.size, @nodes.size)
+  if m == n - 1 { return @density == 0.0 }
+  room = (n - 1) * (n - 2) / 2
+  0 <= room <= Int.max_value() and identical(@density, F64(m - n + 1) / F64(room))
 }
 
 // Whether two edges are in the same community.
