@@ -10,10 +10,10 @@ import ./src/communities
 import ./src/cut { cut_by_labels, cuts_compare_as_levels_do, is_linked_at }
 import ./src/edges { is_standard, is_standard_form, max_edges, nodes_of, standardize }
 import ./src/levels { Dendrogram, densest, have_similarities, have_weights }
-import ./src/linkage { are_falling, are_linkages, is_level_for }
 import ./src/memberships
 import ./src/network { Network }
-import ./src/numbering { numbering_keeps_linkages, numbering_keeps_weights }
+import ./src/proofs/linkage { are_falling, are_linkages, is_level_for }
+import ./src/proofs/numbering { numbering_keeps_linkages, numbering_keeps_weights }
 import ./src/similarity { Similarity }
 
 // One way to divide the edges, with its similarity, density and number of communities.

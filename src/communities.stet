@@ -1,9 +1,11 @@
 // Gathers edges into communities.
+part proofs/communities
+
 import ./definition { Ratio, sum_of, weighted_density }
 import ./density { Shape, is_ratio_of_parts, parts_add_as_ratios_do, weight, weight_is_the_formula }
 import ./edges { are_nodes_of, degree, is_standard, nodes_of }
-import ./labels { group_count, is_group, is_rooted, one_group_for_each_label, with_label }
-import ./weights { groups_have_the_total_weight, total_weight, weight_by_nodes, weight_of }
+import ./proofs/labels { group_count, is_group, is_rooted, one_group_for_each_label, with_label }
+import ./proofs/weights { groups_have_the_total_weight, total_weight, weight_by_nodes, weight_of }
 
 pub data Community<Node: Ordered + Key + Copy> {
   // In ascending order, each with its smaller end first.
@@ -127,70 +129,4 @@ pub spec fn times_listed<Node: Ordered + Key + Copy>(
 // The communities' density by the formula, before it's divided by the number of edges.
 pub spec fn density_sum_of<Node: Ordered + Key + Copy>(communities: [Community<Node>]) -> Ratio {
   sum_of(communities.map(each => weighted_density(each.edges.size, each.nodes.size)))
-}
-
-pub proof fn weights_add_up_to_the_formula<Node: Ordered + Key + Copy>(
-  communities: [Community<Node>],
-) {
-  require every community in communities { community.is_well_formed() }
-  claim is_ratio_of_parts(
-    density_sum_of(communities),
-    communities.sum(each => weight_of(each.edges)),
-  )
-
-  prove every each in communities {
-    is_ratio_of_parts(weighted_density(each.edges.size, each.nodes.size), weight_of(each.edges))
-  } by {
-    prove each.nodes.has(each.edges[0].0)
-    weight_by_nodes(each.edges, each.nodes)
-    weight_is_the_formula(each.edges.size, each.nodes.size)
-  }
-
-  parts_add_as_ratios_do(
-    communities.map(each => weighted_density(each.edges.size, each.nodes.size)),
-    communities.map(each => weight_of(each.edges)),
-  )
-}
-
-pub proof fn communities_follow_labels<Node: Ordered + Key + Copy>(
-  communities: [Community<Node>],
-  edges: [(Node, Node)],
-  labels: [Int],
-) {
-  require labels.size == edges.size, is_standard(edges)
-  require every community in communities { is_group(community.edges, edges, labels) }
-  require every edge: (Node, Node) { times_listed(communities, edge) == edges.count_of(edge) }
-  claim every i, first in edges {
-    every j, second in edges {
-      are_together(communities, first, second) == (labels[i] == labels[j])
-    }
-  } by {
-    count_of_positive(edges, first)
-    prove times_listed(communities, first) > 0
-    prove any community in communities { community.edges.has(first) }
-    prove every community in communities {
-      if community.edges.has(first) { community.edges.has(second) == (labels[i] == labels[j]) }
-    } by {
-      group_has_one_label(community.edges, edges, labels, i, j)
-    }
-  }
-}
-
-proof fn group_has_one_label<Node: Ordered + Exact>(
-  group: [(Node, Node)],
-  edges: [(Node, Node)],
-  labels: [Int],
-  i: Int,
-  j: Int,
-) {
-  require labels.size == edges.size,
-    is_standard(edges),
-    is_group(group, edges, labels),
-    0 <= i < edges.size,
-    0 <= j < edges.size
-  claim if group.has(edges[i]) { group.has(edges[j]) == (labels[i] == labels[j]) }
-
-  prove every at, edge in edges {
-    (edge == edges[i]) == (at == i) and (edge == edges[j]) == (at == j)
-  }
 }

@@ -1,19 +1,21 @@
 // The communities at one level of the hierarchy, and each node's part in them.
+part proofs/cut
+
 import ./communities {
   Community, are_together, communities_follow_labels, density_sum_of, gather, times_listed,
   weights_add_up_to_the_formula,
 }
-import ./counting { counts_match, range_has_each_once }
 import ./definition { are_linked }
 import ./edges { degree, is_standard, touches }
-import ./labels { group_count, is_rooted }
 import ./levels { Level, levels_compare_as_sums_do, weight_gives_density }
-import ./linkage { is_linkage }
 import ./memberships {
   Membership, are_memberships_in, are_memberships_of, counted_edges, memberships_of,
 }
+import ./proofs/counting { counts_match, range_has_each_once }
+import ./proofs/labels { group_count, is_rooted }
+import ./proofs/linkage { is_linkage }
+import ./proofs/weights { total_weight, weight_of }
 import ./similarity { Similarity }
-import ./weights { total_weight, weight_of }
 
 pub type Cut<Node: Ordered + Key + Copy> {
   pub readonly level: Level,
@@ -117,43 +119,4 @@ pub spec fn Cut.partitions(self, edges: [(Node, Node)]) -> Bool {
 // Whether each node's membership counts add up to its degree among these edges.
 pub spec fn Cut.counts_add_up(self, edges: [(Node, Node)]) -> Bool {
   every node: Node { counted_edges(@memberships, node) == degree(edges, node) }
-}
-
-pub proof fn cuts_compare_as_levels_do<Node: Ordered + Key + Copy>(
-  a: Cut<Node>,
-  b: Cut<Node>,
-  edge_count: Size,
-) {
-  require a.matches_its_level(edge_count), b.matches_its_level(edge_count)
-  claim a.is_denser_than(b) == a.level.is_denser_than(b.level)
-
-  levels_compare_as_sums_do(
-    a.level,
-    density_sum_of(a.communities),
-    b.level,
-    density_sum_of(b.communities),
-    edge_count,
-  )
-}
-
-proof fn memberships_count_communities<Node: Ordered + Key + Copy>(
-  node: Node,
-  listed: [Membership],
-  communities: [Community<Node>],
-  min_edges: Int,
-) {
-  require are_memberships_of(node, listed, communities)
-  claim listed.count(each => communities[each.community].edges.size >= min_edges)
-    == communities.count(each => each.edges.size >= min_edges and touches(each.edges, node))
-
-  range_has_each_once(communities.size)
-  counts_match(
-    listed,
-    each => communities.get(each.community) is some(home) and home.edges.size >= min_edges,
-    range_list(0, communities.size),
-    number => communities.get(number) is some(home)
-      and home.edges.size >= min_edges
-      and touches(home.edges, node),
-    each => Int(each.community),
-  )
 }

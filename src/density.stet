@@ -4,6 +4,8 @@
 // Its density is the share of that room that it fills: 0 for a tree, and 1 for a clique. A lone
 // edge has no room, and scores 0. A level's density is the average, over all the edges, of the
 // density of the community that each is in.
+part proofs/density
+
 import ./definition { Ratio, sum_of, weighted_density }
 import ./fraction { Fraction, parts_add, whole, whole_is_divisible }
 
@@ -23,6 +25,7 @@ pub type DensitySum {
   // The numerators that are still to be added, by node count. Most communities that are made within
   // a level are merged away again before it ends, and so never cost any big arithmetic.
   pending: Map<Int, Int> = Map(),
+  // The same value as `settled`, in the whole numbers that proofs add up.
   settled_parts: ProofOnly<Parts> = proof_only(Parts { count: 0 }),
 }
   claim @settled.is_parts(@settled_parts.count)
@@ -95,32 +98,4 @@ pub spec fn parts_per_edge(node_count: Int) -> Int {
 
 pub spec fn is_ratio_of_parts(ratio: Ratio, parts: Int) -> Bool {
   ratio.bottom > 0 and ratio.top * whole() == parts * ratio.bottom
-}
-
-pub proof fn weight_is_the_formula(edge_count: Int, node_count: Int) {
-  require 1 <= node_count <= 1 << 56
-  claim is_ratio_of_parts(weighted_density(edge_count, node_count), weight(edge_count, node_count))
-
-  if node_count > 2 { whole_is_divisible((node_count - 1) * (node_count - 2) / 2) }
-}
-
-pub proof fn parts_add_as_ratios_do(ratios: [Ratio], parts: [Int]) {
-  require parts.size == ratios.size,
-    every at, ratio in ratios { is_ratio_of_parts(ratio, parts[at]) }
-  decreases ratios.size
-  claim is_ratio_of_parts(sum_of(ratios), parts.sum())
-
-  if ratios.size > 0 {
-    last = ratios.size - 1
-    parts_add_as_ratios_do(ratios[..last], parts[..last])
-    prove parts.sum() == parts[..last].sum() + parts[last]
-  }
-}
-
-pub proof fn same_parts_are_equal(fraction: Fraction, ratio: Ratio, parts: Int) {
-  require fraction.is_parts(parts), is_ratio_of_parts(ratio, parts)
-  claim fraction.numerator.value() * ratio.bottom == ratio.top * fraction.denominator.value()
-
-  prove fraction.numerator.value() * ratio.bottom * whole()
-    == ratio.top * fraction.denominator.value() * whole()
 }

@@ -6,17 +6,17 @@ import ./definition { Ratio }
 import ./density { DensitySum, Shape, is_ratio_of_parts, same_parts_are_equal, weight }
 import ./edges { touches }
 import ./fraction { Fraction, is_greater }
-import ./labels {
+import ./links { strongest_links }
+import ./network { Network }
+import ./proofs/labels {
   each_starts_alone, group_count, is_rooted, joined, joining_leaves_one_fewer, labels_after,
   one_more_pair, with_label,
 }
-import ./linkage {
+import ./proofs/linkage {
   Stage, are_linkages, first_stage_is_linkage, labels_by, next_similarity, one_more_link,
   stage_goes_on, stage_is_added, tie_goes_on,
 }
-import ./links { strongest_links }
-import ./network { Network }
-import ./weights {
+import ./proofs/weights {
   joined_group_has_both, joining_replaces_two_weights, lone_edge_is_its_group,
   lone_edges_weigh_nothing, other_groups_stay, total_weight, weight_by_nodes, weight_of,
 }
@@ -66,6 +66,7 @@ pub type Dendrogram {
   // An edge from each side of each merge, in order. Every merge leaves one community fewer.
   merges: List<(u32, u32)>,
   pub readonly edge_count: Size,
+  // Each level's groups and exact similarity, which claims need but the code doesn't keep.
   pub readonly stages: ProofOnly<List<Stage>>,
 }
   claim @levels.size > 0
@@ -273,28 +274,4 @@ pub spec fn have_weights<Node: Ordered + Exact>(
     stage.labels.size == edges.size
       and levels[at].has_weight(total_weight(edges, stage.labels), edges.size)
   }
-}
-
-pub proof fn weight_gives_density(level: Level, sum: Ratio, parts: Int, edge_count: Size) {
-  require level.has_weight(parts, edge_count), is_ratio_of_parts(sum, parts)
-  claim level.has_density(sum, edge_count)
-
-  same_parts_are_equal(level.density_sum, sum, parts)
-}
-
-pub proof fn levels_compare_as_sums_do(
-  a: Level,
-  a_sum: Ratio,
-  b: Level,
-  b_sum: Ratio,
-  edge_count: Size,
-) {
-  require a.has_density(a_sum, edge_count), b.has_density(b_sum, edge_count)
-  claim a.is_denser_than(b) == a_sum.is_above(b_sum)
-
-  (an, ad) = (a.density_sum.numerator.value(), a.density_sum.denominator.value())
-  (bn, bd) = (b.density_sum.numerator.value(), b.density_sum.denominator.value())
-  prove (an * bd - bn * ad) * (a_sum.bottom * b_sum.bottom)
-    == (a_sum.top * b_sum.bottom - b_sum.top * a_sum.bottom) * (ad * bd)
-  prove a_sum.bottom * b_sum.bottom > 0 and ad * bd > 0
 }

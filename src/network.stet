@@ -82,10 +82,3 @@ pub spec fn has_spoke(spokes: [List<Spoke>], node: Int, neighbor: Int, edge: Int
 pub spec fn leads_to(spokes: [Spoke], node: u32) -> Bool {
   any spoke in spokes { spoke.neighbor == node }
 }
-
-pub proof fn spokes_are_neighbors(network: Network, node: u32) {
-  require node < network.spokes.size
-  claim every other: u32 {
-    leads_to(network.spokes[node], other) == joins(network.ends, node, other)
-  }
-}

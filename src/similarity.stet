@@ -2,10 +2,10 @@
 // both. A node's neighborhood is its neighbors and itself.
 part proofs/similarity
 
-import ./counting { counts_match }
 import ./definition { is_near, near_both, near_either, nodes_in }
 import ./edges { joins, touches }
 import ./network { Network, Spoke, leads_to, spokes_are_neighbors }
+import ./proofs/counting { counts_match }
 
 // This is the fraction shared / total. It isn't reduced, so compare with `exceeds` and not `==`.
 pub data Similarity { shared: u32, total: u32 } where total > 0
@@ -151,8 +151,4 @@ pub spec fn Overlaps.is_at(self, network: Network, node: u32) -> Bool {
   @node == node and every other: u32 {
     if other < node { @shared_with(other) == near_both(network.ends, node, other) }
   }
-}
-
-pub proof fn order_is_transitive(a: Similarity, b: Similarity, c: Similarity) {
-  claim if is_above(a, c) { is_above(a, b) or is_above(b, c) }
 }

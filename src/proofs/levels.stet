@@ -220,3 +220,27 @@ proof fn groups_follow_the_merge(
     }
   }
 }
+
+pub proof fn weight_gives_density(level: Level, sum: Ratio, parts: Int, edge_count: Size) {
+  require level.has_weight(parts, edge_count), is_ratio_of_parts(sum, parts)
+  claim level.has_density(sum, edge_count)
+
+  same_parts_are_equal(level.density_sum, sum, parts)
+}
+
+pub proof fn levels_compare_as_sums_do(
+  a: Level,
+  a_sum: Ratio,
+  b: Level,
+  b_sum: Ratio,
+  edge_count: Size,
+) {
+  require a.has_density(a_sum, edge_count), b.has_density(b_sum, edge_count)
+  claim a.is_denser_than(b) == a_sum.is_above(b_sum)
+
+  (an, ad) = (a.density_sum.numerator.value(), a.density_sum.denominator.value())
+  (bn, bd) = (b.density_sum.numerator.value(), b.density_sum.denominator.value())
+  prove (an * bd - bn * ad) * (a_sum.bottom * b_sum.bottom)
+    == (a_sum.top * b_sum.bottom - b_sum.top * a_sum.bottom) * (ad * bd)
+  prove a_sum.bottom * b_sum.bottom > 0 and ad * bd > 0
+}

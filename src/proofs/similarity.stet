@@ -79,3 +79,7 @@ proof fn union_from_sizes(network: Network, a: u32, b: u32) {
   neighborhood_size(network, a)
   neighborhood_size(network, b)
 }
+
+pub proof fn order_is_transitive(a: Similarity, b: Similarity, c: Similarity) {
+  claim if is_above(a, c) { is_above(a, b) or is_above(b, c) }
+}

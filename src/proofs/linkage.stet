@@ -1,8 +1,8 @@
 // Why merging the links in order gives single linkage at every threshold. It's only for proofs.
-import ./definition { Grouping, are_linked, keeps_similar_together }
+import ../definition { Grouping, are_linked, keeps_similar_together }
+import ../links { Link, Trial, are_between, are_strongest_links }
+import ../similarity { Similarity, is_above, order_is_transitive }
 import ./labels { joined, labels_after, one_more_pair }
-import ./links { Link, Trial, are_between, are_strongest_links }
-import ./similarity { Similarity, is_above, order_is_transitive }
 
 // What a level stands for: a label for each edge, and its exact similarity, which is none at
 // level 0.

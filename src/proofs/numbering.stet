@@ -1,14 +1,14 @@
 // Lemmas that carry what's proved of the numbered network over to the caller's own nodes.
-import ./counting { counts_in_step }
-import ./definition {
+import ../definition {
   Grouping, are_alike, are_linked, far_ends, is_near, keeps_similar_together, near_both,
   near_either, nodes_in,
 }
+import ../levels { Dendrogram, have_weights }
+import ../network { is_numbering }
+import ../similarity { Similarity }
+import ./counting { counts_in_step }
 import ./labels { with_label }
-import ./levels { Dendrogram, have_weights }
 import ./linkage { Stage, are_linkages, is_linkage }
-import ./network { is_numbering }
-import ./similarity { Similarity }
 import ./weights { total_weight, weight_of }
 
 pub proof fn numbering_keeps_weights<Node: Ordered + Exact>(

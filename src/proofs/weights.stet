@@ -1,8 +1,8 @@
 // The density of a whole labeling, and how it changes when two groups join. It's only for proofs.
+import ../definition { nodes_in }
+import ../density { weight }
+import ../edges { touches }
 import ./counting { counts_match, range_has_each_once, sums_match }
-import ./definition { nodes_in }
-import ./density { weight }
-import ./edges { touches }
 import ./labels { is_rooted, joined, labels_after, with_label }
 
 pub spec fn weight_of<Node: Ordered + Exact>(group: [(Node, Node)]) -> Int {

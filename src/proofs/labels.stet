@@ -1,4 +1,5 @@
-// Words for claims about a labeling, which divides edges into groups by giving each one a number.
+// Words and lemmas for claims about a labeling, which divides edges into groups by giving each one
+// a number.
 import ./counting { counts_match, range_has_each_once }
 
 // The items that have this label, in their order.

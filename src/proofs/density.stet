@@ -1,0 +1,30 @@
+// Lemmas for the claims in density.stet.
+part of density
+
+pub proof fn weight_is_the_formula(edge_count: Int, node_count: Int) {
+  require 1 <= node_count <= 1 << 56
+  claim is_ratio_of_parts(weighted_density(edge_count, node_count), weight(edge_count, node_count))
+
+  if node_count > 2 { whole_is_divisible((node_count - 1) * (node_count - 2) / 2) }
+}
+
+pub proof fn parts_add_as_ratios_do(ratios: [Ratio], parts: [Int]) {
+  require parts.size == ratios.size,
+    every at, ratio in ratios { is_ratio_of_parts(ratio, parts[at]) }
+  decreases ratios.size
+  claim is_ratio_of_parts(sum_of(ratios), parts.sum())
+
+  if ratios.size > 0 {
+    last = ratios.size - 1
+    parts_add_as_ratios_do(ratios[..last], parts[..last])
+    prove parts.sum() == parts[..last].sum() + parts[last]
+  }
+}
+
+pub proof fn same_parts_are_equal(fraction: Fraction, ratio: Ratio, parts: Int) {
+  require fraction.is_parts(parts), is_ratio_of_parts(ratio, parts)
+  claim fraction.numerator.value() * ratio.bottom == ratio.top * fraction.denominator.value()
+
+  prove fraction.numerator.value() * ratio.bottom * whole()
+    == ratio.top * fraction.denominator.value() * whole()
+}
