@@ -37,19 +37,28 @@ pub proof fn order_of_strs_is_ignored(a: [(Str, Str)], b: [(Str, Str)]) {
 pub fn cut_numbers(pairs: [(Int, Int)], level: Size) -> Cut<Int> {
   claim if succeeds { has_each_edge_once(result, pairs) }
 
-  cluster(pairs).cut(level)
+  cut_of(pairs, level)
 }
 
 pub fn cut_texts(pairs: [(Text, Text)], level: Size) -> Cut<Text> {
   claim if succeeds { has_each_edge_once(result, pairs) }
 
-  cluster(pairs).cut(level)
+  cut_of(pairs, level)
 }
 
 pub fn cut_strs(pairs: [(Str, Str)], level: Size) -> Cut<Str> {
   claim if succeeds { has_each_edge_once(result, pairs) }
 
-  cluster(pairs).cut(level)
+  cut_of(pairs, level)
+}
+
+fn cut_of<Node: Ordered + Key + Copy>(pairs: [(Node, Node)], level: Size) -> Cut<Node> {
+  claim if succeeds { has_each_edge_once(result, pairs) }
+
+  hierarchy = cluster(pairs)
+  found = hierarchy.cut(level)
+  proof standard_form_has_each_edge_once(hierarchy.edges, pairs)
+  found
 }
 
 // A generic function is proved only for the types that something calls it with.
@@ -86,4 +95,17 @@ proof fn standard_form_is_unique<Node: Ordered + Exact>(
   prove every edge in second { joins(a, edge.0, edge.1) }
 
   same_members_sorted(first, second, (x, y) => x < y)
+}
+
+proof fn standard_form_has_each_edge_once<Node: Ordered + Key + Copy>(
+  edges: [(Node, Node)],
+  pairs: [(Node, Node)],
+) {
+  require is_standard_form(edges, pairs)
+  claim every edge: (Node, Node) {
+    edges.count_of(edge) == Int(edge.0 < edge.1 and joins(pairs, edge.0, edge.1))
+  } by {
+    prove edges.has(edge) == (edge.0 < edge.1 and joins(pairs, edge.0, edge.1))
+    prove edges.count_of(edge) == Int(edges.has(edge))
+  }
 }
