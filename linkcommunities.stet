@@ -94,10 +94,7 @@ pub fn Hierarchy.best_cut(self) -> Cut<Node> {
         and (other.communities.size >= result.communities.size or result.is_denser_than(other))
     }
   } by {
-    if @cut(level) returns other {
-      cuts_compare_as_levels_do(other, result, @edges.size)
-      cuts_compare_as_levels_do(result, other, @edges.size)
-    }
+    if @cut(level) returns other { cuts_compare_as_levels_do(other, result, @edges.size) }
   }
 
   @cut(@best_level())

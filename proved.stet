@@ -104,8 +104,5 @@ proof fn standard_form_has_each_edge_once<Node: Ordered + Key + Copy>(
   require is_standard_form(edges, pairs)
   claim every edge: (Node, Node) {
     edges.count_of(edge) == Int(edge.0 < edge.1 and joins(pairs, edge.0, edge.1))
-  } by {
-    prove edges.has(edge) == (edge.0 < edge.1 and joins(pairs, edge.0, edge.1))
-    prove edges.count_of(edge) == Int(edges.has(edge))
   }
 }

@@ -2,7 +2,7 @@
 part proofs/communities
 
 import ./definition { Ratio, sum_of, weighted_density }
-import ./density { Shape, is_ratio_of_parts, parts_add_as_ratios_do, weight, weight_is_the_formula }
+import ./density { Shape, is_ratio_of_parts, parts_add_as_ratios_do, weight_is_the_formula }
 import ./edges { are_nodes_of, degree, is_standard, nodes_of }
 import ./proofs/labels { group_count, is_group, is_rooted, one_group_for_each_label, with_label }
 import ./proofs/weights { groups_have_the_total_weight, total_weight, weight_by_nodes, weight_of }

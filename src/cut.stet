@@ -7,14 +7,14 @@ import ./communities {
 }
 import ./definition { are_linked }
 import ./edges { degree, is_standard, touches }
-import ./levels { Level, levels_compare_as_sums_do, weight_gives_density }
+import ./levels { Level }
 import ./memberships {
   Membership, are_memberships_in, are_memberships_of, counted_edges, memberships_of,
 }
 import ./proofs/counting { counts_match, range_has_each_once }
 import ./proofs/labels { group_count, is_rooted }
 import ./proofs/linkage { is_linkage }
-import ./proofs/weights { total_weight, weight_of }
+import ./proofs/weights { total_weight }
 import ./similarity { Similarity }
 
 pub type Cut<Node: Ordered + Key + Copy> {
@@ -45,19 +45,11 @@ pub fn cut_by_labels<Node: Ordered + Key + Copy>(
   claim result.matches_its_level(edges.size)
   claim every threshold: Similarity {
     if is_linkage(labels, edges, threshold) { is_linked_at(result, threshold, edges) }
-  } by {
-    unfold is_linkage(labels, edges, threshold)
   }
 
   gathered = gather(edges, labels)
   proof communities_follow_labels(gathered, edges, labels)
   proof weights_add_up_to_the_formula(gathered)
-  proof weight_gives_density(
-    level,
-    density_sum_of(gathered),
-    total_weight(edges, labels),
-    edges.size,
-  )
   Cut { level, memberships: memberships_of(gathered), communities: gathered }
 }
 

@@ -62,12 +62,6 @@ pub fn DensitySum.total(edit self) -> Fraction {
 
   pending = replace(edit @pending, Map())
   for node_count, numerator in pending {
-    spec done = pending.entry_list()[..pending.size - _rest.size()]
-
-    invariant @pending.is_empty() and @settled.is_parts(@settled_parts.count)
-    invariant @settled_parts.count
-      == (old @settled_parts).count + done.sum(entry => entry.value * parts_per_edge(entry.key))
-
     if numerator != 0 {
       spec before = @settled
       @settled = @settled.plus(numerator, room(node_count))

@@ -3,22 +3,21 @@ part proofs/levels
 
 import graph { UnionFind }
 import ./definition { Ratio }
-import ./density { DensitySum, Shape, is_ratio_of_parts, same_parts_are_equal, weight }
+import ./density { DensitySum, Shape, weight }
 import ./edges { touches }
 import ./fraction { Fraction, is_greater }
 import ./links { strongest_links }
 import ./network { Network }
 import ./proofs/labels {
-  each_starts_alone, group_count, is_rooted, joined, joining_leaves_one_fewer, labels_after,
-  one_more_pair, with_label,
+  group_count, is_rooted, joined, joining_leaves_one_fewer, labels_after, one_more_pair, with_label,
 }
 import ./proofs/linkage {
-  Stage, are_linkages, first_stage_is_linkage, labels_by, next_similarity, one_more_link,
-  stage_goes_on, stage_is_added, tie_goes_on,
+  Stage, are_linkages, labels_by, next_similarity, one_more_link, stage_goes_on, stage_is_added,
+  tie_goes_on,
 }
 import ./proofs/weights {
-  joined_group_has_both, joining_replaces_two_weights, lone_edge_is_its_group,
-  lone_edges_weigh_nothing, other_groups_stay, total_weight, weight_by_nodes, weight_of,
+  joined_group_has_both, joining_replaces_two_weights, lone_edges_weigh_nothing, other_groups_stay,
+  total_weight, weight_by_nodes, weight_of,
 }
 
 // One way to divide the edges into communities.
@@ -88,22 +87,21 @@ pub fn Dendrogram.of(network: Network) -> Dendrogram {
 
   var levels: List<Level> = [alone], merger = Merger {}
   spec var stages: List<Stage> = [Stage { labels: labels_after([], edge_count), threshold: none }]
-  proof each_starts_alone(edge_count)
   proof lone_edges_weigh_nothing(network.ends, labels_after([], edge_count))
 
   links = strongest_links(network)
-  proof first_stage_is_linkage(stages, links, network.ends)
   for at, link in links {
+    // The merger's sets, groups and running sum all describe the same communities.
     invariant merger.is_in_step(edge_count) and merger.has_weights(network.ends)
+
+    // The levels so far are right, for every threshold above this link's similarity.
     invariant have_weights(levels, stages, network.ends)
     invariant levels.size > 0 and are_recorded(levels, stages, merger.merges, edge_count)
     invariant merger.labels(edge_count) == labels_by(links[..at], edge_count)
     invariant are_linkages(stages, network.ends, next_similarity(links, at))
       and have_similarities(levels, stages)
 
-    spec merges_before = merger.merges
     merger.merge(network, link.first, link.second)
-    proof later_merges_keep_records(levels, stages, merges_before, merger.merges, edge_count)
     proof one_more_link(links, at, edge_count)
 
     // A level ends only after the last of the links that tie, and only if they changed something.
@@ -114,7 +112,6 @@ pub fn Dendrogram.of(network: Network) -> Dendrogram {
 
     community_count = edge_count - merger.merges.size
     if community_count == levels[levels.size - 1].community_count {
-      proof nothing_was_merged(levels, stages, merger.merges, edge_count)
       proof stage_goes_on(stages, links, network.ends, at)
       continue
     }
@@ -146,8 +143,6 @@ pub fn Dendrogram.labels(self, level: Size) -> List<Size> {
     invariant has_labels(sets, labels_after(@merges[..at], @edge_count))
 
     _ = sets.union(first, second)
-    proof one_more_pair(@merges[..at], first, second, @edge_count)
-    prove @merges[..at + 1] == @merges[..at] + [(first, second)]
   }
 
   sets.labels(@edge_count)

@@ -8,9 +8,9 @@ part proofs/links
 import ./definition {
   are_alike, far_ends, is_near, keeps_similar_together, near_both, near_either, nodes_in,
 }
-import ./edges { joins, touches }
-import ./network { Network, Spoke, has_spoke, is_spoke, leads_to, spokes_are_neighbors }
-import ./similarity { Overlaps, Similarity, is_above, order_is_transitive, unrelated }
+import ./edges { touches }
+import ./network { Network, Spoke, leads_to }
+import ./similarity { Overlaps, Similarity, is_above, unrelated }
 
 // Two edges that are in one community at this similarity, and at any lower one.
 pub data Link { first: u32, second: u32, similarity: Similarity }
@@ -105,6 +105,7 @@ fn add_spoke(edit tree: List<Branch>, edit offers: [Similarity]) {
 
   newest = u32(tree.size)
   for at, edit branch in tree {
+    // The tree and the offers that are left always connect the same spokes, at every threshold.
     invariant tree.size == newest and offers.size == newest and is_half_added(tree, offers, at)
     invariant every trial: Trial {
       trial.follows(tree, offers, at) == trial.follows(old tree, old offers, 0)
@@ -123,8 +124,6 @@ fn add_spoke(edit tree: List<Branch>, edit offers: [Similarity]) {
     }
 
     if weaker.exceeds(offers[parent]) { offers[parent] = weaker }
-    prove is_step(tree_before, offers_before, tree, offers, at)
-    proof step_keeps_shape(tree_before, offers_before, tree, offers, at)
     prove every trial: Trial {
       trial.follows(tree, offers, at + 1) == trial.follows(tree_before, offers_before, at)
     } by {

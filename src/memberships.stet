@@ -138,10 +138,6 @@ fn with_shares(counts: [Count]) -> List<Membership> {
   })
 
   memberships.sort_by_int(membership => -membership.edge_count)
-  prove every at in 1..memberships.size {
-    memberships[at - 1].edge_count >= memberships[at].edge_count
-  }
-
   memberships
 }
 

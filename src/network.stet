@@ -1,7 +1,7 @@
 // A graph whose nodes and edges are numbered, so that the clustering needn't know their names.
 part proofs/network
 
-import ./edges { is_standard, joins, nodes_of }
+import ./edges { is_standard, nodes_of }
 
 // One of a node's edges, and the node at its far end.
 pub data Spoke { neighbor: u32, edge: u32 }

@@ -4,7 +4,7 @@ part proofs/similarity
 
 import ./definition { is_near, near_both, near_either, nodes_in }
 import ./edges { joins, touches }
-import ./network { Network, Spoke, leads_to, spokes_are_neighbors }
+import ./network { Network, Spoke, leads_to }
 import ./proofs/counting { counts_match }
 
 // This is the fraction shared / total. It isn't reduced, so compare with `exceeds` and not `==`.
@@ -50,20 +50,12 @@ pub fn Overlaps.move_to(edit self, network: Network, node: u32) {
   proved require @is_for(network)
   claim @is_for(network) and @is_at(network, node)
 
-  for at, other in @reached {
-    invariant @shared.size == @sizes.size
-    invariant every each, count in @shared {
-      count == 0 or any later in @reached[at..] { later == each }
-    }
-
-    @shared[other] = 0
-  }
+  for other in @reached { @shared[other] = 0 }
 
   @reached.clear()
   @node = node
 
   for at, spoke in network.spokes[node] {
-    invariant @node == node and @is_for(network)
     invariant every other: u32 {
       if other < node {
         @shared_with(other) == network.spokes[node][..at].sum(each => paths(network, each, other))
@@ -73,7 +65,6 @@ pub fn Overlaps.move_to(edit self, network: Network, node: u32) {
     // Two neighbors are both in both neighborhoods.
     if spoke.neighbor < node { @count(spoke.neighbor, 2) }
     @count_neighbors(network.spokes[spoke.neighbor])
-    proof spokes_are_neighbors(network, spoke.neighbor)
   }
 
   prove every other: u32 {
@@ -93,12 +84,7 @@ inline fn Overlaps.count_neighbors(edit self, spokes: [Spoke]) {
     }
   }
 
-  for at, onward in spokes {
-    invariant @node == old @node and @sizes == old @sizes
-    invariant every other: u32 {
-      @shared_with(other) == (old self).shared_with(other) + Int(leads_to(spokes[..at], other))
-    }
-
+  for onward in spokes {
     if onward.neighbor >= @node { break }
     @count(onward.neighbor, 1)
   }

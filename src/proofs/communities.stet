@@ -13,7 +13,6 @@ pub proof fn weights_add_up_to_the_formula<Node: Ordered + Key + Copy>(
   prove every each in communities {
     is_ratio_of_parts(weighted_density(each.edges.size, each.nodes.size), weight_of(each.edges))
   } by {
-    prove each.nodes.has(each.edges[0].0)
     weight_by_nodes(each.edges, each.nodes)
     weight_is_the_formula(each.edges.size, each.nodes.size)
   }
@@ -61,8 +60,4 @@ proof fn group_has_one_label<Node: Ordered + Exact>(
     0 <= i < edges.size,
     0 <= j < edges.size
   claim if group.has(edges[i]) { group.has(edges[j]) == (labels[i] == labels[j]) }
-
-  prove every at, edge in edges {
-    (edge == edges[i]) == (at == i) and (edge == edges[j]) == (at == j)
-  }
 }

@@ -20,7 +20,6 @@ pub proof fn sums_match<A: Exact, B: Exact>(
 
   if xs.last() is some(last) and ys.find_where(y => y == partner(last)) is some(at) {
     sums_match(xs[..xs.size - 1], f, ys.without(at), g, partner)
-    sum_without(ys, at, g)
   }
 }
 
@@ -42,21 +41,7 @@ pub proof fn counts_match<A: Exact, B: Exact>(
   sums_match(xs, x => Int(f(x)), ys, y => Int(g(y)), partner)
 }
 
-pub proof fn counts_in_step<A: Exact, B: Exact>(
-  xs: [A],
-  f: fn(A) -> Bool,
-  ys: [B],
-  g: fn(B) -> Bool,
-) {
-  require xs.size == ys.size, every at, x in xs { f(x) == g(ys[at]) }
-  claim xs.count(f) == ys.count(g)
-
-  prove every size in 0..=xs.size { xs[..size].count(f) == ys[..size].count(g) }
-}
-
 pub proof fn range_has_each_once(size: Int) {
   claim every number in 0..size { range_list(0, size).has(number) }
   claim range_list(0, size).all_distinct(number => number)
-
-  prove every number in 0..size { range_list(0, size)[number] == number }
 }

@@ -8,14 +8,6 @@ pub proof fn cuts_compare_as_levels_do<Node: Ordered + Key + Copy>(
 ) {
   require a.matches_its_level(edge_count), b.matches_its_level(edge_count)
   claim a.is_denser_than(b) == a.level.is_denser_than(b.level)
-
-  levels_compare_as_sums_do(
-    a.level,
-    density_sum_of(a.communities),
-    b.level,
-    density_sum_of(b.communities),
-    edge_count,
-  )
 }
 
 proof fn memberships_count_communities<Node: Ordered + Key + Copy>(

@@ -20,11 +20,3 @@ pub proof fn parts_add_as_ratios_do(ratios: [Ratio], parts: [Int]) {
     prove parts.sum() == parts[..last].sum() + parts[last]
   }
 }
-
-pub proof fn same_parts_are_equal(fraction: Fraction, ratio: Ratio, parts: Int) {
-  require fraction.is_parts(parts), is_ratio_of_parts(ratio, parts)
-  claim fraction.numerator.value() * ratio.bottom == ratio.top * fraction.denominator.value()
-
-  prove fraction.numerator.value() * ratio.bottom * whole()
-    == ratio.top * fraction.denominator.value() * whole()
-}

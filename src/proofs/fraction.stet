@@ -13,7 +13,6 @@ pub proof fn whole_is_divisible(bottom: Int) {
   require 0 < bottom <= max_denominator()
   claim whole() / bottom * bottom == whole()
 
-  unfold whole()
   factorial_is_divisible(max_denominator(), bottom)
 }
 
@@ -22,11 +21,7 @@ proof fn factorial_is_divisible(n: Int, bottom: Int) {
   decreases n
   claim factorial(n) / bottom * bottom == factorial(n)
 
-  unfold factorial(n)
-  if bottom < n {
-    factorial_is_divisible(n - 1, bottom)
-    prove factorial(n) == n * (factorial(n - 1) / bottom) * bottom
-  }
+  if bottom < n { factorial_is_divisible(n - 1, bottom) }
 }
 
 pub proof fn parts_add(sum: Fraction, a: Fraction, parts: Int, top: Int, bottom: Int) {
@@ -53,7 +48,4 @@ proof fn ratios_add(s: Int, t: Int, n: Int, d: Int, top: Int, bottom: Int, parts
     s * d * bottom == (n * bottom + top * d) * t,
     n * (unit * bottom) == parts * d
   claim s * (unit * bottom) == (parts + top * unit) * t
-
-  prove s * (unit * bottom) * d == (n * (unit * bottom) + top * unit * d) * t
-  prove s * (unit * bottom) * d == (parts + top * unit) * t * d
 }

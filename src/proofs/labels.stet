@@ -61,14 +61,6 @@ pub spec fn labels_after(pairs: [(u32, u32)], count: Size) -> [Int] {
   }
 }
 
-pub proof fn each_starts_alone(count: Size) {
-  claim every at, label in labels_after([], count) { label == at }
-  claim group_count(labels_after([], count)) == count
-
-  prove every at in 0..count { labels_after([], count)[at] == at }
-  prove every label in range_list(0, count) { labels_after([], count).has(label) }
-}
-
 pub proof fn one_more_pair(pairs: [(u32, u32)], first: u32, second: u32, count: Size) {
   require first < count, second < count
 
@@ -82,8 +74,6 @@ pub proof fn joining_leaves_one_fewer(labels: [Int], a: Int, b: Int) {
   claim group_count(joined(labels, a, b)) == group_count(labels) - 1
 
   after = joined(labels, a, b)
-  prove every label in 0..labels.size { labels.has(label) == (labels[label] == label) }
-  prove every label in 0..labels.size { after.has(label) == (after[label] == label) }
   count_differs_at(
     range_list(0, labels.size),
     max(a, b),

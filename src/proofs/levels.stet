@@ -49,34 +49,6 @@ proof fn finding_keeps_labels(before: UnionFind, sets: UnionFind, labels: [Int])
   claim has_labels(sets, labels)
 }
 
-proof fn later_merges_keep_records(
-  levels: [Level],
-  stages: [Stage],
-  before: [(u32, u32)],
-  merges: [(u32, u32)],
-  edge_count: Size,
-) {
-  require are_recorded(levels, stages, before, edge_count),
-    before.is_prefix_of(merges),
-    are_edges(merges, edge_count)
-  claim are_recorded(levels, stages, merges, edge_count)
-
-  prove every count in 0..=before.size { merges[..count] == before[..count] }
-}
-
-proof fn nothing_was_merged(
-  levels: [Level],
-  stages: [Stage],
-  merges: [(u32, u32)],
-  edge_count: Size,
-) {
-  require levels.size > 0, are_recorded(levels, stages, merges, edge_count)
-  require levels[levels.size - 1].community_count == edge_count - merges.size
-  claim stages[stages.size - 1].labels == labels_after(merges, edge_count)
-
-  prove is_recorded(levels[levels.size - 1], stages[levels.size - 1], merges, edge_count)
-}
-
 proof fn new_level_is_recorded(
   levels: [Level],
   stages: [Stage],
@@ -90,9 +62,6 @@ proof fn new_level_is_recorded(
   require level.community_count == edge_count - merges.size == group_count(stage.labels)
   require level.community_count != levels[levels.size - 1].community_count
   claim are_recorded(levels + [level], stages + [stage], merges, edge_count)
-
-  prove is_recorded(level, stage, merges, edge_count)
-  prove is_recorded(levels[levels.size - 1], stages[levels.size - 1], merges, edge_count)
 }
 
 // Whether the groups and the running sum are those of the edges as they're labeled now.
@@ -156,9 +125,6 @@ proof fn is_the_group(
   claim group.is_of(with_label(ends, labels, root))
   claim weight(group.edge_count, group.nodes.size) == weight_of(with_label(ends, labels, root))
 
-  prove has_group(groups, ends, labels, root)
-
-  if not groups.has(root) { lone_edge_is_its_group(ends, labels, root) }
   group_has_its_weight(group, with_label(ends, labels, root))
 }
 
@@ -214,33 +180,6 @@ proof fn groups_follow_the_merge(
   claim are_groups(groups, ends, after)
 
   prove every root, label in after { label != root or has_group(groups, ends, after, root) } by {
-    if root != a and root != b {
-      other_groups_stay(ends, labels, a, b, root)
-      prove labels[root] == root and has_group(before, ends, labels, root)
-    }
+    if root != a and root != b { other_groups_stay(ends, labels, a, b, root) }
   }
-}
-
-pub proof fn weight_gives_density(level: Level, sum: Ratio, parts: Int, edge_count: Size) {
-  require level.has_weight(parts, edge_count), is_ratio_of_parts(sum, parts)
-  claim level.has_density(sum, edge_count)
-
-  same_parts_are_equal(level.density_sum, sum, parts)
-}
-
-pub proof fn levels_compare_as_sums_do(
-  a: Level,
-  a_sum: Ratio,
-  b: Level,
-  b_sum: Ratio,
-  edge_count: Size,
-) {
-  require a.has_density(a_sum, edge_count), b.has_density(b_sum, edge_count)
-  claim a.is_denser_than(b) == a_sum.is_above(b_sum)
-
-  (an, ad) = (a.density_sum.numerator.value(), a.density_sum.denominator.value())
-  (bn, bd) = (b.density_sum.numerator.value(), b.density_sum.denominator.value())
-  prove (an * bd - bn * ad) * (a_sum.bottom * b_sum.bottom)
-    == (a_sum.top * b_sum.bottom - b_sum.top * a_sum.bottom) * (ad * bd)
-  prove a_sum.bottom * b_sum.bottom > 0 and ad * bd > 0
 }

@@ -1,8 +1,8 @@
 // Why merging the links in order gives single linkage at every threshold. It's only for proofs.
 import ../definition { Grouping, are_linked, keeps_similar_together }
 import ../links { Link, Trial, are_between, are_strongest_links }
-import ../similarity { Similarity, is_above, order_is_transitive }
-import ./labels { joined, labels_after, one_more_pair }
+import ../similarity { Similarity, is_above }
+import ./labels { joined, labels_after }
 
 // What a level stands for: a label for each edge, and its exact similarity, which is none at
 // level 0.
@@ -81,11 +81,6 @@ pub proof fn one_more_link(links: [Link], at: Int, edge_count: Size) {
   (before, link) = (labels_by(links[..at], edge_count), links[at])
   claim labels_by(links[..at + 1], edge_count)
     == joined(before, before[link.first], before[link.second])
-
-  pairs = links[..at].map(each => (each.first, each.second))
-  one_more_pair(pairs, link.first, link.second, edge_count)
-  prove links[..at + 1].map(each => (each.first, each.second))
-    == pairs + [(link.first, link.second)]
 }
 
 proof fn merged_links_are_followed(links: [Link], stop: Int, edge_count: Size) {
@@ -95,10 +90,7 @@ proof fn merged_links_are_followed(links: [Link], stop: Int, edge_count: Size) {
   labels = labels_by(links[..stop], edge_count)
   claim every at in 0..stop { labels[links[at].first] == labels[links[at].second] }
 
-  if stop > 0 {
-    merged_links_are_followed(links, stop - 1, edge_count)
-    one_more_link(links, stop - 1, edge_count)
-  }
+  if stop > 0 { merged_links_are_followed(links, stop - 1, edge_count) }
 }
 
 // Any labeling that follows the merged links has at least their groups together.
@@ -108,10 +100,7 @@ proof fn nothing_else_is_merged(links: [Link], stop: Int, edge_count: Size, othe
   decreases stop
   claim every edge, label in labels_by(links[..stop], edge_count) { other[edge] == other[label] }
 
-  if stop > 0 {
-    nothing_else_is_merged(links, stop - 1, edge_count, other)
-    one_more_link(links, stop - 1, edge_count)
-  }
+  if stop > 0 { nothing_else_is_merged(links, stop - 1, edge_count, other) }
 }
 
 // Whether just the first `stop` links meet the threshold.
@@ -125,14 +114,6 @@ proof fn links_stop_there(links: [Link], ends: [(u32, u32)], stop: Int, threshol
   require stop == 0 or not is_above(threshold, links[stop - 1].similarity),
     is_settled(threshold, next_similarity(links, stop))
   claim stops_at(links, stop, threshold)
-
-  prove every at, link in links { is_above(threshold, link.similarity) == (at >= stop) } by {
-    if at < stop {
-      order_is_transitive(threshold, links[stop - 1].similarity, link.similarity)
-    } else {
-      order_is_transitive(threshold, link.similarity, links[stop].similarity)
-    }
-  }
 }
 
 proof fn merged_links_are_the_linkage(
@@ -190,8 +171,6 @@ proof fn every_grouping_joins_them(
   } by {
     grouping_has_the_merges(links, ends, stop, other.labels, threshold)
   }
-
-  unfold are_linked(ends, i, j, threshold)
 }
 
 proof fn grouping_has_the_merges(
@@ -209,7 +188,6 @@ proof fn grouping_has_the_merges(
   }
 
   if keeps_similar_together(other, ends, threshold) {
-    prove Trial { labels: other, threshold }.follows_links(links)
     nothing_else_is_merged(links, stop, ends.size, other)
   }
 }
@@ -224,22 +202,6 @@ proof fn one_grouping_parts_them(
   require keeps_similar_together(grouping.labels, ends, threshold),
     grouping.labels.get(i) != grouping.labels.get(j)
   claim not are_linked(ends, i, j, threshold)
-
-  unfold are_linked(ends, i, j, threshold)
-}
-
-pub proof fn first_stage_is_linkage(stages: [Stage], links: [Link], ends: [(u32, u32)]) {
-  require ends.size <= Size.max_items(), are_strongest_links(links, ends)
-  require stages == [Stage { labels: labels_after([], ends.size), threshold: none }]
-  claim are_linkages(stages, ends, next_similarity(links, 0))
-
-  prove every threshold: Similarity {
-    if is_settled(threshold, next_similarity(links, 0)) {
-      is_linkage(stages[0].labels, ends, threshold)
-    }
-  } by {
-    merged_links_are_the_linkage(links, ends, 0, threshold)
-  }
 }
 
 pub proof fn tie_goes_on(stages: [Stage], links: [Link], ends: [(u32, u32)], at: Int) {
@@ -250,12 +212,6 @@ pub proof fn tie_goes_on(stages: [Stage], links: [Link], ends: [(u32, u32)], at:
   require are_linkages(stages, ends, own), not is_above(own, next)
 
   claim are_linkages(stages, ends, next)
-
-  prove not is_above(next, own)
-  prove every other: Similarity { is_above(other, own) == is_above(other, next) } by {
-    order_is_transitive(other, own, next)
-    order_is_transitive(other, next, own)
-  }
 }
 
 // Whether the link at `at` is the last of those that tie.
@@ -278,21 +234,6 @@ proof fn tie_settles_thresholds(links: [Link], ends: [(u32, u32)], at: Int) {
 
   claim every other: Similarity {
     if not is_above(own, other) { is_settled(other, next) }
-  } by {
-    if next is some(similarity) { order_is_transitive(own, other, similarity) }
-  }
-}
-
-proof fn earlier_stages_meet_it(stages: [Stage], own: Similarity) {
-  require every stage in stages { stage.is_above(own) }
-  claim every threshold: Similarity {
-    if not is_above(threshold, own) {
-      every stage in stages { stage.meets(threshold) }
-    }
-  } by {
-    prove every stage in stages { stage.meets(threshold) } by {
-      if stage.threshold is some(earlier) { order_is_transitive(threshold, own, earlier) }
-    }
   }
 }
 
@@ -303,7 +244,6 @@ pub proof fn stage_goes_on(stages: [Stage], links: [Link], ends: [(u32, u32)], a
   claim are_linkages(stages, ends, next_similarity(links, at + 1))
 
   tie_settles_thresholds(links, ends, at)
-  earlier_stages_meet_it(stages, links[at].similarity)
 }
 
 pub proof fn stage_is_added(
@@ -320,13 +260,4 @@ pub proof fn stage_is_added(
   claim are_linkages(stages + [stage], ends, next_similarity(links, at + 1))
 
   tie_settles_thresholds(links, ends, at)
-  earlier_stages_meet_it(stages, links[at].similarity)
-  prove are_falling(stages + [stage])
-  prove every level in 0..stages.size {
-    every threshold: Similarity {
-      if is_level_for(stages + [stage], level, threshold) {
-        is_level_for(stages, level, threshold) and is_above(threshold, links[at].similarity)
-      }
-    }
-  }
 }

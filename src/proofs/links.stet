@@ -50,17 +50,6 @@ spec fn is_step(
     and new_offers == offers.with_item_at(branch.parent, passed_on)
 }
 
-proof fn step_keeps_shape(
-  tree: [Branch],
-  offers: [Similarity],
-  new_tree: [Branch],
-  new_offers: [Similarity],
-  at: Int,
-) {
-  require is_step(tree, offers, new_tree, new_offers, at), is_half_added(tree, offers, at)
-  claim is_half_added(new_tree, new_offers, at + 1)
-}
-
 // A spoke, its parent and the newest spoke make a triangle, whose weakest side is never needed.
 proof fn step_connects_the_same(
   trial: Trial,
@@ -74,18 +63,8 @@ proof fn step_connects_the_same(
   claim trial.follows(new_tree, new_offers, at + 1) == trial.follows(tree, offers, at)
 
   (branch, offer, parent) = (tree[at], offers[at], tree[at].parent)
-  one_is_stronger(trial.threshold, offer, branch.similarity)
   one_is_stronger(trial.threshold, offer, offers[parent])
   one_is_stronger(trial.threshold, branch.similarity, offers[parent])
-  was = trial.follows_link(at, parent, branch.similarity)
-    and trial.follows_link(at, tree.size, offer)
-    and trial.follows_link(parent, tree.size, offers[parent])
-  now = trial.follows_link(at, new_tree[at].parent, new_tree[at].similarity)
-    and (parent == at or trial.follows_link(parent, tree.size, new_offers[parent]))
-  prove was == now
-  prove if trial.follows(tree, offers, at) { was }
-  prove if trial.follows(new_tree, new_offers, at + 1) { now }
-  prove if trial.follows(tree, offers, at) { trial.follows(new_tree, new_offers, at + 1) }
 }
 
 // The stronger of two similarities meets every threshold that the weaker does.
@@ -95,9 +74,6 @@ proof fn one_is_stronger(threshold: Similarity, a: Similarity, b: Similarity) {
   } else {
     is_above(threshold, a) or not is_above(threshold, b)
   }
-
-  order_is_transitive(threshold, a, b)
-  order_is_transitive(threshold, b, a)
 }
 
 // The same trial, for the positions in a node's spokes.
@@ -168,11 +144,6 @@ proof fn far_end_is_next(trees: [List<Branch>], network: Network, far_end: u32, 
   claim trees[node].size < network.spokes[node].size
     and network.spokes[node][trees[node].size].neighbor == far_end
   claim every spoke in network.spokes[node] { touches(network.ends, spoke.neighbor) }
-
-  prove is_spoke(network.ends, far_end, network.spokes[far_end][at])
-  prove has_spoke(network.spokes, node, far_end, network.spokes[far_end][at].edge)
-  prove not any spoke in network.spokes[far_end][..at] { spoke.neighbor == node }
-  prove is_grown(trees[node], network.ends, network.spokes[node], far_end)
 }
 
 proof fn offers_share_the_node(offers: [Similarity], network: Network, far_end: u32, node: u32) {
@@ -180,11 +151,7 @@ proof fn offers_share_the_node(offers: [Similarity], network: Network, far_end: 
   require are_offers(offers, network.ends, far_end, network.spokes[node])
   claim every offer in offers { offer.shared > 0 }
 
-  spokes_are_neighbors(network, node)
   prove nodes_in(network.ends).has(node) and is_near(network.ends, far_end, node)
-  prove every spoke in network.spokes[node] { leads_to(network.spokes[node], spoke.neighbor) }
-  prove every spoke in network.spokes[node] { is_near(network.ends, spoke.neighbor, node) }
-  prove every spoke in network.spokes[node] { near_both(network.ends, far_end, spoke.neighbor) > 0 }
 }
 
 proof fn tree_spans_one_more(
@@ -199,30 +166,8 @@ proof fn tree_spans_one_more(
   require every trial: Trial { trial.follows_tree(grown) == trial.follows(tree, offers, 0) }
   claim spans(grown, ends, spokes)
 
-  unfold spans(tree, ends, spokes)
   prove every trial: Trial {
     trial.around(spokes).follows_tree(grown) == trial.follows_pairs(ends, spokes, grown.size)
-  } by {
-    offers_are_the_new_pairs(trial, tree, offers, ends, spokes)
-  }
-}
-
-proof fn offers_are_the_new_pairs(
-  trial: Trial,
-  tree: [Branch],
-  offers: [Similarity],
-  ends: [(u32, u32)],
-  spokes: [Spoke],
-) {
-  require offers.size == tree.size < spokes.size,
-    are_offers(offers, ends, spokes[tree.size].neighbor, spokes)
-  require trial.around(spokes).follows_tree(tree) == trial.follows_pairs(ends, spokes, tree.size)
-  claim trial.around(spokes).follows(tree, offers, 0)
-    == trial.follows_pairs(ends, spokes, tree.size + 1)
-
-  prove every at, offer in offers {
-    is_above(trial.threshold, offer)
-      != are_alike(ends, spokes[tree.size].neighbor, spokes[at].neighbor, trial.threshold)
   }
 }
 
@@ -247,18 +192,11 @@ proof fn one_tree_grew(
   claim are_grown(trees, network, far_end, network.spokes[far_end][..at + 1])
 
   far_end_is_next(before, network, far_end, at)
-  prove is_grown(trees[node], network.ends, network.spokes[node], far_end + 1)
 }
 
 proof fn other_trees_have_no_spoke(trees: [List<Branch>], network: Network, far_end: u32) {
   require far_end < network.spokes.size, are_grown(trees, network, far_end, network.spokes[far_end])
   claim are_grown(trees, network, far_end + 1, [])
-
-  prove every node, spokes in network.spokes {
-    every spoke in spokes {
-      if spoke.neighbor == far_end { has_spoke(network.spokes, far_end, node, spoke.edge) }
-    }
-  }
 }
 
 // The links for a tree's first `count` branches.
@@ -304,28 +242,6 @@ proof fn tree_adds_its_links(
   claim are_between(links, network.ends.size)
   claim every trial: Trial {
     trial.follows_links(links) == trial.follows_trees(trees[..node + 1], network)
-  } by {
-    links_are_the_branches(trial, trees[node], network.spokes[node])
-    joined_links_are_followed(
-      trial,
-      before,
-      links_in(trees[node], network.spokes[node], trees[node].size - 1),
-    )
-  }
-}
-
-proof fn joined_links_are_followed(trial: Trial, a: [Link], b: [Link]) {
-  claim trial.follows_links(a + b) == (trial.follows_links(a) and trial.follows_links(b))
-}
-
-proof fn links_are_the_branches(trial: Trial, tree: [Branch], spokes: [Spoke]) {
-  require tree.size <= spokes.size, is_tree(tree)
-  claim trial.follows_links(links_in(tree, spokes, tree.size - 1))
-    == trial.around(spokes).follows_tree(tree)
-
-  prove every at, link in links_in(tree, spokes, tree.size - 1) {
-    trial.follows_link(link.first, link.second, link.similarity)
-      == trial.around(spokes).follows_link(at, tree[at].parent, tree[at].similarity)
   }
 }
 
@@ -350,30 +266,8 @@ proof fn trees_decide_every_threshold(
         == keeps_similar_together(trial.labels, network.ends, trial.threshold)
     }
   } by {
-    permutation_has_same_items(links, unsorted)
-    prove trial.follows_links(links) == trial.follows_links(unsorted)
-    prove every node, spokes in network.spokes {
-      trial.around(spokes).follows_tree(trees[node])
-        == trial.follows_pairs(network.ends, spokes, spokes.size)
-    } by {
-      whole_tree_spans_all(trial, trees[node], network, node)
-    }
-
     pairs_meet_at_nodes(trial, network)
   }
-}
-
-proof fn whole_tree_spans_all(trial: Trial, tree: [Branch], network: Network, node: Int) {
-  require 0 <= node < network.spokes.size,
-    is_grown(tree, network.ends, network.spokes[node], network.spokes.size)
-
-  spokes = network.spokes[node]
-  claim trial.around(spokes).follows_tree(tree)
-    == trial.follows_pairs(network.ends, spokes, spokes.size)
-
-  unfold spans(tree, network.ends, spokes)
-  if spokes.last() is some(last) { prove last.neighbor < network.spokes.size }
-  prove tree.size == spokes.size
 }
 
 // Two edges touch just when they're spokes of one node.
@@ -384,20 +278,7 @@ proof fn pairs_meet_at_nodes(trial: Trial, network: Network) {
   claim keeps_similar_together(trial.labels, ends, trial.threshold)
     == every spokes in network.spokes { trial.follows_pairs(ends, spokes, spokes.size) }
 
-  if keeps_similar_together(trial.labels, ends, trial.threshold) {
-    prove every node, spokes in network.spokes {
-      trial.follows_pairs(ends, spokes, spokes.size)
-    } by {
-      prove every j in 0..spokes.size {
-        every i in 0..j {
-          spokes[i].edge < ends.size
-            and spokes[j].edge < ends.size
-            and far_ends(ends[spokes[j].edge], ends[spokes[i].edge])
-              == (spokes[j].neighbor, spokes[i].neighbor)
-        }
-      }
-    }
-  } else if every spokes in network.spokes { trial.follows_pairs(ends, spokes, spokes.size) } {
+  if every spokes in network.spokes { trial.follows_pairs(ends, spokes, spokes.size) } {
     prove every i in 0..ends.size {
       every j in 0..ends.size {
         if far_ends(ends[i], ends[j]) is some((a, b)) and are_alike(ends, a, b, trial.threshold) {
@@ -422,10 +303,7 @@ proof fn touching_edges_are_a_pair(trial: Trial, network: Network, first: Int, s
   }
 
   if far_ends(ends[first], ends[second]) is some((a, b)) {
-    node = if ends[first].0 == a { ends[first].1 } else { ends[first].0 }
-    prove has_spoke(network.spokes, node, a, first) and has_spoke(network.spokes, node, b, second)
     prove near_both(ends, a, b) == near_both(ends, b, a)
       and near_either(ends, a, b) == near_either(ends, b, a)
-    prove trial.follows_pairs(ends, network.spokes[node], network.spokes[node].size)
   }
 }

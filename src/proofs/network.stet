@@ -30,14 +30,4 @@ proof fn next_edge_comes_last(
   require every node in 0..before.size { node == a or node == b or after[node] == before[node] }
 
   claim are_spokes_of(after, ends[..edge + 1])
-
-  prove every spoke in before[a] { spoke.neighbor < b }
-  prove every spoke in before[b] { spoke.neighbor < a }
-}
-
-pub proof fn spokes_are_neighbors(network: Network, node: u32) {
-  require node < network.spokes.size
-  claim every other: u32 {
-    leads_to(network.spokes[node], other) == joins(network.ends, node, other)
-  }
 }

@@ -1,12 +1,10 @@
 // Lemmas that carry what's proved of the numbered network over to the caller's own nodes.
 import ../definition {
-  Grouping, are_alike, are_linked, far_ends, is_near, keeps_similar_together, near_both,
-  near_either, nodes_in,
+  Grouping, are_alike, far_ends, is_near, keeps_similar_together, near_both, near_either, nodes_in,
 }
 import ../levels { Dendrogram, have_weights }
 import ../network { is_numbering }
 import ../similarity { Similarity }
-import ./counting { counts_in_step }
 import ./labels { with_label }
 import ./linkage { Stage, are_linkages, is_linkage }
 import ./weights { total_weight, weight_of }
@@ -61,18 +59,6 @@ proof fn numbering_keeps_linkage<Node: Ordered + Exact>(
   } by {
     same_pairs_are_similar(grouping.labels, ends, edges, nodes, threshold)
   }
-
-  prove every i in 0..ends.size {
-    every j in 0..ends.size {
-      are_linked(edges, i, j, threshold) == are_linked(ends, i, j, threshold)
-    }
-  } by {
-    unfold are_linked(edges, i, j, threshold)
-    unfold are_linked(ends, i, j, threshold)
-  }
-
-  unfold is_linkage(labels, ends, threshold)
-  unfold is_linkage(labels, edges, threshold)
 }
 
 spec fn are_similar<Node: Ordered + Exact>(
@@ -103,9 +89,6 @@ proof fn same_pairs_are_similar<Node: Ordered + Exact>(
   } by {
     one_pair_is_as_similar(ends, edges, nodes, i, j, threshold)
   }
-
-  unfold keeps_similar_together(labels, edges, threshold)
-  unfold keeps_similar_together(labels, ends, threshold)
 }
 
 proof fn one_pair_is_as_similar<Node: Ordered + Exact>(
@@ -119,11 +102,6 @@ proof fn one_pair_is_as_similar<Node: Ordered + Exact>(
   require is_numbering(ends, edges, nodes), 0 <= i < ends.size, 0 <= j < ends.size
   claim are_similar(edges, edges[i], edges[j], threshold)
     == are_similar(ends, ends[i], ends[j], threshold)
-
-  prove (edges[i].0 == edges[j].0) == (ends[i].0 == ends[j].0)
-    and (edges[i].0 == edges[j].1) == (ends[i].0 == ends[j].1)
-  prove (edges[i].1 == edges[j].0) == (ends[i].1 == ends[j].0)
-    and (edges[i].1 == edges[j].1) == (ends[i].1 == ends[j].1)
 
   if far_ends(ends[i], ends[j]) is some((a, b)) {
     overlaps_are_the_same(ends, edges, nodes, a, b, nodes[a], nodes[b])
@@ -151,21 +129,7 @@ proof fn overlaps_are_the_same<Node: Ordered + Exact>(
       and is_near(edges, y, names[at]) == is_near(ends, b, number)
   } by {
     same_nodes_are_near(ends, edges, nodes, a, number)
-    same_nodes_are_near(ends, edges, nodes, b, number)
   }
-
-  counts_in_step(
-    names,
-    name => is_near(edges, x, name) and is_near(edges, y, name),
-    numbers,
-    number => is_near(ends, a, number) and is_near(ends, b, number),
-  )
-  counts_in_step(
-    names,
-    name => is_near(edges, x, name) or is_near(edges, y, name),
-    numbers,
-    number => is_near(ends, a, number) or is_near(ends, b, number),
-  )
 }
 
 proof fn same_nodes_are_near<Node: Ordered + Exact>(
@@ -177,11 +141,6 @@ proof fn same_nodes_are_near<Node: Ordered + Exact>(
 ) {
   require is_numbering(ends, edges, nodes), a < nodes.size, b < nodes.size
   claim is_near(edges, nodes[a], nodes[b]) == is_near(ends, a, b)
-
-  prove every at in 0..ends.size {
-    (edges[at] == (nodes[a], nodes[b])) == (ends[at] == (a, b))
-      and (edges[at] == (nodes[b], nodes[a])) == (ends[at] == (b, a))
-  }
 }
 
 proof fn numbering_keeps_weight<Node: Ordered + Exact>(
@@ -198,8 +157,6 @@ proof fn numbering_keeps_weight<Node: Ordered + Exact>(
   } by {
     groups_are_numbered(ends, edges, nodes, labels, label)
     nodes_are_numbered(with_label(ends, labels, label), with_label(edges, labels, label), nodes)
-    unfold weight_of(with_label(edges, labels, label))
-    unfold weight_of(with_label(ends, labels, label))
   }
 }
 
@@ -233,9 +190,7 @@ proof fn nodes_are_numbered<Node: Ordered + Exact>(
     last = ends.size - 1
     nodes_are_numbered(ends[..last], edges[..last], nodes)
     (numbers, names) = (nodes_in(ends[..last]), nodes_in(edges[..last]))
-    same_nodes_are_listed(numbers, names, nodes, ends[last].0)
     same_nodes_are_listed(numbers, names, nodes, ends[last].1)
-    prove (ends[last].0 == ends[last].1) == (edges[last].0 == edges[last].1)
   }
 }
 

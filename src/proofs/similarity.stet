@@ -14,8 +14,6 @@ proof fn count_by_spokes(network: Network, node: u32, test: fn(u32) -> Bool) {
   claim network.spokes[node].count(spoke => test(spoke.neighbor))
     == nodes_in(network.ends).count(each => joins(network.ends, node, each) and test(each))
 
-  spokes_are_neighbors(network, node)
-  prove every spoke in network.spokes[node] { leads_to(network.spokes[node], spoke.neighbor) }
   counts_match(
     network.spokes[node],
     spoke => test(spoke.neighbor),
@@ -65,9 +63,6 @@ proof fn neighborhood_size(network: Network, node: u32) {
   (ends, nodes) = (network.ends, nodes_in(network.ends))
   count_by_spokes(network, node, _ => true)
   counted_once(nodes, node)
-  prove not joins(ends, node, node)
-  prove nodes.count(each => is_near(ends, node, each))
-    == nodes.count(each => each == node) + nodes.count(each => joins(ends, node, each))
 }
 
 proof fn union_from_sizes(network: Network, a: u32, b: u32) {
@@ -78,8 +73,4 @@ proof fn union_from_sizes(network: Network, a: u32, b: u32) {
 
   neighborhood_size(network, a)
   neighborhood_size(network, b)
-}
-
-pub proof fn order_is_transitive(a: Similarity, b: Similarity, c: Similarity) {
-  claim if is_above(a, c) { is_above(a, b) or is_above(b, c) }
 }

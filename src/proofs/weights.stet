@@ -3,7 +3,7 @@ import ../definition { nodes_in }
 import ../density { weight }
 import ../edges { touches }
 import ./counting { counts_match, range_has_each_once, sums_match }
-import ./labels { is_rooted, joined, labels_after, with_label }
+import ./labels { is_rooted, joined, with_label }
 
 pub spec fn weight_of<Node: Ordered + Exact>(group: [(Node, Node)]) -> Int {
   opaque
@@ -25,7 +25,6 @@ pub proof fn weight_by_nodes<Node: Ordered + Exact>(group: [(Node, Node)], nodes
   require every edge in group { nodes.has(edge.0) and nodes.has(edge.1) }
   claim weight_of(group) == weight(group.size, nodes.size)
 
-  unfold weight_of(group)
   counts_match(nodes, _ => true, nodes_in(group), _ => true, node => node)
 }
 
@@ -33,10 +32,6 @@ pub proof fn lone_edge_is_its_group(ends: [(u32, u32)], labels: [Int], edge: Int
   require labels.size == ends.size, 0 <= edge < labels.size
   require every at, label in labels { (label == edge) == (at == edge) }
   claim with_label(ends, labels, edge) == [ends[edge]]
-
-  prove every count in 0..=ends.size {
-    with_label(ends[..count], labels[..count], edge) == if edge < count { [ends[edge]] } else { [] }
-  }
 }
 
 pub proof fn lone_edges_weigh_nothing(ends: [(u32, u32)], labels: [Int]) {
@@ -47,18 +42,12 @@ pub proof fn lone_edges_weigh_nothing(ends: [(u32, u32)], labels: [Int]) {
 
   prove every label in 0..labels.size { weight_of(with_label(ends, labels, label)) == 0 } by {
     lone_edge_is_its_group(ends, labels, label)
-    weight_by_nodes([ends[label]], [ends[label].0, ends[label].1])
   }
 }
 
 pub proof fn other_groups_stay(ends: [(u32, u32)], labels: [Int], a: Int, b: Int, label: Int) {
   require labels.size == ends.size, label != a, label != b
   claim with_label(ends, joined(labels, a, b), label) == with_label(ends, labels, label)
-
-  prove every count in 0..=ends.size {
-    with_label(ends[..count], joined(labels, a, b)[..count], label)
-      == with_label(ends[..count], labels[..count], label)
-  }
 }
 
 pub proof fn joined_group_has_both(ends: [(u32, u32)], labels: [Int], a: Int, b: Int) {
