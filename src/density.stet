@@ -54,7 +54,16 @@ fn DensitySum.change(edit self, shape: Shape, sign: Int) {
   claim @parts() == (old self).parts() + sign * weight(shape.edge_count, shape.node_count)
 
   if shape.extra_edges() == 0 { return }
-  @pending.get_or_insert(shape.node_count, 0) += sign * shape.edge_count * shape.extra_edges()
+  numerator = sign * shape.edge_count * shape.extra_edges()
+  add_pending(edit @pending, shape.node_count, numerator)
+}
+
+// It's a function of its own so that its proof has only one product to deal with.
+fn add_pending(edit pending: Map<Int, Int>, node_count: Int, numerator: Int) {
+  claim pending_parts(pending)
+    == pending_parts(old pending) + numerator * parts_per_edge(node_count)
+
+  pending.get_or_insert(node_count, 0) += numerator
 }
 
 pub fn DensitySum.total(edit self) -> Fraction {
@@ -75,8 +84,10 @@ pub fn DensitySum.total(edit self) -> Fraction {
 }
 
 // The exact sum, in the parts of `fraction.whole`.
-pub spec fn DensitySum.parts(self) -> Int {
-  @settled_parts.count + @pending.entry_list().sum(entry => entry.value * parts_per_edge(entry.key))
+pub spec fn DensitySum.parts(self) -> Int { @settled_parts.count + pending_parts(@pending) }
+
+spec fn pending_parts(pending: Map<Int, Int>) -> Int {
+  pending.entry_list().sum(entry => entry.value * parts_per_edge(entry.key))
 }
 
 // What a community adds to that sum, which is its density once for each of its edges.
@@ -86,6 +97,8 @@ pub spec fn weight(edge_count: Int, node_count: Int) -> Int {
 
 // How many parts of density each edge beyond a tree's gives to a community of this many nodes.
 pub spec fn parts_per_edge(node_count: Int) -> Int {
+  opaque
+
   spare = (node_count - 1) * (node_count - 2) / 2
   if spare > 0 { whole() / spare } else { 0 }
 }
