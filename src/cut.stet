@@ -36,19 +36,22 @@ pub fn cut_by_labels<Node: Ordered + Key + Copy>(
   labels: [Size],
 ) -> Cut<Node> {
   require labels.size == edges.size
-  proved require is_standard(edges)
-    and is_rooted(labels)
-    and level.community_count == group_count(labels)
-  proved require level.has_weight(total_weight(edges, labels), edges.size)
   claim identical(result.level, old level)
   claim result.partitions(edges) and result.counts_add_up(edges)
-  claim result.matches_its_level(edges.size)
+  claim if is_rooted(labels)
+      and (old level).community_count == group_count(labels)
+      and (old level).has_weight(total_weight(edges, labels), edges.size) {
+    result.matches_its_level(edges.size)
+  }
+
   claim every threshold: Similarity {
-    if is_linkage(labels, edges, threshold) { is_linked_at(result, threshold, edges) }
+    if is_standard(edges) and is_linkage(labels, edges, threshold) {
+      is_linked_at(result, threshold, edges)
+    }
   }
 
   gathered = gather(edges, labels)
-  proof communities_follow_labels(gathered, edges, labels)
+  proof if is_standard(edges) { communities_follow_labels(gathered, edges, labels) }
   proof weights_add_up_to_the_formula(gathered)
   Cut { level, memberships: memberships_of(gathered), communities: gathered }
 }

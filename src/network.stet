@@ -17,9 +17,12 @@ pub type Network {
 
 // The edges must be in standard form. Each is numbered by its position, and each node by its rank.
 pub fn Network.of<Node: Ordered + Key + Copy>(edges: [(Node, Node)]) -> Network {
-  proved require is_standard(edges)
+  // On a pub function, a `proved require` would have every importer prove this package again.
+  require every edge in edges { edge.0 < edge.1 }
+  require every at in 1..edges.size { edges[at - 1] < edges[at] }
   claim is_numbering(result.ends, edges, nodes_of(edges))
 
+  proof neighbors_in_order_are_standard(edges)
   nodes = nodes_of(edges)
   var numbers = Map<Node, u32>()
   for number, node in nodes {

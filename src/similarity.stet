@@ -45,7 +45,7 @@ pub fn Overlaps.new(network: Network) -> Overlaps {
   Overlaps { sizes, shared: List.filled(sizes.size, u32(0)) }
 }
 
-pub fn Overlaps.move_to(edit self, network: Network, node: u32) {
+internal fn Overlaps.move_to(edit self, network: Network, node: u32) {
   require node < network.spokes.size
   proved require @is_for(network)
   claim @is_for(network) and @is_at(network, node)
