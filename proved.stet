@@ -35,24 +35,28 @@ pub proof fn order_of_strs_is_ignored(a: [(Str, Str)], b: [(Str, Str)]) {
 // From the caller's own list to any level: an edge that was listed is in exactly one community, and
 // one that wasn't is in none.
 pub fn cut_numbers(pairs: [(Int, Int)], level: Size) -> Cut<Int> {
+  claim succeeds == (cluster(pairs) succeeds)
   claim if succeeds { has_each_edge_once(result, pairs) }
 
   cut_of(pairs, level)
 }
 
 pub fn cut_texts(pairs: [(Text, Text)], level: Size) -> Cut<Text> {
+  claim succeeds == (cluster(pairs) succeeds)
   claim if succeeds { has_each_edge_once(result, pairs) }
 
   cut_of(pairs, level)
 }
 
 pub fn cut_strs(pairs: [(Str, Str)], level: Size) -> Cut<Str> {
+  claim succeeds == (cluster(pairs) succeeds)
   claim if succeeds { has_each_edge_once(result, pairs) }
 
   cut_of(pairs, level)
 }
 
 fn cut_of<Node: Ordered + Key + Copy>(pairs: [(Node, Node)], level: Size) -> Cut<Node> {
+  claim succeeds == (cluster(pairs) succeeds)
   claim if succeeds { has_each_edge_once(result, pairs) }
 
   hierarchy = cluster(pairs)
