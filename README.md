@@ -57,14 +57,22 @@ Time grows with the sum of the squares of the degrees, so hubs are what cost. Me
 | One hub | 50,000 | 7 s |
 
 ## What's proved
-These are proved for Int and Text nodes, of the calls that return.
-- At any level, each edge that you listed is in exactly one community, and no other edge is in any.
-- At any level, a node's membership counts add up to its degree.
-- Reordering, flipping or repeating the edges gives the very same hierarchy.
-- No level has a higher recorded density than the chosen one, and every later level has a lower one. Adding and comparing those fractions is exact. That the recorded density is the formula's is only tested.
-- `cluster` refuses a list only for the two reasons above.
+These are proved for Int, Text and Str nodes, on graphs of any size, of the calls that return. src/definition.stet has the method in the words that the claims use, and src/proofs has the lemmas.
+- **Edges.** At any level, each edge that you listed is in exactly one community, and no other edge is in any. No community is empty, and each lists just the nodes that its edges touch.
+- **Merging.** Take any threshold, and the last level whose similarity is at least that, or level 0 if there's none. Two edges are in one community there just when a chain of touching edges joins them, each at least that similar to the next. So the most similar edges merge first, ties merge together, and no level is missed. Each level has a lower similarity and fewer communities than the one before.
+- **Scores.** A level's `community_count` is the number of communities that `cut` gives for it, and its exact density is the formula's for those communities. Each community's own `density` is the formula's too.
+- **The chosen level.** By that formula, no level's communities are denser than those of `best_cut`, and any level that has fewer is less dense.
+- **Memberships.** A node has one for each community that it's in, and no other. Each counts the node's edges in that community, so none is zero, and they add up to its degree. A share is its count divided by that degree, and the largest comes first.
+- **Bridges.** They're just the nodes that are in more than one community of at least `min_edges` edges, in ascending order.
+- **Input.** Reordering, flipping or repeating the edges gives the very same hierarchy. `cluster` refuses a list only for the two reasons above.
+
+The proofs assume the claims of Stet's own `big`, `graph` and standard libraries. They're about exact similarities and densities, so two levels may report the same float and still differ.
 
 ## What's only tested
-The similarities, which edges merge at each level, that ties merge together, the densities, each community's nodes, how a node's counts and shares are split among communities, and the bridges. They're compared at every level with a slow, plain version (tests/model.tests), on every graph of five nodes and on random ones of up to 24. Other tests have known answers, for the karate club and for a graph of 900,000 edges.
+- That a level's `density` is the float nearest to its exact density. It's proved to be what one helper makes of the exact sum and the number of edges, but that helper's rounding is only tested.
+- The order of the communities, of the edges within one, and of a node's equal shares. Also the position that `:self_loop` gives.
+- That a call returns, and doesn't panic. Indexes and arithmetic that aren't proved safe are checked at run time, as is the position that you give `cut`.
 
-Indexes and arithmetic that aren't proved safe are checked at run time, as is the position that you give `cut`.
+Everything that a caller can see is also compared at every level with a slow, plain version (tests/model.tests). That's done on every graph of five nodes, on random ones of up to 24, and on one of about 200 that has hubs and over 200 levels. test/hubs.stet compares the groups, similarities and densities of over 500 levels with a version that stores all of the graph's million or more touching pairs. Other tests have known answers, for the karate club and for a graph of 900,000 edges.
+
+Other types of node use the same code, but aren't proved here. The times and memory above were measured by hand.
