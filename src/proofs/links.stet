@@ -165,10 +165,6 @@ proof fn tree_spans_one_more(
   require spans(tree, ends, spokes), are_offers(offers, ends, spokes[tree.size].neighbor, spokes)
   require every trial: Trial { trial.follows_tree(grown) == trial.follows(tree, offers, 0) }
   claim spans(grown, ends, spokes)
-
-  prove every trial: Trial {
-    trial.around(spokes).follows_tree(grown) == trial.follows_pairs(ends, spokes, grown.size)
-  }
 }
 
 proof fn one_tree_grew(
