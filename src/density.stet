@@ -55,6 +55,10 @@ fn DensitySum.change(edit self, shape: Shape, sign: Int) {
 
   if shape.extra_edges() == 0 { return }
   numerator = sign * shape.edge_count * shape.extra_edges()
+
+  // Without this step, the proof takes a long search.
+  prove numerator * parts_per_edge(shape.node_count)
+    == sign * weight(shape.edge_count, shape.node_count)
   add_pending(edit @pending, shape.node_count, numerator)
 }
 
