@@ -8,7 +8,9 @@ pub module
 
 import ./src/communities
 import ./src/cut { cut_by_labels, cuts_compare_as_levels_do, is_linked_at }
-import ./src/edges { is_standard, is_standard_form, max_edges, nodes_of, standardize }
+import ./src/edges {
+  is_first_loop, is_standard, is_standard_form, is_too_long, nodes_of, standardize,
+}
 import ./src/levels { Dendrogram, densest, have_similarities, have_weights }
 import ./src/memberships
 import ./src/network { Network }
@@ -47,7 +49,9 @@ pub type Hierarchy<Node: Ordered + Key + Copy> {
 // The time grows with the sum of the squares of the nodes' degrees, and the memory with the number
 // of edges.
 pub fn cluster<Node: Ordered + Key + Copy>(pairs: [(Node, Node)]) -> Hierarchy<Node> fails Problem {
-  claim fails == (pairs.size > max_edges or any pair in pairs { pair.0 == pair.1 })
+  claim fails == (is_too_long(pairs) or any pair in pairs { pair.0 == pair.1 })
+  claim if fails :too_many_edges { is_too_long(pairs) }
+  claim if fails :self_loop(position) { is_first_loop(pairs, position) }
   claim if succeeds { is_standard_form(result.edges, pairs) }
 
   standard = standardize(pairs)

@@ -2,7 +2,7 @@
 // why the order of the input can't affect an answer.
 
 // Edges and nodes are numbered in 32 bits, and there can be two nodes for each edge.
-pub const max_edges = (1 << 31) - 1
+const max_edges = (1 << 31) - 1
 
 // A self_loop holds the position in the input of the first edge that joins a node to itself.
 pub type Problem = self_loop(Int) | too_many_edges
@@ -19,7 +19,9 @@ Problem is Shown {
 // Returns each edge once, with its smaller end first, in ascending order.
 pub fn standardize<Node: Ordered + Key + Copy>(pairs: [(Node, Node)]) -> List<(Node, Node)>
     fails Problem {
-  claim fails == (pairs.size > max_edges or any pair in pairs { pair.0 == pair.1 })
+  claim fails == (is_too_long(pairs) or any pair in pairs { pair.0 == pair.1 })
+  claim if fails :too_many_edges { is_too_long(pairs) }
+  claim if fails :self_loop(position) { is_first_loop(pairs, position) }
   claim if succeeds { is_standard_form(result, pairs) }
 
   if pairs.size > max_edges { fail :too_many_edges }
@@ -50,6 +52,18 @@ pub fn nodes_of<Node: Ordered + Key + Copy>(edges: [(Node, Node)]) -> List<Node>
   }
 
   nodes.keys().sorted()
+}
+
+// The limit that README.md gives. It doesn't use `max_edges`, so that a slip there is caught.
+pub spec fn is_too_long<Node: Ordered + Exact>(pairs: [(Node, Node)]) -> Bool {
+  pairs.size >= 1 << 31
+}
+
+// Whether the pair at this position joins a node to itself, and no earlier one does.
+pub spec fn is_first_loop<Node: Ordered + Exact>(pairs: [(Node, Node)], position: Int) -> Bool {
+  pairs.get(position) is some((a, b))
+    and a == b
+    and every pair in pairs[..position] { pair.0 != pair.1 }
 }
 
 // Whether a list has this edge, either way round.
