@@ -64,13 +64,14 @@ These are proved for Int, Text and Str nodes, on graphs of any size, of the call
 - **The chosen level.** By that formula, no level's communities are denser than those of `best_cut`, and any level that has fewer is less dense.
 - **Memberships.** A node has one for each community that it's in, and no other. Each counts the node's edges in that community, so none is zero, and they add up to its degree. A share is its count divided by that degree, and the largest comes first.
 - **Bridges.** They're just the nodes that are in more than one community of at least `min_edges` edges, in ascending order.
+- **Order.** Communities with more edges come first, and equally large ones are in the order of their smallest edges. A community's edges and nodes are in ascending order.
 - **Input.** Reordering, flipping or repeating the edges gives the very same hierarchy. `cluster` refuses a list just when it has a self-loop or 2^31 or more edges. The reason that it gives is true, and a self-loop's position is that of the first.
 
 The proofs assume the claims of Stet's own `big`, `graph` and standard libraries. They're about exact similarities and densities, so two levels may report the same float and still differ.
 
 ## What's only tested
 - That a level's `density` is the float nearest to its exact density. It's proved to be what one helper makes of the exact sum and the number of edges, but that helper's rounding is only tested.
-- The order of the communities, of the edges within one, and of a node's equal shares.
+- The order of a node's equal shares.
 - That a call returns, and doesn't panic. Indexes and arithmetic that aren't proved safe are checked at run time, as is the position that you give `cut`.
 
 Everything that a caller can see is also compared at every level with a slow, plain version (tests/model.tests). That's done on every graph of five nodes, on random ones of up to 24, and on one of about 200 that has hubs and over 200 levels. test/hubs.stet compares the groups, similarities and densities of over 500 levels with a version that stores all of the graph's million or more touching pairs. Other tests have known answers, for the karate club and for a graph of 900,000 edges.

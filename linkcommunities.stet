@@ -6,7 +6,7 @@
 
 pub module
 
-import ./src/communities
+import ./src/communities { are_in_order }
 import ./src/cut { cut_by_labels, cuts_compare_as_levels_do, is_linked_at }
 import ./src/edges {
   is_first_loop, is_standard, is_standard_form, is_too_long, nodes_of, standardize,
@@ -110,6 +110,7 @@ pub fn Hierarchy.cut(self, level: Size) -> Cut<Node> {
   claim identical(result.level, @levels()[level])
   claim result.partitions(@edges) and result.counts_add_up(@edges)
   claim result.matches_its_level(@edges.size)
+  claim are_in_order(result.communities)
 
   // These are the communities for the level's own similarity, and for any that's between it and the
   // next level's. So the most similar edges merge first, ties merge together, and no level is

@@ -39,6 +39,7 @@ pub fn gather<Node: Ordered + Key + Copy>(
 
   claim every community in result { community.is_well_formed() }
   claim every community in result { is_group(community.edges, edges, labels) }
+  claim if is_standard(edges) { are_in_order(result) }
   claim if is_rooted(labels) { result.size == group_count(labels) }
   claim if is_rooted(labels) {
     result.sum(community => weight_of(community.edges)) == total_weight(edges, labels)
@@ -56,6 +57,8 @@ pub fn gather<Node: Ordered + Key + Copy>(
       groups.values().sum(group => degree(group, node)) == degree(edges[..at], node)
     }
 
+    invariant if is_standard(edges) { are_gathered_in_order(groups.values(), edges[..at]) }
+
     groups.get_or_insert(labels[at], []).push(edge)
   }
 
@@ -71,6 +74,10 @@ pub fn gather<Node: Ordered + Key + Copy>(
 
   prove every group in largest_first { is_group(group, edges, labels) }
   largest_first.sort_by_int(group => -group.size)
+  proof if is_standard(edges) {
+    sorting_keeps_ties_in_order(largest_first, groups.values(), edges)
+  }
+
   prove every group in largest_first { is_group(group, edges, labels) }
   communities_of(largest_first)
 }
@@ -107,6 +114,23 @@ spec fn Community.has_own_density(self) -> Bool {
   if m == n - 1 { return @density == 0.0 }
   room = (n - 1) * (n - 2) / 2
   0 <= room <= Int.max_value() and identical(@density, F64(m - n + 1) / F64(room))
+}
+
+// Whether each community's edges are in ascending order, and the communities are in order too.
+pub spec fn are_in_order<Node: Ordered + Key + Copy>(communities: [Community<Node>]) -> Bool {
+  (every community in communities { community.edges.strictly_sorted((a, b) => a < b) })
+    and every j in 0..communities.size {
+      every i in 0..j { comes_before(communities[i].edges, communities[j].edges) }
+    }
+}
+
+// Whether one group has more edges than another, or as many and a smaller first one.
+spec fn comes_before<Node: Ordered + Exact>(a: [(Node, Node)], b: [(Node, Node)]) -> Bool {
+  a.size > b.size or (a.size == b.size and starts_before(a, b))
+}
+
+spec fn starts_before<Node: Ordered + Exact>(a: [(Node, Node)], b: [(Node, Node)]) -> Bool {
+  a.size > 0 and b.size > 0 and a[0] < b[0]
 }
 
 // Whether two edges are in the same community.

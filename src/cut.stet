@@ -2,8 +2,8 @@
 part proofs/cut
 
 import ./communities {
-  Community, are_together, communities_follow_labels, density_sum_of, gather, times_listed,
-  weights_add_up_to_the_formula,
+  Community, are_in_order, are_together, communities_follow_labels, density_sum_of, gather,
+  times_listed, weights_add_up_to_the_formula,
 }
 import ./definition { are_linked }
 import ./edges { degree, is_standard, touches }
@@ -38,6 +38,7 @@ pub fn cut_by_labels<Node: Ordered + Key + Copy>(
   require labels.size == edges.size
   claim identical(result.level, old level)
   claim result.partitions(edges) and result.counts_add_up(edges)
+  claim if is_standard(edges) { are_in_order(result.communities) }
   claim if is_rooted(labels)
       and (old level).community_count == group_count(labels)
       and (old level).has_weight(total_weight(edges, labels), edges.size) {

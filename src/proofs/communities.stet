@@ -61,3 +61,32 @@ proof fn group_has_one_label<Node: Ordered + Exact>(
     0 <= j < edges.size
   claim if group.has(edges[i]) { group.has(edges[j]) == (labels[i] == labels[j]) }
 }
+
+// Whether the groups hold only these edges, each in ascending order, and are in the order of their
+// first edges.
+spec fn are_gathered_in_order<Node: Ordered + Exact>(
+  groups: [List<(Node, Node)>],
+  edges: [(Node, Node)],
+) -> Bool {
+  (every group in groups { group.size > 0 and group.strictly_sorted((a, b) => a < b) })
+    and (every group in groups {
+      every edge in group { edges.has(edge) }
+    })
+    and every j in 0..groups.size {
+      every i in 0..j { starts_before(groups[i], groups[j]) }
+    }
+}
+
+proof fn sorting_keeps_ties_in_order<Node: Ordered + Exact>(
+  sorted: [List<(Node, Node)>],
+  groups: [List<(Node, Node)>],
+  edges: [(Node, Node)],
+) {
+  require are_gathered_in_order(groups, edges)
+  require sorted.sorted((a, b) => -a.size < -b.size)
+  require keeps_ties(sorted, groups, (a, b) => -a.size < -b.size)
+  claim every group in sorted { group.strictly_sorted((a, b) => a < b) }
+  claim every j in 0..sorted.size {
+    every i in 0..j { comes_before(sorted[i], sorted[j]) }
+  }
+}
