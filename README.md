@@ -62,16 +62,15 @@ These are proved for Int, Text and Str nodes, on graphs of any size, of the call
 - **Merging.** Take any threshold, and the last level whose similarity is at least that, or level 0 if there's none. Two edges are in one community there just when a chain of touching edges joins them, each at least that similar to the next. So the most similar edges merge first, ties merge together, and no level is missed. Each level has a lower similarity and fewer communities than the one before.
 - **Scores.** A level's `community_count` is the number of communities that `cut` gives for it, and its exact density is the formula's for those communities. Each community's own `density` is the formula's too.
 - **The chosen level.** By that formula, no level's communities are denser than those of `best_cut`, and any level that has fewer is less dense.
-- **Memberships.** A node has one for each community that it's in, and no other. Each counts the node's edges in that community, so none is zero, and they add up to its degree. A share is its count divided by that degree, and the largest comes first.
+- **Memberships.** A node has one for each community that it's in, and no other. Each counts the node's edges in that community, so none is zero, and they add up to its degree. A share is its count divided by that degree.
 - **Bridges.** They're just the nodes that are in more than one community of at least `min_edges` edges, in ascending order.
-- **Order.** Communities with more edges come first, and equally large ones are in the order of their smallest edges. A community's edges and nodes are in ascending order.
+- **Order.** Communities with more edges come first, and equally large ones are in the order of their smallest edges. A community's edges and nodes are in ascending order. A node's largest share comes first, and equal ones are in the order of their communities.
 - **Input.** Reordering, flipping or repeating the edges gives the very same hierarchy. `cluster` refuses a list just when it has a self-loop or 2^31 or more edges. The reason that it gives is true, and a self-loop's position is that of the first.
 
 The proofs assume the claims of Stet's own `big`, `graph` and standard libraries. They're about exact similarities and densities, so two levels may report the same float and still differ.
 
 ## What's only tested
 - That a level's `density` is the float nearest to its exact density. It's proved to be what one helper makes of the exact sum and the number of edges, but that helper's rounding is only tested.
-- The order of a node's equal shares.
 - That a call returns, and doesn't panic. Indexes and arithmetic that aren't proved safe are checked at run time, as is the position that you give `cut`.
 
 Everything that a caller can see is also compared at every level with a slow, plain version (tests/model.tests). That's done on every graph of five nodes, on random ones of up to 24, and on one of about 200 that has hubs and over 200 levels. test/hubs.stet compares the groups, similarities and densities of over 500 levels with a version that stores all of the graph's million or more touching pairs. Other tests have known answers, for the karate club and for a graph of 900,000 edges.

@@ -129,6 +129,7 @@ fn with_shares(counts: [Count]) -> List<Membership> {
   proved require every count in counts { count.edge_count > 0 }
   claim result.sum(membership => membership.edge_count) == counts.sum(count => count.edge_count)
   claim has_same_counts(result, counts) and has_shares(result)
+  claim if are_by_community(counts) { has_ties_in_order(result) }
 
   total = F64(counts.sum(count => count.edge_count))
   var memberships = counts.map(count => Membership {
@@ -166,6 +167,7 @@ pub spec fn are_memberships_of<Node: Ordered + Key + Copy>(
   listed.size > 0
     and listed.all_distinct(each => each.community)
     and has_shares(listed)
+    and has_ties_in_order(listed)
     and (every each in listed { is_count(node, each.community, each.edge_count, communities) })
     and every number, community in communities {
       if touches(community.edges, node) {
@@ -193,6 +195,15 @@ pub spec fn has_shares(listed: [Membership]) -> Bool {
   (every at in 1..listed.size { listed[at - 1].edge_count >= listed[at].edge_count })
     and Int.min_value() <= total <= Int.max_value()
     and every each in listed { identical(each.share, F64(each.edge_count) / F64(total)) }
+}
+
+// Whether equal shares are in the order of their communities.
+pub spec fn has_ties_in_order(listed: [Membership]) -> Bool {
+  every j in 0..listed.size {
+    every i in 0..j {
+      listed[i].edge_count != listed[j].edge_count or listed[i].community < listed[j].community
+    }
+  }
 }
 
 // The sum of a node's membership counts, or 0 if it isn't listed.

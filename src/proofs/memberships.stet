@@ -17,12 +17,17 @@ spec fn are_counts_of<Node: Ordered + Key + Copy>(
   communities: [Community<Node>],
 ) -> Bool {
   listed.all_distinct(each => each.community)
+    and are_by_community(listed)
     and (every each in listed { is_count(node, each.community, each.edge_count, communities) })
     and every number, community in communities {
       if touches(community.edges, node) {
         any each in listed { each.community == number }
       }
     }
+}
+
+spec fn are_by_community(counts: [Count]) -> Bool {
+  counts.strictly_sorted((a, b) => a.community < b.community)
 }
 
 spec fn has_same_counts(listed: [Membership], counts: [Count]) -> Bool {
@@ -47,7 +52,7 @@ proof fn shares_keep_counts<Node: Ordered + Key + Copy>(
   communities: [Community<Node>],
 ) {
   require counts.size > 0, are_counts_of(node, counts, communities)
-  require has_same_counts(listed, counts), has_shares(listed)
+  require has_same_counts(listed, counts), has_shares(listed), has_ties_in_order(listed)
   claim are_memberships_of(node, listed, communities)
 }
 
