@@ -21,6 +21,16 @@ test "a sum that outgrows an Int shrinks again as its terms are taken away" {
   expect sum == Fraction.zero()
 }
 
+// The expected floats come from Python's exact fractions.
+test "a sum is rounded once, even if its parts are too large for floats" {
+  var sum = Fraction.zero()
+  for n in 1..=1000 { sum = sum.plus(1, n) }
+  expect sum.denominator.divide_to_float(Integer.from_int(1)) is none
+  expect sum.divide_to_float(1) == 7.485470860550345
+  expect sum.divide_to_float(19) == 0.3939721505552813
+  expect sum.divide_to_float(19) != sum.divide_to_float(1) / 19.0
+}
+
 test "comparisons see through rounding" {
   three_tenths = Fraction.zero().plus(3, 10)
   same = Fraction.zero().plus(1, 10).plus(2, 10)
