@@ -75,4 +75,4 @@ The proofs assume the claims of Stet's own `big`, `graph` and standard libraries
 
 Everything that a caller can see is also compared at every level with a slow, plain version (tests/model.tests). That's done on every graph of five nodes, on random ones of up to 24, and on one of about 200 that has hubs and over 200 levels. test/hubs.stet compares the groups, similarities and densities of over 500 levels with a version that stores all of the graph's million or more touching pairs. Other tests have known answers, for the karate club and for a graph of 900,000 edges.
 
-Other types of node use the same code, but aren't proved here. The times and memory above were measured by hand.
+Other types of node use the same code, but aren't proved here. One test has records as nodes. The times and memory above were measured by hand.

@@ -64,6 +64,25 @@ test "renaming the nodes gives the same groups" (seed: u32) {
   expect found.best_cut().communities.map(each => each.nodes).sorted() == renamed.sorted()
 }
 
+data Paper { year: Int, title: Text }
+
+Paper is Ordered
+
+test "records as nodes give the same answer as numbers in the same order" (seed: u32) {
+  edges = overlapping_groups(seed)
+  papers = List.filled_by(node_count, node => Paper { year: node / 4, title: "é".repeat(node % 4) })
+
+  (expected, found) = (cluster(edges), cluster(edges.map(((a, b)) => (papers[a], papers[b]))))
+  expect found.levels() == expected.levels()
+
+  (of_numbers, of_papers) = (expected.best_cut(), found.best_cut())
+  expect of_papers.communities.map(each => each.edges)
+    == of_numbers.communities.map(each => each.edges.map(((a, b)) => (papers[a], papers[b])))
+
+  expect of_papers.memberships.values() == of_numbers.memberships.values()
+  expect of_papers.bridges() == of_numbers.bridges().map(node => papers[node])
+}
+
 fn expect_agreement(edges: [Edge]) {
   hierarchy = cluster(edges)
   model = model_levels(edges)
