@@ -6,6 +6,7 @@
 - **Does a lone edge count as a group that a node bridges?** By default it does, as it's a community like any other. A caller can ask to count only larger ones.
 - **Do edges have weights or directions?** The spec mentions neither, so they don't. An edge that's listed twice, either way round, is one edge.
 - **What about an edge from a node to itself?** It has no far end to compare, so the input is refused, and the edge isn't silently dropped.
+- **How large a hub has to be quick?** The spec gives no sizes. Every two edges that meet are scored, so a node with a million edges would take about 40 minutes. Skipping pairs that share only that node would help, but needs new proofs.
 
 ## Rules that must always hold
 1. At any level, each of my edges is in exactly one community, and no edge is made up.

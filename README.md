@@ -56,6 +56,8 @@ Time grows with the sum of the squares of the degrees, so hubs are what cost. Me
 | One clique | 1,000,000 | 20 s |
 | One hub | 50,000 | 7 s |
 
+Doubling a hub's edges takes four times as long, so one with 200,000 takes about 95 s. A sparse graph needs more memory, as its cut has more nodes and communities: a million edges that don't touch take about 530 MB.
+
 ## What's proved
 These are proved for Int, Text and Str nodes, on graphs of any size, of the calls that return. src/definition.stet has the method in the words that the claims use, and src/proofs has the lemmas.
 - **Edges.** At any level, each edge that you listed is in exactly one community, and no other edge is in any. No community is empty, and each lists just the nodes that its edges touch.
