@@ -1,22 +1,24 @@
 # Notes
 
 ## Open questions about the spec
-- **Which formulas?** The spec names none. It describes the method of Ahn, Bagrow and Lehmann ("Link communities reveal multiscale complexity in networks", 2010), so the package uses theirs: Jaccard similarity of neighborhoods that include the node itself, single linkage, and partition density, which is an average over edges.
-- **Which level wins a tie?** The one with the fewest communities, since a split that gains no density shows nothing. So a tree, which scores 0 at every level, is one community with no bridges.
-- **Does a lone edge count as a group that a node bridges?** By default it does, as it's a community like any other. A caller can ask to count only larger ones.
-- **Do edges have weights or directions?** The spec mentions neither, so they don't. An edge that's listed twice, either way round, is one edge.
-- **What about an edge from a node to itself?** It has no far end to compare, so the input is refused, and the edge isn't silently dropped.
-- **How large a hub has to be quick?** The spec gives no sizes. Every two edges that meet are scored, so a node with a million edges would take about 40 minutes. Skipping pairs that share only that node would help, but needs new proofs.
+None.
 
 ## Rules that must always hold
+These cover graphs with weights and without. Without them, every edge weighs 1.
 1. At any level, each of my edges is in exactly one community, and no edge is made up.
-2. At any level, a node's membership counts add up to its degree.
-3. The order in which I list my edges, or their ends, never changes the answer.
-4. The most similar edges merge first, and equally similar ones merge at the same level.
+2. At any level, a node's membership counts add up to its degree, and its membership weights to the total weight of its edges.
+3. The order in which I list my edges, or their ends, never changes the answer, and nor does splitting a weight among repeats.
+4. The most similar edges merge first, and equally similar ones merge at the same level. Similarities that differ at all are different, even if they round to the same float.
 5. No level is denser than the chosen one, not even by a rounding error.
 6. The bridges are exactly the nodes that are in more than one community.
+7. Multiplying every weight by the same number never changes the groups, their scores, the shares or the chosen level.
+8. If all edges weigh the same, I get the levels, groups, shares and bridges that I'd get without weights.
 
 ## Other rules
-- Communities with equally many edges are in the order of their smallest edges, and a node's equal shares are in the order of their communities.
+- Of levels that tie, the one with the fewest communities wins. So a tree, which scores 0 at every level, is one community with no bridges.
+- A weight is a whole number from 1 to 1,000,000,000. A weighted edge that's listed more than once, either way round, has the sum of its weights, which may pass that limit. Without weights, a repeat counts once.
+- A weighted list is refused if it's too long, and otherwise at its first self-loop or weight out of range. An entry that's both is a self-loop.
+- With weights, similarity compares the far ends' profiles, a level's density counts each community by its weight, and a share is a part of the node's total weight. The order of communities, and the least size for bridges, go by numbers of edges.
 - A community's edges and nodes are in ascending order, and each edge has its smaller end first.
 - A graph is just its edges, so a node that has none doesn't appear. An empty graph has one level, with density 0 and no communities.
+- A hub may cost the square of its degree.
