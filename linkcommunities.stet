@@ -11,11 +11,11 @@ import ./src/cut { cut_by_labels, cuts_compare_as_levels_do, is_linked_at }
 import ./src/edges {
   is_first_loop, is_standard, is_standard_form, is_too_long, nodes_of, standardize,
 }
-import ./src/levels { Dendrogram, densest, have_similarities, have_weights }
+import ./src/levels { Dendrogram, densest, have_similarities, have_densities }
 import ./src/memberships
 import ./src/network { Network }
 import ./src/proofs/linkage { are_falling, are_linkages, is_level_for }
-import ./src/proofs/numbering { numbering_keeps_linkages, numbering_keeps_weights }
+import ./src/proofs/numbering { numbering_keeps_linkages, numbering_keeps_densities }
 import ./src/similarity { Similarity }
 
 // One way to divide the edges, with its similarity, density and number of communities.
@@ -41,7 +41,7 @@ pub type Hierarchy<Node: Ordered + Key + Copy> {
 }
   claim is_standard(@edges) and @dendrogram.edge_count == @edges.size
   claim are_linkages(@dendrogram.stages, @edges, none)
-  claim have_weights(@dendrogram.levels, @dendrogram.stages, @edges)
+  claim have_densities(@dendrogram.levels, @dendrogram.stages, @edges)
 
 // Clusters a graph, given as the pairs of nodes that its edges join. Edges have no direction, and
 // one that's listed more than once counts once. It fails if an edge joins a node to itself.
@@ -58,7 +58,7 @@ pub fn cluster<Node: Ordered + Key + Copy>(pairs: [(Node, Node)]) -> Hierarchy<N
   network = Network.of(standard)
   dendrogram = Dendrogram.of(network)
   proof numbering_keeps_linkages(dendrogram.stages, network.ends, standard, nodes_of(standard))
-  proof numbering_keeps_weights(dendrogram, network.ends, standard, nodes_of(standard))
+  proof numbering_keeps_densities(dendrogram, network.ends, standard, nodes_of(standard))
   Hierarchy { dendrogram, edges: standard }
 }
 

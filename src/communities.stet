@@ -2,10 +2,10 @@
 part proofs/communities
 
 import ./definition { Ratio, sum_of, weighted_density }
-import ./density { Shape, is_ratio_of_parts, parts_add_as_ratios_do, weight_is_the_formula }
+import ./density { Shape, is_ratio_of_parts, parts_add_as_ratios_do, parts_are_the_formula }
 import ./edges { are_nodes_of, degree, is_standard, nodes_of }
 import ./proofs/labels { group_count, is_group, is_rooted, one_group_for_each_label, with_label }
-import ./proofs/weights { groups_have_the_total_weight, total_weight, weight_by_nodes, weight_of }
+import ./proofs/parts { groups_have_the_total_parts, total_parts, parts_by_nodes, parts_of }
 
 pub data Community<Node: Ordered + Key + Copy> {
   // In ascending order, each with its smaller end first.
@@ -42,7 +42,7 @@ pub fn gather<Node: Ordered + Key + Copy>(
   claim if is_standard(edges) { are_in_order(result) }
   claim if is_rooted(labels) { result.size == group_count(labels) }
   claim if is_rooted(labels) {
-    result.sum(community => weight_of(community.edges)) == total_weight(edges, labels)
+    result.sum(community => parts_of(community.edges)) == total_parts(edges, labels)
   }
 
   var groups = Map<Size, List<(Node, Node)>>()
@@ -64,7 +64,7 @@ pub fn gather<Node: Ordered + Key + Copy>(
 
   proof if is_rooted(labels) {
     one_group_for_each_label(groups.keys(), labels)
-    groups_have_the_total_weight(groups, edges, labels)
+    groups_have_the_total_parts(groups, edges, labels)
   }
 
   var largest_first = groups.values()
@@ -94,7 +94,7 @@ fn communities_of<Node: Ordered + Key + Copy>(
       == groups.sum(group => degree(group, node))
   }
 
-  claim result.sum(community => weight_of(community.edges)) == groups.sum(group => weight_of(group))
+  claim result.sum(community => parts_of(community.edges)) == groups.sum(group => parts_of(group))
   claim result.size == groups.size
   claim every at, community in result {
     identical(community.edges, groups[at])

@@ -3,7 +3,7 @@ part proofs/cut
 
 import ./communities {
   Community, are_in_order, are_together, communities_follow_labels, density_sum_of, gather,
-  times_listed, weights_add_up_to_the_formula,
+  times_listed, parts_add_up_to_the_formula,
 }
 import ./definition { are_linked }
 import ./edges { degree, is_standard, touches }
@@ -14,7 +14,7 @@ import ./memberships {
 import ./proofs/counting { counts_match, range_has_each_once }
 import ./proofs/labels { group_count, is_rooted }
 import ./proofs/linkage { is_linkage }
-import ./proofs/weights { total_weight }
+import ./proofs/parts { total_parts }
 import ./similarity { Similarity }
 
 pub type Cut<Node: Ordered + Key + Copy> {
@@ -41,7 +41,7 @@ pub fn cut_by_labels<Node: Ordered + Key + Copy>(
   claim if is_standard(edges) { are_in_order(result.communities) }
   claim if is_rooted(labels)
       and (old level).community_count == group_count(labels)
-      and (old level).has_weight(total_weight(edges, labels), edges.size) {
+      and (old level).has_parts(total_parts(edges, labels), edges.size) {
     result.matches_its_level(edges.size)
   }
 
@@ -53,7 +53,7 @@ pub fn cut_by_labels<Node: Ordered + Key + Copy>(
 
   gathered = gather(edges, labels)
   proof if is_standard(edges) { communities_follow_labels(gathered, edges, labels) }
-  proof weights_add_up_to_the_formula(gathered)
+  proof parts_add_up_to_the_formula(gathered)
   Cut { level, memberships: memberships_of(gathered), communities: gathered }
 }
 

@@ -39,26 +39,26 @@ pub fn DensitySum.new() -> DensitySum {
 }
 
 pub fn DensitySum.add(edit self, shape: Shape) {
-  claim @parts() == (old self).parts() + weight(shape.edge_count, shape.node_count)
+  claim @parts() == (old self).parts() + density_parts(shape.edge_count, shape.node_count)
 
   @change(shape, 1)
 }
 
 pub fn DensitySum.remove(edit self, shape: Shape) {
-  claim @parts() == (old self).parts() - weight(shape.edge_count, shape.node_count)
+  claim @parts() == (old self).parts() - density_parts(shape.edge_count, shape.node_count)
 
   @change(shape, -1)
 }
 
 fn DensitySum.change(edit self, shape: Shape, sign: Int) {
-  claim @parts() == (old self).parts() + sign * weight(shape.edge_count, shape.node_count)
+  claim @parts() == (old self).parts() + sign * density_parts(shape.edge_count, shape.node_count)
 
   if shape.extra_edges() == 0 { return }
   numerator = sign * shape.edge_count * shape.extra_edges()
 
   // Without this step, the proof takes a long search.
   prove numerator * parts_per_edge(shape.node_count)
-    == sign * weight(shape.edge_count, shape.node_count)
+    == sign * density_parts(shape.edge_count, shape.node_count)
   add_pending(edit @pending, shape.node_count, numerator)
 }
 
@@ -95,7 +95,7 @@ spec fn pending_parts(pending: Map<Int, Int>) -> Int {
 }
 
 // What a community adds to that sum, which is its density once for each of its edges.
-pub spec fn weight(edge_count: Int, node_count: Int) -> Int {
+pub spec fn density_parts(edge_count: Int, node_count: Int) -> Int {
   edge_count * (edge_count - node_count + 1) * parts_per_edge(node_count)
 }
 

@@ -3,7 +3,7 @@ part proofs/levels
 
 import graph { UnionFind }
 import ./definition { Ratio }
-import ./density { DensitySum, Shape, weight }
+import ./density { DensitySum, Shape, density_parts }
 import ./edges { touches }
 import ./fraction { Fraction, is_greater }
 import ./links { strongest_links }
@@ -15,9 +15,9 @@ import ./proofs/linkage {
   Stage, are_linkages, labels_by, next_similarity, one_more_link, stage_goes_on, stage_is_added,
   tie_goes_on,
 }
-import ./proofs/weights {
-  joined_group_has_both, joining_replaces_two_weights, lone_edges_weigh_nothing, other_groups_stay,
-  total_weight, weight_by_nodes, weight_of,
+import ./proofs/parts {
+  joined_group_has_both, joining_replaces_two_terms, lone_edges_add_nothing, other_groups_stay,
+  total_parts, parts_by_nodes, parts_of,
 }
 
 // One way to divide the edges into communities.
@@ -48,7 +48,7 @@ internal spec fn Level.has_density(self, sum: Ratio, edge_count: Size) -> Bool {
 
 // Whether its exact sum is this many parts, and its density is that sum for each edge, rounded
 // once.
-pub spec fn Level.has_weight(self, parts: Int, edge_count: Size) -> Bool {
+pub spec fn Level.has_parts(self, parts: Int, edge_count: Size) -> Bool {
   @density_sum.is_parts(parts) and @is_rounded(edge_count)
 }
 
@@ -74,7 +74,7 @@ pub type Dendrogram {
 
 pub fn Dendrogram.of(network: Network) -> Dendrogram {
   claim result.edge_count == network.ends.size
-  claim have_weights(result.levels, result.stages, network.ends)
+  claim have_densities(result.levels, result.stages, network.ends)
   claim are_linkages(result.stages, network.ends, none)
 
   edge_count = network.ends.size
@@ -87,15 +87,15 @@ pub fn Dendrogram.of(network: Network) -> Dendrogram {
 
   var levels: List<Level> = [alone], merger = Merger {}
   spec var stages: List<Stage> = [Stage { labels: labels_after([], edge_count), threshold: none }]
-  proof lone_edges_weigh_nothing(network.ends, labels_after([], edge_count))
+  proof lone_edges_add_nothing(network.ends, labels_after([], edge_count))
 
   links = strongest_links(network)
   for at, link in links {
     // The merger's sets, groups and running sum all describe the same communities.
-    invariant merger.is_in_step(edge_count) and merger.has_weights(network.ends)
+    invariant merger.is_in_step(edge_count) and merger.has_sums(network.ends)
 
     // The levels so far are right, for every threshold above this link's similarity.
-    invariant have_weights(levels, stages, network.ends)
+    invariant have_densities(levels, stages, network.ends)
     invariant levels.size > 0 and are_recorded(levels, stages, merger.merges, edge_count)
     invariant merger.labels(edge_count) == labels_by(links[..at], edge_count)
     invariant are_linkages(stages, network.ends, next_similarity(links, at))
@@ -121,7 +121,7 @@ pub fn Dendrogram.of(network: Network) -> Dendrogram {
     level = Level { similarity: link.similarity.to_float(), community_count, density, density_sum }
     spec stage = Stage { labels: merger.labels(edge_count), threshold: link.similarity }
     proof new_level_is_recorded(levels, stages, level, stage, merger.merges, edge_count)
-    prove level.has_weight(total_weight(network.ends, stage.labels), edge_count)
+    prove level.has_parts(total_parts(network.ends, stage.labels), edge_count)
     proof stage_is_added(stages, stage, links, network.ends, at)
     levels.push(level)
     spec stages = stages + [stage]
@@ -182,8 +182,8 @@ fn Merger.merge(edit self, network: Network, first: u32, second: u32) {
   spec before = (old self).labels(count)
 
   proved require first < count and second < count and @is_in_step(count)
-  proved require @has_weights(network.ends)
-  claim @has_weights(network.ends)
+  proved require @has_sums(network.ends)
+  claim @has_sums(network.ends)
   claim @is_in_step(count) and (old @merges).is_prefix_of(@merges)
   claim @labels(count) == joined(before, before[first], before[second])
 
@@ -209,9 +209,9 @@ fn Merger.join_groups(
   root: Size,
   labels: ProofOnly<List<Int>>,
 ) {
-  proved require are_weighed(@groups, @density_sum, network.ends, labels)
+  proved require are_summed(@groups, @density_sum, network.ends, labels)
   proved require is_root(labels, a) and is_root(labels, b) and a != b and root == min(a, b)
-  claim are_weighed(@groups, @density_sum, network.ends, joined(labels, a, b))
+  claim are_summed(@groups, @density_sum, network.ends, joined(labels, a, b))
   claim identical(@sets, old @sets) and @merges == old @merges
 
   var larger = @remove_group(network, a), smaller = @remove_group(network, b)
@@ -227,7 +227,7 @@ fn Merger.join_groups(
 
   @density_sum.add(larger.shape())
   @groups[root] = larger
-  proof joining_replaces_two_weights(network.ends, labels, a, b)
+  proof joining_replaces_two_terms(network.ends, labels, a, b)
   proof groups_follow_the_merge(old @groups, @groups, network.ends, labels, a, b)
 }
 
@@ -239,7 +239,7 @@ fn Merger.remove_group(edit self, network: Network, root: Size) -> Group {
   }
 
   claim @density_sum.parts()
-    == (old @density_sum).parts() - weight(result.edge_count, result.nodes.size)
+    == (old @density_sum).parts() - density_parts(result.edge_count, result.nodes.size)
 
   (a, b) = network.ends[root]
   group = @groups.swap_remove(root) else Group { edge_count: 1, nodes: Set.of([a, b]) }
@@ -260,13 +260,13 @@ pub spec fn have_similarities(levels: [Level], stages: [Stage]) -> Bool {
 }
 
 // Whether each level has the density of its stage's groups of these edges.
-pub spec fn have_weights<Node: Ordered + Exact>(
+pub spec fn have_densities<Node: Ordered + Exact>(
   levels: [Level],
   stages: [Stage],
   edges: [(Node, Node)],
 ) -> Bool {
   stages.size == levels.size and edges.size <= Size.max_items() and every at, stage in stages {
     stage.labels.size == edges.size
-      and levels[at].has_weight(total_weight(edges, stage.labels), edges.size)
+      and levels[at].has_parts(total_parts(edges, stage.labels), edges.size)
   }
 }

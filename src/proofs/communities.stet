@@ -1,25 +1,25 @@
 // Lemmas for the claims in communities.stet.
 part of communities
 
-pub proof fn weights_add_up_to_the_formula<Node: Ordered + Key + Copy>(
+pub proof fn parts_add_up_to_the_formula<Node: Ordered + Key + Copy>(
   communities: [Community<Node>],
 ) {
   require every community in communities { community.is_well_formed() }
   claim is_ratio_of_parts(
     density_sum_of(communities),
-    communities.sum(each => weight_of(each.edges)),
+    communities.sum(each => parts_of(each.edges)),
   )
 
   prove every each in communities {
-    is_ratio_of_parts(weighted_density(each.edges.size, each.nodes.size), weight_of(each.edges))
+    is_ratio_of_parts(weighted_density(each.edges.size, each.nodes.size), parts_of(each.edges))
   } by {
-    weight_by_nodes(each.edges, each.nodes)
-    weight_is_the_formula(each.edges.size, each.nodes.size)
+    parts_by_nodes(each.edges, each.nodes)
+    parts_are_the_formula(each.edges.size, each.nodes.size)
   }
 
   parts_add_as_ratios_do(
     communities.map(each => weighted_density(each.edges.size, each.nodes.size)),
-    communities.map(each => weight_of(each.edges)),
+    communities.map(each => parts_of(each.edges)),
   )
 }
 

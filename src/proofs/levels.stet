@@ -65,18 +65,18 @@ proof fn new_level_is_recorded(
 }
 
 // Whether the groups and the running sum are those of the edges as they're labeled now.
-spec fn Merger.has_weights(self, ends: [(u32, u32)]) -> Bool {
-  ends.size <= Size.max_items() and are_weighed(@groups, @density_sum, ends, @labels(ends.size))
+spec fn Merger.has_sums(self, ends: [(u32, u32)]) -> Bool {
+  ends.size <= Size.max_items() and are_summed(@groups, @density_sum, ends, @labels(ends.size))
 }
 
-spec fn are_weighed(
+spec fn are_summed(
   groups: Map<Size, Group>,
   sum: DensitySum,
   ends: [(u32, u32)],
   labels: [Int],
 ) -> Bool {
   opaque
-  are_groups(groups, ends, labels) and sum.parts() == total_weight(ends, labels)
+  are_groups(groups, ends, labels) and sum.parts() == total_parts(ends, labels)
 }
 
 spec fn is_root(labels: [Int], edge: Size) -> Bool { edge < labels.size and labels[edge] == edge }
@@ -123,18 +123,19 @@ proof fn is_the_group(
   require are_groups(groups, ends, labels), root < labels.size, labels[root] == root
   require is_found_in(group, groups, ends, root)
   claim group.is_of(with_label(ends, labels, root))
-  claim weight(group.edge_count, group.nodes.size) == weight_of(with_label(ends, labels, root))
+  claim density_parts(group.edge_count, group.nodes.size)
+    == parts_of(with_label(ends, labels, root))
 
-  group_has_its_weight(group, with_label(ends, labels, root))
+  group_has_its_parts(group, with_label(ends, labels, root))
 }
 
-proof fn group_has_its_weight(group: Group, edges: [(u32, u32)]) {
+proof fn group_has_its_parts(group: Group, edges: [(u32, u32)]) {
   require group.is_of(edges)
-  claim weight(group.edge_count, group.nodes.size) == weight_of(edges)
+  claim density_parts(group.edge_count, group.nodes.size) == parts_of(edges)
 
   prove every edge in edges { touches(edges, edge.0) and touches(edges, edge.1) }
 
-  weight_by_nodes(edges, group.nodes.keys())
+  parts_by_nodes(edges, group.nodes.keys())
 }
 
 proof fn union_is_the_group(
@@ -154,10 +155,10 @@ proof fn union_is_the_group(
   }
 
   edges = with_label(ends, joined(labels, a, b), min(a, b))
-  claim both.is_of(edges) and weight(both.edge_count, both.nodes.size) == weight_of(edges)
+  claim both.is_of(edges) and density_parts(both.edge_count, both.nodes.size) == parts_of(edges)
 
   joined_group_has_both(ends, labels, a, b)
-  group_has_its_weight(both, edges)
+  group_has_its_parts(both, edges)
 }
 
 proof fn groups_follow_the_merge(

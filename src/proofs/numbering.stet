@@ -2,26 +2,27 @@
 import ../definition {
   Grouping, are_alike, far_ends, is_near, keeps_similar_together, near_both, near_either, nodes_in,
 }
-import ../levels { Dendrogram, have_weights }
+import ../levels { Dendrogram, have_densities }
 import ../network { is_numbering }
 import ../similarity { Similarity }
 import ./labels { with_label }
 import ./linkage { Stage, are_linkages, is_linkage }
-import ./weights { total_weight, weight_of }
+import ./parts { total_parts, parts_of }
 
-pub proof fn numbering_keeps_weights<Node: Ordered + Exact>(
+pub proof fn numbering_keeps_densities<Node: Ordered + Exact>(
   dendrogram: Dendrogram,
   ends: [(u32, u32)],
   edges: [(Node, Node)],
   nodes: [Node],
 ) {
-  require is_numbering(ends, edges, nodes), have_weights(dendrogram.levels, dendrogram.stages, ends)
-  claim have_weights(dendrogram.levels, dendrogram.stages, edges)
+  require is_numbering(ends, edges, nodes),
+    have_densities(dendrogram.levels, dendrogram.stages, ends)
+  claim have_densities(dendrogram.levels, dendrogram.stages, edges)
 
   prove every stage in dendrogram.stages {
-    total_weight(edges, stage.labels) == total_weight(ends, stage.labels)
+    total_parts(edges, stage.labels) == total_parts(ends, stage.labels)
   } by {
-    numbering_keeps_weight(ends, edges, nodes, stage.labels)
+    numbering_keeps_parts(ends, edges, nodes, stage.labels)
   }
 }
 
@@ -143,17 +144,17 @@ proof fn same_nodes_are_near<Node: Ordered + Exact>(
   claim is_near(edges, nodes[a], nodes[b]) == is_near(ends, a, b)
 }
 
-proof fn numbering_keeps_weight<Node: Ordered + Exact>(
+proof fn numbering_keeps_parts<Node: Ordered + Exact>(
   ends: [(u32, u32)],
   edges: [(Node, Node)],
   nodes: [Node],
   labels: [Int],
 ) {
   require is_numbering(ends, edges, nodes), labels.size == edges.size
-  claim total_weight(edges, labels) == total_weight(ends, labels)
+  claim total_parts(edges, labels) == total_parts(ends, labels)
 
   prove every label in 0..labels.size {
-    weight_of(with_label(edges, labels, label)) == weight_of(with_label(ends, labels, label))
+    parts_of(with_label(edges, labels, label)) == parts_of(with_label(ends, labels, label))
   } by {
     groups_are_numbered(ends, edges, nodes, labels, label)
     nodes_are_numbered(with_label(ends, labels, label), with_label(edges, labels, label), nodes)

@@ -1,29 +1,29 @@
 // The density of a whole labeling, and how it changes when two groups join. It's only for proofs.
 import ../definition { nodes_in }
-import ../density { weight }
+import ../density { density_parts }
 import ../edges { touches }
 import ./counting { counts_match, range_has_each_once, sums_match }
 import ./labels { is_rooted, joined, with_label }
 
-pub spec fn weight_of<Node: Ordered + Exact>(group: [(Node, Node)]) -> Int {
+pub spec fn parts_of<Node: Ordered + Exact>(group: [(Node, Node)]) -> Int {
   opaque
 
   claim if group.size == 0 { result == 0 }
 
-  weight(group.size, nodes_in(group).size)
+  density_parts(group.size, nodes_in(group).size)
 }
 
-pub spec fn total_weight<Node: Ordered + Exact>(edges: [(Node, Node)], labels: [Int]) -> Int {
+pub spec fn total_parts<Node: Ordered + Exact>(edges: [(Node, Node)], labels: [Int]) -> Int {
   require labels.size == edges.size
 
-  range_list(0, labels.size).sum(label => weight_of(with_label(edges, labels, label)))
+  range_list(0, labels.size).sum(label => parts_of(with_label(edges, labels, label)))
 }
 
-// Any list of a group's nodes gives its weight, if it has each of them once.
-pub proof fn weight_by_nodes<Node: Ordered + Exact>(group: [(Node, Node)], nodes: [Node]) {
+// Any list of a group's nodes gives its parts, if it has each of them once.
+pub proof fn parts_by_nodes<Node: Ordered + Exact>(group: [(Node, Node)], nodes: [Node]) {
   require nodes.all_distinct(node => node), every node in nodes { touches(group, node) }
   require every edge in group { nodes.has(edge.0) and nodes.has(edge.1) }
-  claim weight_of(group) == weight(group.size, nodes.size)
+  claim parts_of(group) == density_parts(group.size, nodes.size)
 
   counts_match(nodes, _ => true, nodes_in(group), _ => true, node => node)
 }
@@ -34,13 +34,13 @@ pub proof fn lone_edge_is_its_group(ends: [(u32, u32)], labels: [Int], edge: Int
   claim with_label(ends, labels, edge) == [ends[edge]]
 }
 
-pub proof fn lone_edges_weigh_nothing(ends: [(u32, u32)], labels: [Int]) {
+pub proof fn lone_edges_add_nothing(ends: [(u32, u32)], labels: [Int]) {
   require labels.size == ends.size,
     every at, label in labels { label == at },
     every (a, b) in ends { a != b }
-  claim total_weight(ends, labels) == 0
+  claim total_parts(ends, labels) == 0
 
-  prove every label in 0..labels.size { weight_of(with_label(ends, labels, label)) == 0 } by {
+  prove every label in 0..labels.size { parts_of(with_label(ends, labels, label)) == 0 } by {
     lone_edge_is_its_group(ends, labels, label)
   }
 }
@@ -65,15 +65,15 @@ pub proof fn joined_group_has_both(ends: [(u32, u32)], labels: [Int], a: Int, b:
   prove every edge in second { both.has(edge) }
 }
 
-pub proof fn joining_replaces_two_weights(ends: [(u32, u32)], labels: [Int], a: Int, b: Int) {
+pub proof fn joining_replaces_two_terms(ends: [(u32, u32)], labels: [Int], a: Int, b: Int) {
   require labels.size == ends.size, 0 <= a < labels.size, 0 <= b < labels.size, a != b
 
   after = joined(labels, a, b)
-  claim total_weight(ends, after)
-    == total_weight(ends, labels)
-      - weight_of(with_label(ends, labels, a))
-      - weight_of(with_label(ends, labels, b))
-      + weight_of(with_label(ends, after, min(a, b)))
+  claim total_parts(ends, after)
+    == total_parts(ends, labels)
+      - parts_of(with_label(ends, labels, a))
+      - parts_of(with_label(ends, labels, b))
+      + parts_of(with_label(ends, after, min(a, b)))
 
   prove every label in 0..labels.size {
     label == a or label == b or with_label(ends, after, label) == with_label(ends, labels, label)
@@ -86,19 +86,19 @@ pub proof fn joining_replaces_two_weights(ends: [(u32, u32)], labels: [Int], a: 
   sum_differs_at(
     all,
     max(a, b),
-    label => weight_of(with_label(ends, labels, label)),
-    label => if label == max(a, b) { 0 } else { weight_of(with_label(ends, labels, label)) },
+    label => parts_of(with_label(ends, labels, label)),
+    label => if label == max(a, b) { 0 } else { parts_of(with_label(ends, labels, label)) },
   )
   sum_differs_at(
     all,
     min(a, b),
-    label => if label == max(a, b) { 0 } else { weight_of(with_label(ends, labels, label)) },
-    label => weight_of(with_label(ends, after, label)),
+    label => if label == max(a, b) { 0 } else { parts_of(with_label(ends, labels, label)) },
+    label => parts_of(with_label(ends, after, label)),
   )
 }
 
 // Adding up the groups that there are is the same as adding up those of every possible label.
-pub proof fn groups_have_the_total_weight<Node: Ordered + Key + Copy>(
+pub proof fn groups_have_the_total_parts<Node: Ordered + Key + Copy>(
   groups: Map<Size, List<(Node, Node)>>,
   edges: [(Node, Node)],
   labels: [Int],
@@ -108,14 +108,14 @@ pub proof fn groups_have_the_total_weight<Node: Ordered + Key + Copy>(
     labels.has(label) and group == with_label(edges, labels, label)
   }
 
-  claim groups.values().sum(group => weight_of(group)) == total_weight(edges, labels)
+  claim groups.values().sum(group => parts_of(group)) == total_parts(edges, labels)
 
   range_has_each_once(labels.size)
   sums_match(
     groups.entry_list(),
-    entry => weight_of(entry.value),
+    entry => parts_of(entry.value),
     range_list(0, labels.size),
-    label => weight_of(with_label(edges, labels, label)),
+    label => parts_of(with_label(edges, labels, label)),
     entry => Int(entry.key),
   )
 }
