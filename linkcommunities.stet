@@ -11,7 +11,7 @@ import ./src/cut { cut_by_labels, cuts_compare_as_levels_do, is_linked_at }
 import ./src/edges {
   is_first_loop, is_standard, is_standard_form, is_too_long, nodes_of, standardize,
 }
-import ./src/levels { Dendrogram, densest, have_similarities, have_densities }
+import ./src/levels { Dendrogram, have_similarities, have_densities }
 import ./src/memberships
 import ./src/network { Network }
 import ./src/proofs/linkage { are_falling, are_linkages, is_level_for }
@@ -80,7 +80,7 @@ pub fn Hierarchy.best_level(self) -> Size {
     @levels()[result].is_denser_than(@levels()[later])
   }
 
-  densest(@levels())
+  @dendrogram.densest
 }
 
 // Returns the communities at the densest level.

@@ -28,11 +28,18 @@ pub type Level {
   pub readonly community_count: Size,
   // The average, over the edges, of the density of each one's community. It's from 0 to 1.
   pub readonly density: F64,
-  // The density before it's divided by the number of edges and rounded.
-  density_sum: Fraction,
+  // The density before it's divided by the number of edges and rounded. It can have thousands of
+  // bits, which is too much to keep for each level.
+  density_sum: ProofOnly<Fraction>,
 }
 
-Level is Equal
+Level is Equal {
+  fn equals(self, other: Level) -> Bool {
+    @similarity == other.similarity
+      and @community_count == other.community_count
+      and @density == other.density
+  }
+}
 
 // Compares the exact densities of two levels of one graph.
 pub spec fn Level.is_denser_than(self, other: Level) -> Bool {
@@ -62,13 +69,15 @@ pub spec fn Level.is_rounded(self, edge_count: Size) -> Bool {
 pub type Dendrogram {
   // From the most communities to the fewest.
   pub readonly levels: List<Level>,
+  // The position of the densest level, and of the last one if several tie.
+  pub readonly densest: Size,
   // An edge from each side of each merge, in order. Every merge leaves one community fewer.
   merges: List<(u32, u32)>,
   pub readonly edge_count: Size,
   // Each level's groups and exact similarity, which claims need but the code doesn't keep.
   pub readonly stages: ProofOnly<List<Stage>>,
 }
-  claim @levels.size > 0
+  claim is_densest(@levels, @densest)
   claim are_recorded(@levels, @stages, @merges, @edge_count)
   claim have_similarities(@levels, @stages)
 
@@ -78,11 +87,12 @@ pub fn Dendrogram.of(network: Network) -> Dendrogram {
   claim are_linkages(result.stages, network.ends, none)
 
   edge_count = network.ends.size
+  var densest: Size = 0, highest_sum = Fraction.zero()
   alone = Level {
     similarity: none,
     community_count: edge_count,
     density: 0.0,
-    density_sum: Fraction.zero(),
+    density_sum: proof_only(highest_sum),
   }
 
   var levels: List<Level> = [alone], merger = Merger {}
@@ -100,6 +110,7 @@ pub fn Dendrogram.of(network: Network) -> Dendrogram {
     invariant merger.labels(edge_count) == labels_by(links[..at], edge_count)
     invariant are_linkages(stages, network.ends, next_similarity(links, at))
       and have_similarities(levels, stages)
+    invariant is_densest(levels, densest) and identical(highest_sum, levels[densest].density_sum)
 
     merger.merge(network, link.first, link.second)
     proof one_more_link(links, at, edge_count)
@@ -117,8 +128,14 @@ pub fn Dendrogram.of(network: Network) -> Dendrogram {
     }
 
     density_sum = merger.density_sum.total()
-    density = density_sum.divide_to_float(edge_count)
-    level = Level { similarity: link.similarity.to_float(), community_count, density, density_sum }
+    level = Level {
+      similarity: link.similarity.to_float(),
+      community_count,
+      density: density_sum.divide_to_float(edge_count),
+      density_sum: proof_only(density_sum),
+    }
+
+    if not highest_sum.exceeds(density_sum) { (densest, highest_sum) = (levels.size, density_sum) }
     spec stage = Stage { labels: merger.labels(edge_count), threshold: link.similarity }
     proof new_level_is_recorded(levels, stages, level, stage, merger.merges, edge_count)
     prove level.has_parts(total_parts(network.ends, stage.labels), edge_count)
@@ -127,7 +144,7 @@ pub fn Dendrogram.of(network: Network) -> Dendrogram {
     spec stages = stages + [stage]
   }
 
-  Dendrogram { levels, merges: merger.merges, edge_count, stages: proof_only(stages) }
+  Dendrogram { levels, densest, merges: merger.merges, edge_count, stages: proof_only(stages) }
 }
 
 // Labels each edge with the first edge of its community at this level.
@@ -146,21 +163,6 @@ pub fn Dendrogram.labels(self, level: Size) -> List<Size> {
   }
 
   sets.labels(@edge_count)
-}
-
-// Returns the position of the densest level, and of the last one if several tie.
-pub fn densest(levels: [Level]) -> Size {
-  require levels.size > 0
-  claim result < levels.size
-  claim every level in levels { not level.is_denser_than(levels[result]) }
-  claim every later in result + 1..levels.size { levels[result].is_denser_than(levels[later]) }
-
-  var best: Size = 0
-  for at, level in levels {
-    if not levels[best].density_sum.exceeds(level.density_sum) { best = at }
-  }
-
-  best
 }
 
 // The communities partway through the merging.
@@ -245,6 +247,13 @@ fn Merger.remove_group(edit self, network: Network, root: Size) -> Group {
   group = @groups.swap_remove(root) else Group { edge_count: 1, nodes: Set.of([a, b]) }
   @density_sum.remove(group.shape())
   group
+}
+
+// Whether no level is denser than the one at `best`, and every later one is less dense.
+spec fn is_densest(levels: [Level], best: Size) -> Bool {
+  best < levels.size
+    and (every level in levels { not level.is_denser_than(levels[best]) })
+    and every later in best + 1..levels.size { levels[best].is_denser_than(levels[later]) }
 }
 
 // Whether each level reports its stage's threshold, as a float.

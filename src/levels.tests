@@ -5,7 +5,7 @@ test "a bow tie becomes two triangles, and then one community" {
   expect bow_tie.levels.map(level => level.similarity) == [none, 1.0, 0.6, 0.2]
   expect bow_tie.levels.map(level => level.community_count) == [6, 4, 2, 1]
   expect bow_tie.levels.map(level => level.density) == [0.0, 0.0, 1.0, 1.0 / 3.0]
-  expect densest(bow_tie.levels) == 2
+  expect bow_tie.densest == 2
   expect bow_tie.labels(0) == [0, 1, 2, 3, 4, 5]
   expect bow_tie.labels(2) == [0, 0, 0, 3, 3, 3]
 }
@@ -18,7 +18,7 @@ test "equal similarities merge in one level" {
 test "of levels that tie, the one with the fewest communities is chosen" {
   path = dendrogram_of([(0, 1), (1, 2), (2, 3), (3, 4)])
   expect path.levels.map(level => level.density) == [0.0, 0.0, 0.0]
-  expect densest(path.levels) == 2
+  expect path.densest == 2
 }
 
 test "edges that never touch stay apart" {
