@@ -1,0 +1,22 @@
+// Callers build, print and take apart these types, so a new field or case would break them.
+import linkcommunities { Community, Cut, Membership, Problem, cluster }
+
+test "a cut, its communities and its memberships have just the fields that callers know" {
+  found = cluster([(1, 2), (2, 3)]).best_cut()
+  Cut { level, communities, memberships } = found
+  Community { edges, nodes, density } = communities[0]
+  Membership { community, edge_count, share } = memberships[2][0]
+  expect (level.community_count, edges.size, nodes.size, density) == (1, 2, 3, 0.0)
+  expect (community, edge_count, share) == (0, 2, 1.0)
+}
+
+fn position_of(problem: Problem) -> Int? {
+  match problem {
+    :self_loop(position) => position
+    :too_many_edges => none
+  }
+}
+
+test "a list without weights is refused for just two reasons" {
+  expect position_of(:self_loop(3)) == 3 and position_of(:too_many_edges) is none
+}
