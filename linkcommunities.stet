@@ -8,6 +8,7 @@ pub module
 
 import ./src/communities { are_in_order }
 import ./src/cut { cut_by_labels, cuts_compare_as_levels_do, is_linked_at }
+import ./src/definition { Score }
 import ./src/edges {
   is_first_loop, is_standard, is_standard_form, is_too_long, nodes_of, standardize,
 }
@@ -16,7 +17,7 @@ import ./src/memberships
 import ./src/network { Network }
 import ./src/proofs/linkage { are_falling, are_linkages, is_level_for }
 import ./src/proofs/numbering { numbering_keeps_linkages, numbering_keeps_densities }
-import ./src/similarity { Similarity }
+import ./src/similarity { Overlaps, Similarity }
 
 // One way to divide the edges, with its similarity, density and number of communities.
 pub type Level = levels.Level
@@ -41,6 +42,7 @@ pub type Hierarchy<Node: Ordered + Key + Copy> {
 }
   claim is_standard(@edges) and @dendrogram.edge_count == @edges.size
   claim are_linkages(@dendrogram.stages, @edges, none)
+  claim have_similarities<Similarity>(@dendrogram.levels, @dendrogram.stages)
   claim have_densities(@dendrogram.levels, @dendrogram.stages, @edges)
 
 // Clusters a graph, given as the pairs of nodes that its edges join. Edges have no direction, and
@@ -56,7 +58,7 @@ pub fn cluster<Node: Ordered + Key + Copy>(pairs: [(Node, Node)]) -> Hierarchy<N
 
   standard = standardize(pairs)
   network = Network.of(standard)
-  dendrogram = Dendrogram.of(network)
+  dendrogram = Dendrogram.of<Overlaps>(network)
   proof numbering_keeps_linkages(dendrogram.stages, network.ends, standard, nodes_of(standard))
   proof numbering_keeps_densities(dendrogram, network.ends, standard, nodes_of(standard))
   Hierarchy { dendrogram, edges: standard }
@@ -67,7 +69,8 @@ pub fn cluster<Node: Ordered + Key + Copy>(pairs: [(Node, Node)]) -> Hierarchy<N
 pub fn Hierarchy.levels(self) -> [Level] {
   claim result.size > 0 and result[0].community_count == @edges.size
   claim result.strictly_sorted((a, b) => a.community_count > b.community_count)
-  claim have_similarities(result, @dendrogram.stages) and are_falling(@dendrogram.stages)
+  claim have_similarities<Similarity>(result, @dendrogram.stages)
+    and are_falling(@dendrogram.stages)
 
   @dendrogram.levels
 }
@@ -115,7 +118,7 @@ pub fn Hierarchy.cut(self, level: Size) -> Cut<Node> {
   // These are the communities for the level's own similarity, and for any that's between it and the
   // next level's. So the most similar edges merge first, ties merge together, and no level is
   // missed.
-  claim every threshold: Similarity {
+  claim every threshold: Score {
     if is_level_for(@dendrogram.stages, level, threshold) {
       is_linked_at(result, threshold, @edges)
     }

@@ -5,7 +5,7 @@ import ./communities {
   Community, are_in_order, are_together, communities_follow_labels, density_sum_of, gather,
   times_listed, parts_add_up_to_the_formula,
 }
-import ./definition { are_linked }
+import ./definition { Score, are_linked }
 import ./edges { degree, is_standard, touches }
 import ./levels { Level }
 import ./memberships {
@@ -15,7 +15,6 @@ import ./proofs/counting { counts_match, range_has_each_once }
 import ./proofs/labels { group_count, is_rooted }
 import ./proofs/linkage { is_linkage }
 import ./proofs/parts { total_parts }
-import ./similarity { Similarity }
 
 pub type Cut<Node: Ordered + Key + Copy> {
   pub readonly level: Level,
@@ -45,7 +44,7 @@ pub fn cut_by_labels<Node: Ordered + Key + Copy>(
     result.matches_its_level(edges.size)
   }
 
-  claim every threshold: Similarity {
+  claim every threshold: Score {
     if is_standard(edges) and is_linkage(labels, edges, threshold) {
       is_linked_at(result, threshold, edges)
     }
@@ -86,7 +85,7 @@ pub spec fn Cut.communities_with(self, node: Node, min_edges: Int) -> Int {
 // Whether two edges are in the same community just when they're linked at this threshold.
 pub spec fn is_linked_at<Node: Ordered + Key + Copy>(
   found: Cut<Node>,
-  threshold: Similarity,
+  threshold: Score,
   edges: [(Node, Node)],
 ) -> Bool {
   every i, first in edges {

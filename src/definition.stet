@@ -1,7 +1,6 @@
 // The method as README.md defines it, in words that claims can use. None of this is ever run, and
 // it shares nothing with the code that it describes.
 import ./edges { joins, touches }
-import ./similarity { Similarity }
 
 // The nodes that the edges touch, once each.
 pub spec fn nodes_in<Node: Ordered + Exact>(edges: [(Node, Node)]) -> [Node] {
@@ -46,21 +45,31 @@ pub spec fn far_ends<Node: Ordered + Exact>(
   none
 }
 
+// An exact similarity, or a threshold for one. It isn't reduced.
+pub spec data Score { top: Int, bottom: Int } where bottom > 0
+
+pub spec fn is_above(a: Score, b: Score) -> Bool { a.top * b.bottom > b.top * a.bottom }
+
+// Whether this is the similarity of two touching edges whose far ends are a and b.
+pub spec fn Score.is_between(self, ends: [(u32, u32)], a: u32, b: u32) -> Bool {
+  @top == near_both(ends, a, b) and @bottom == near_either(ends, a, b)
+}
+
 // Whether the overlap of two nodes' neighborhoods is at least the threshold.
 pub spec fn are_alike<Node: Ordered + Exact>(
   edges: [(Node, Node)],
   a: Node,
   b: Node,
-  threshold: Similarity,
+  threshold: Score,
 ) -> Bool {
-  near_both(edges, a, b) * threshold.total >= threshold.shared * near_either(edges, a, b)
+  near_both(edges, a, b) * threshold.bottom >= threshold.top * near_either(edges, a, b)
 }
 
 // Whether every two edges that meet, and are at least this similar, have the same label.
 pub spec fn keeps_similar_together<Node: Ordered + Exact>(
   labels: [Int],
   edges: [(Node, Node)],
-  threshold: Similarity,
+  threshold: Score,
 ) -> Bool {
   opaque
 
@@ -84,7 +93,7 @@ pub spec fn are_linked<Node: Ordered + Exact>(
   edges: [(Node, Node)],
   i: Int,
   j: Int,
-  threshold: Similarity,
+  threshold: Score,
 ) -> Bool {
   opaque
   every grouping: Grouping {

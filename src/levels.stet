@@ -19,6 +19,7 @@ import ./proofs/parts {
   joined_group_has_both, joining_replaces_two_terms, lone_edges_add_nothing, other_groups_stay,
   total_parts, parts_by_nodes, parts_of,
 }
+import ./scoring { Scored, Scorer }
 
 // One way to divide the edges into communities.
 pub type Level {
@@ -79,10 +80,10 @@ pub type Dendrogram {
 }
   claim is_densest(@levels, @densest)
   claim are_recorded(@levels, @stages, @merges, @edge_count)
-  claim have_similarities(@levels, @stages)
 
-pub fn Dendrogram.of(network: Network) -> Dendrogram {
+pub fn Dendrogram.of<R: Scorer>(network: Network) -> Dendrogram {
   claim result.edge_count == network.ends.size
+  claim have_similarities<R.Similarity>(result.levels, result.stages)
   claim have_densities(result.levels, result.stages, network.ends)
   claim are_linkages(result.stages, network.ends, none)
 
@@ -99,7 +100,7 @@ pub fn Dendrogram.of(network: Network) -> Dendrogram {
   spec var stages: List<Stage> = [Stage { labels: labels_after([], edge_count), threshold: none }]
   proof lone_edges_add_nothing(network.ends, labels_after([], edge_count))
 
-  links = strongest_links(network)
+  links = strongest_links<R>(network)
   for at, link in links {
     // The merger's sets, groups and running sum all describe the same communities.
     invariant merger.is_in_step(edge_count) and merger.has_sums(network.ends)
@@ -109,7 +110,7 @@ pub fn Dendrogram.of(network: Network) -> Dendrogram {
     invariant levels.size > 0 and are_recorded(levels, stages, merger.merges, edge_count)
     invariant merger.labels(edge_count) == labels_by(links[..at], edge_count)
     invariant are_linkages(stages, network.ends, next_similarity(links, at))
-      and have_similarities(levels, stages)
+      and have_similarities<R.Similarity>(levels, stages)
     invariant is_densest(levels, densest) and identical(highest_sum, levels[densest].density_sum)
 
     merger.merge(network, link.first, link.second)
@@ -136,7 +137,7 @@ pub fn Dendrogram.of(network: Network) -> Dendrogram {
     }
 
     if not highest_sum.exceeds(density_sum) { (densest, highest_sum) = (levels.size, density_sum) }
-    spec stage = Stage { labels: merger.labels(edge_count), threshold: link.similarity }
+    spec stage = Stage { labels: merger.labels(edge_count), threshold: link.similarity.score() }
     proof new_level_is_recorded(levels, stages, level, stage, merger.merges, edge_count)
     prove level.has_parts(total_parts(network.ends, stage.labels), edge_count)
     proof stage_is_added(stages, stage, links, network.ends, at)
@@ -257,11 +258,10 @@ spec fn is_densest(levels: [Level], best: Size) -> Bool {
 }
 
 // Whether each level reports its stage's threshold, as a float.
-pub spec fn have_similarities(levels: [Level], stages: [Stage]) -> Bool {
+pub spec fn have_similarities<S: Scored>(levels: [Level], stages: [Stage]) -> Bool {
   stages.size == levels.size and every at, stage in stages {
     if stage.threshold is some(exact) {
-      levels[at].similarity is some(rounded)
-        and identical(rounded, F64(exact.shared) / F64(exact.total))
+      levels[at].similarity is some(rounded) and S.is_rounded(exact, rounded)
     } else {
       levels[at].similarity is none
     }

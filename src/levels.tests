@@ -1,4 +1,6 @@
-fn dendrogram_of(edges: [(Int, Int)]) -> Dendrogram { Dendrogram.of(Network.of(edges)) }
+import ./similarity { Overlaps }
+
+fn dendrogram_of(edges: [(Int, Int)]) -> Dendrogram { Dendrogram.of<Overlaps>(Network.of(edges)) }
 
 test "a bow tie becomes two triangles, and then one community" {
   bow_tie = dendrogram_of([(0, 1), (0, 2), (1, 2), (2, 3), (2, 4), (3, 4)])

@@ -6,25 +6,26 @@
 part proofs/links
 
 import ./definition {
-  are_alike, far_ends, is_near, keeps_similar_together, near_both, near_either, nodes_in,
+  Score, are_alike, far_ends, is_above, is_near, keeps_similar_together, near_both, near_either,
+  nodes_in,
 }
 import ./edges { touches }
 import ./network { Network, Spoke, leads_to }
-import ./similarity { Overlaps, Similarity, is_above, unrelated }
+import ./scoring { Scored, Scorer }
 
 // Two edges that are in one community at this similarity, and at any lower one.
-pub data Link { first: u32, second: u32, similarity: Similarity }
+pub data Link<S: Scored> { first: u32, second: u32, similarity: S }
 
 // A tree over one node's spokes has a Branch for each. It leads to a later spoke, except that the
 // last spoke's is a placeholder, which leads to itself and is `unrelated`.
-data Branch { parent: u32, similarity: Similarity }
+data Branch<S: Scored> { parent: u32, similarity: S }
 
 // Returns fewer than two links for each edge, most similar first.
-pub fn strongest_links(network: Network) -> List<Link> {
+pub fn strongest_links<R: Scorer>(network: Network) -> List<Link<R.Similarity>> {
   claim are_strongest_links(result, network.ends)
 
-  trees = spanning_trees(network)
-  var links = List<Link>()
+  trees = spanning_trees<R>(network)
+  var links = List<Link<R.Similarity>>()
   for node, tree in trees {
     invariant are_between(links, network.ends.size)
     invariant every trial: Trial {
@@ -34,7 +35,7 @@ pub fn strongest_links(network: Network) -> List<Link> {
     spec before = links
     spokes = network.spokes[node]
     for at, branch in tree[..tree.size - 1] {
-      invariant links == before + links_in(tree, spokes, at)
+      invariant identical(links, before + links_in(tree, spokes, at))
 
       second = spokes[branch.parent].edge
       links.push(Link { first: spokes[at].edge, second, similarity: branch.similarity })
@@ -50,15 +51,15 @@ pub fn strongest_links(network: Network) -> List<Link> {
   links
 }
 
-fn spanning_trees(network: Network) -> List<List<Branch>> {
+fn spanning_trees<R: Scorer>(network: Network) -> List<List<Branch<R.Similarity>>> {
   claim are_grown(result, network, network.spokes.size, [])
 
-  var trees = List.filled(network.spokes.size, List<Branch>())
-  var overlaps = Overlaps.new(network), offers = List<Similarity>()
+  var trees = List.filled(network.spokes.size, List<Branch<R.Similarity>>())
+  var scorer = R.new(network), offers = List<R.Similarity>()
   for far_end, spokes in network.spokes {
-    invariant overlaps.is_for(network) and are_grown(trees, network, far_end, [])
+    invariant scorer.is_for(network) and are_grown(trees, network, far_end, [])
 
-    overlaps.move_to(network, u32(far_end))
+    scorer.move_to(network, u32(far_end))
     for at, spoke in spokes {
       invariant are_grown(trees, network, far_end, spokes[..at])
 
@@ -72,7 +73,7 @@ fn spanning_trees(network: Network) -> List<List<Branch>> {
         invariant offers.size == count
         invariant are_offers(offers, network.ends, u32(far_end), network.spokes[spoke.neighbor])
 
-        offers.push(overlaps.similarity_to(earlier.neighbor))
+        offers.push(scorer.similarity_to(earlier.neighbor))
       }
 
       spec offered = offers
@@ -95,9 +96,9 @@ fn spanning_trees(network: Network) -> List<List<Branch>> {
 }
 
 // Adds a spoke to a tree, given its similarity to each earlier one. That list is used up.
-fn add_spoke(edit tree: List<Branch>, edit offers: [Similarity]) {
+fn add_spoke<S: Scored>(edit tree: List<Branch<S>>, edit offers: [S]) {
   require offers.size == tree.size
-  proved require is_tree(tree), every offer in offers { offer.shared > 0 }
+  proved require is_tree(tree), every offer in offers { offer.score().top > 0 }
   claim is_tree(tree) and tree.size == old tree.size + 1
   claim every trial: Trial {
     trial.follows_tree(tree) == trial.follows(old tree, old offers, 0)
@@ -131,15 +132,17 @@ fn add_spoke(edit tree: List<Branch>, edit offers: [Similarity]) {
     }
   }
 
-  tree.push(Branch { parent: newest, similarity: unrelated })
+  tree.push(Branch { parent: newest, similarity: S.unrelated() })
 }
 
 // Whether the links are most similar first, and at every threshold they connect just what all of
 // the pairs of touching edges would.
-pub spec fn are_strongest_links(links: [Link], ends: [(u32, u32)]) -> Bool {
+pub spec fn are_strongest_links<S: Scored>(links: [Link<S>], ends: [(u32, u32)]) -> Bool {
   are_between(links, ends.size)
     and (every j in 0..links.size {
-      every i in 0..j { not is_above(links[j].similarity, links[i].similarity) }
+      every i in 0..j {
+        not is_above(links[j].similarity.score(), links[i].similarity.score())
+      }
     })
     and every trial: Trial {
       if trial.labels.size == ends.size {
@@ -148,21 +151,23 @@ pub spec fn are_strongest_links(links: [Link], ends: [(u32, u32)]) -> Bool {
     }
 }
 
-pub spec fn are_between(links: [Link], edge_count: Int) -> Bool {
+pub spec fn are_between<S: Scored>(links: [Link<S>], edge_count: Int) -> Bool {
   every link in links { link.first < edge_count and link.second < edge_count }
 }
 
 // Two sets of links connect the same things at a threshold if just the same labelings follow both.
 // So the proofs try every labeling with every threshold, and never have to speak of a path.
-pub spec data Trial { labels: List<Int>, threshold: Similarity }
+pub spec data Trial { labels: List<Int>, threshold: Score }
 
 pub spec fn Trial.label(self, item: Int) -> Int { @labels.get(item) else 0 }
 
 // Whether a link's two items have the same label, unless it's weaker than the threshold.
-pub spec fn Trial.follows_link(self, first: Int, second: Int, similarity: Similarity) -> Bool {
+pub spec fn Trial.follows_link(self, first: Int, second: Int, similarity: Score) -> Bool {
   is_above(@threshold, similarity) or @label(first) == @label(second)
 }
 
-pub spec fn Trial.follows_links(self, links: [Link]) -> Bool {
-  every link in links { @follows_link(link.first, link.second, link.similarity) }
+pub spec fn Trial.follows_links<S: Scored>(self, links: [Link<S>]) -> Bool {
+  every link in links {
+    @follows_link(link.first, link.second, link.similarity.score())
+  }
 }

@@ -1,5 +1,11 @@
+import ./similarity { Overlaps, Similarity }
+
+fn links_of(edges: [(Int, Int)]) -> List<Link<Similarity>> {
+  strongest_links<Overlaps>(Network.of(edges))
+}
+
 test "a triangle's edges are linked before its tail" {
-  links = strongest_links(Network.of([(0, 1), (0, 2), (1, 2), (2, 3)]))
+  links = links_of([(0, 1), (0, 2), (1, 2), (2, 3)])
   expect links.map(link => link.similarity.to_float()) == [1.0, 0.75, 0.75, 0.25]
   expect (links[0].first, links[0].second) == (1, 2)
   expect links[3].second == 3
@@ -7,12 +13,12 @@ test "a triangle's edges are linked before its tail" {
 
 test "a hub needs only one link for each further edge" {
   star = List.filled_by(100, leaf => (0, leaf + 1))
-  expect strongest_links(Network.of(star)).size == 99
+  expect links_of(star).size == 99
 }
 
 test "a spoke that's like two unlike ones replaces the branch between them" {
   (weak, fair, strong) = (tenths(1), tenths(5), tenths(9))
-  var tree = List<Branch>()
+  var tree = List<Branch<Similarity>>()
   for row in [List<Similarity>(), [weak], [strong, fair]] {
     var offers = copy row
     add_spoke(edit tree, edit offers)

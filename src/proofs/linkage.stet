@@ -1,20 +1,20 @@
 // Why merging the links in order gives single linkage at every threshold. It's only for proofs.
-import ../definition { Grouping, are_linked, keeps_similar_together }
+import ../definition { Grouping, Score, are_linked, is_above, keeps_similar_together }
 import ../links { Link, Trial, are_between, are_strongest_links }
-import ../similarity { Similarity, is_above }
+import ../scoring { Scored }
 import ./labels { joined, labels_after }
 
 // What a level stands for: a label for each edge, and its exact similarity, which is none at
 // level 0.
-pub spec data Stage { labels: List<Int>, threshold: Similarity? }
+pub spec data Stage { labels: List<Int>, threshold: Score? }
 
-spec fn Stage.meets(self, threshold: Similarity) -> Bool {
+spec fn Stage.meets(self, threshold: Score) -> Bool {
   @threshold is not some(own) or not is_above(threshold, own)
 }
 
 // Whether a level is the last whose similarity is at least the threshold. Level 0 counts as above
 // all.
-pub spec fn is_level_for(stages: [Stage], level: Int, threshold: Similarity) -> Bool {
+pub spec fn is_level_for(stages: [Stage], level: Int, threshold: Score) -> Bool {
   0 <= level < stages.size
     and stages[level].meets(threshold)
     and (level == stages.size - 1 or not stages[level + 1].meets(threshold))
@@ -28,7 +28,7 @@ pub spec fn are_falling(stages: [Stage]) -> Bool {
   }
 }
 
-spec fn Stage.is_above(self, similarity: Similarity) -> Bool {
+spec fn Stage.is_above(self, similarity: Score) -> Bool {
   @threshold is not some(own) or is_above(own, similarity)
 }
 
@@ -36,7 +36,7 @@ spec fn Stage.is_above(self, similarity: Similarity) -> Bool {
 pub spec fn is_linkage<Node: Ordered + Exact>(
   labels: [Int],
   edges: [(Node, Node)],
-  threshold: Similarity,
+  threshold: Score,
 ) -> Bool {
   opaque
   labels.size == edges.size and every i in 0..edges.size {
@@ -50,12 +50,12 @@ pub spec fn is_linkage<Node: Ordered + Exact>(
 pub spec fn are_linkages<Node: Ordered + Exact>(
   stages: [Stage],
   edges: [(Node, Node)],
-  next: Similarity?,
+  next: Score?,
 ) -> Bool {
   are_falling(stages)
     and (next is not some(similarity) or every stage in stages { stage.is_above(similarity) })
     and every level, stage in stages {
-      every threshold: Similarity {
+      every threshold: Score {
         if is_level_for(stages, level, threshold) and is_settled(threshold, next) {
           is_linkage(stage.labels, edges, threshold)
         }
@@ -63,19 +63,19 @@ pub spec fn are_linkages<Node: Ordered + Exact>(
     }
 }
 
-pub spec fn is_settled(threshold: Similarity, next: Similarity?) -> Bool {
+pub spec fn is_settled(threshold: Score, next: Score?) -> Bool {
   next is not some(similarity) or is_above(threshold, similarity)
 }
 
-pub spec fn next_similarity(links: [Link], at: Int) -> Similarity? {
-  if links.get(at) is some(link) { link.similarity } else { none }
+pub spec fn next_similarity<S: Scored>(links: [Link<S>], at: Int) -> Score? {
+  if links.get(at) is some(link) { link.similarity.score() } else { none }
 }
 
-pub spec fn labels_by(links: [Link], edge_count: Size) -> [Int] {
+pub spec fn labels_by<S: Scored>(links: [Link<S>], edge_count: Size) -> [Int] {
   labels_after(links.map(link => (link.first, link.second)), edge_count)
 }
 
-pub proof fn one_more_link(links: [Link], at: Int, edge_count: Size) {
+pub proof fn one_more_link<S: Scored>(links: [Link<S>], at: Int, edge_count: Size) {
   require 0 <= at < links.size, are_between(links, edge_count)
 
   (before, link) = (labels_by(links[..at], edge_count), links[at])
@@ -83,7 +83,7 @@ pub proof fn one_more_link(links: [Link], at: Int, edge_count: Size) {
     == joined(before, before[link.first], before[link.second])
 }
 
-proof fn merged_links_are_followed(links: [Link], stop: Int, edge_count: Size) {
+proof fn merged_links_are_followed<S: Scored>(links: [Link<S>], stop: Int, edge_count: Size) {
   require 0 <= stop <= links.size, are_between(links, edge_count)
   decreases stop
 
@@ -94,7 +94,12 @@ proof fn merged_links_are_followed(links: [Link], stop: Int, edge_count: Size) {
 }
 
 // Any labeling that follows the merged links has at least their groups together.
-proof fn nothing_else_is_merged(links: [Link], stop: Int, edge_count: Size, other: [Int]) {
+proof fn nothing_else_is_merged<S: Scored>(
+  links: [Link<S>],
+  stop: Int,
+  edge_count: Size,
+  other: [Int],
+) {
   require 0 <= stop <= links.size, are_between(links, edge_count), other.size == edge_count
   require every at in 0..stop { other[links[at].first] == other[links[at].second] }
   decreases stop
@@ -104,26 +109,31 @@ proof fn nothing_else_is_merged(links: [Link], stop: Int, edge_count: Size, othe
 }
 
 // Whether just the first `stop` links meet the threshold.
-spec fn stops_at(links: [Link], stop: Int, threshold: Similarity) -> Bool {
+spec fn stops_at<S: Scored>(links: [Link<S>], stop: Int, threshold: Score) -> Bool {
   0 <= stop <= links.size
-    and every at, link in links { is_above(threshold, link.similarity) == (at >= stop) }
+    and every at, link in links { is_above(threshold, link.similarity.score()) == (at >= stop) }
 }
 
-proof fn links_stop_there(links: [Link], ends: [(u32, u32)], stop: Int, threshold: Similarity) {
+proof fn links_stop_there<S: Scored>(
+  links: [Link<S>],
+  ends: [(u32, u32)],
+  stop: Int,
+  threshold: Score,
+) {
   require are_strongest_links(links, ends), 0 <= stop <= links.size
-  require stop == 0 or not is_above(threshold, links[stop - 1].similarity),
+  require stop == 0 or not is_above(threshold, links[stop - 1].similarity.score()),
     is_settled(threshold, next_similarity(links, stop))
   claim stops_at(links, stop, threshold)
 }
 
-proof fn merged_links_are_the_linkage(
-  links: [Link],
+proof fn merged_links_are_the_linkage<S: Scored>(
+  links: [Link<S>],
   ends: [(u32, u32)],
   stop: Int,
-  threshold: Similarity,
+  threshold: Score,
 ) {
   require ends.size <= Size.max_items(), are_strongest_links(links, ends), 0 <= stop <= links.size
-  require stop == 0 or not is_above(threshold, links[stop - 1].similarity),
+  require stop == 0 or not is_above(threshold, links[stop - 1].similarity.score()),
     is_settled(threshold, next_similarity(links, stop))
 
   labels = labels_by(links[..stop], ends.size)
@@ -146,13 +156,13 @@ proof fn merged_links_are_the_linkage(
   }
 }
 
-proof fn every_grouping_joins_them(
-  links: [Link],
+proof fn every_grouping_joins_them<S: Scored>(
+  links: [Link<S>],
   ends: [(u32, u32)],
   stop: Int,
   i: Int,
   j: Int,
-  threshold: Similarity,
+  threshold: Score,
 ) {
   require ends.size <= Size.max_items(),
     are_strongest_links(links, ends),
@@ -173,12 +183,12 @@ proof fn every_grouping_joins_them(
   }
 }
 
-proof fn grouping_has_the_merges(
-  links: [Link],
+proof fn grouping_has_the_merges<S: Scored>(
+  links: [Link<S>],
   ends: [(u32, u32)],
   stop: Int,
   other: [Int],
-  threshold: Similarity,
+  threshold: Score,
 ) {
   require ends.size <= Size.max_items(),
     are_strongest_links(links, ends),
@@ -197,17 +207,22 @@ proof fn one_grouping_parts_them(
   ends: [(u32, u32)],
   i: Int,
   j: Int,
-  threshold: Similarity,
+  threshold: Score,
 ) {
   require keeps_similar_together(grouping.labels, ends, threshold),
     grouping.labels.get(i) != grouping.labels.get(j)
   claim not are_linked(ends, i, j, threshold)
 }
 
-pub proof fn tie_goes_on(stages: [Stage], links: [Link], ends: [(u32, u32)], at: Int) {
+pub proof fn tie_goes_on<S: Scored>(
+  stages: [Stage],
+  links: [Link<S>],
+  ends: [(u32, u32)],
+  at: Int,
+) {
   require are_strongest_links(links, ends), 0 <= at < links.size - 1
 
-  (own, next) = (links[at].similarity, links[at + 1].similarity)
+  (own, next) = (links[at].similarity.score(), links[at + 1].similarity.score())
 
   require are_linkages(stages, ends, own), not is_above(own, next)
 
@@ -215,16 +230,16 @@ pub proof fn tie_goes_on(stages: [Stage], links: [Link], ends: [(u32, u32)], at:
 }
 
 // Whether the link at `at` is the last of those that tie.
-pub spec fn ends_a_tie(links: [Link], at: Int) -> Bool {
-  0 <= at < links.size and is_settled(links[at].similarity, next_similarity(links, at + 1))
+pub spec fn ends_a_tie<S: Scored>(links: [Link<S>], at: Int) -> Bool {
+  0 <= at < links.size and is_settled(links[at].similarity.score(), next_similarity(links, at + 1))
 }
 
 // The thresholds from a tie's similarity down to the next link's all get the labels after that tie.
-proof fn tie_settles_thresholds(links: [Link], ends: [(u32, u32)], at: Int) {
+proof fn tie_settles_thresholds<S: Scored>(links: [Link<S>], ends: [(u32, u32)], at: Int) {
   require ends.size <= Size.max_items(), are_strongest_links(links, ends), ends_a_tie(links, at)
 
-  (own, next) = (links[at].similarity, next_similarity(links, at + 1))
-  claim every threshold: Similarity {
+  (own, next) = (links[at].similarity.score(), next_similarity(links, at + 1))
+  claim every threshold: Score {
     if is_settled(threshold, next) and not is_above(threshold, own) {
       is_linkage(labels_by(links[..at + 1], ends.size), ends, threshold)
     }
@@ -232,31 +247,36 @@ proof fn tie_settles_thresholds(links: [Link], ends: [(u32, u32)], at: Int) {
     merged_links_are_the_linkage(links, ends, at + 1, threshold)
   }
 
-  claim every other: Similarity {
+  claim every other: Score {
     if not is_above(own, other) { is_settled(other, next) }
   }
 }
 
-pub proof fn stage_goes_on(stages: [Stage], links: [Link], ends: [(u32, u32)], at: Int) {
+pub proof fn stage_goes_on<S: Scored>(
+  stages: [Stage],
+  links: [Link<S>],
+  ends: [(u32, u32)],
+  at: Int,
+) {
   require ends.size <= Size.max_items(), are_strongest_links(links, ends), ends_a_tie(links, at)
-  require are_linkages(stages, ends, links[at].similarity)
+  require are_linkages(stages, ends, links[at].similarity.score())
   require stages[stages.size - 1].labels == labels_by(links[..at + 1], ends.size)
   claim are_linkages(stages, ends, next_similarity(links, at + 1))
 
   tie_settles_thresholds(links, ends, at)
 }
 
-pub proof fn stage_is_added(
+pub proof fn stage_is_added<S: Scored>(
   stages: [Stage],
   stage: Stage,
-  links: [Link],
+  links: [Link<S>],
   ends: [(u32, u32)],
   at: Int,
 ) {
   require ends.size <= Size.max_items(), are_strongest_links(links, ends), ends_a_tie(links, at)
-  require are_linkages(stages, ends, links[at].similarity)
+  require are_linkages(stages, ends, links[at].similarity.score())
   require stage.labels == labels_by(links[..at + 1], ends.size),
-    stage.threshold == links[at].similarity
+    stage.threshold == links[at].similarity.score()
   claim are_linkages(stages + [stage], ends, next_similarity(links, at + 1))
 
   tie_settles_thresholds(links, ends, at)

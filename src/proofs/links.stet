@@ -1,40 +1,40 @@
 // Why a spanning tree connects the same edges as all of the pairs do.
 part of links
 
-spec fn Trial.follows_tree(self, tree: [Branch]) -> Bool {
-  every at, branch in tree { @follows_link(at, branch.parent, branch.similarity) }
+spec fn Trial.follows_tree<S: Scored>(self, tree: [Branch<S>]) -> Bool {
+  every at, branch in tree { @follows_link(at, branch.parent, branch.similarity.score()) }
 }
 
 // Whether it follows a tree, and the offers from `start` on to the spoke that's being added.
-spec fn Trial.follows(self, tree: [Branch], offers: [Similarity], start: Int) -> Bool {
+spec fn Trial.follows<S: Scored>(self, tree: [Branch<S>], offers: [S], start: Int) -> Bool {
   @follows_tree(tree)
-    and every at, offer in offers { at < start or @follows_link(at, tree.size, offer) }
+    and every at, offer in offers { at < start or @follows_link(at, tree.size, offer.score()) }
 }
 
-spec fn is_tree(tree: [Branch]) -> Bool {
+spec fn is_tree<S: Scored>(tree: [Branch<S>]) -> Bool {
   every at, branch in tree { is_branch(branch, at, tree.size) }
 }
 
-spec fn is_branch(branch: Branch, at: Int, size: Int) -> Bool {
+spec fn is_branch<S: Scored>(branch: Branch<S>, at: Int, size: Int) -> Bool {
   if at == size - 1 {
-    branch.parent == at and branch.similarity.shared == 0
+    branch.parent == at and branch.similarity.score().top == 0
   } else {
-    at < branch.parent < size and branch.similarity.shared > 0
+    at < branch.parent < size and branch.similarity.score().top > 0
   }
 }
 
 // Whether the branches before `done` belong to a tree that has one more spoke.
-spec fn is_half_added(tree: [Branch], offers: [Similarity], done: Int) -> Bool {
-  (every offer in offers { offer.shared > 0 })
+spec fn is_half_added<S: Scored>(tree: [Branch<S>], offers: [S], done: Int) -> Bool {
+  (every offer in offers { offer.score().top > 0 })
     and every at, branch in tree { is_branch(branch, at, tree.size + Int(at < done)) }
 }
 
 // One pass of the loop in `add_spoke`.
-spec fn is_step(
-  tree: [Branch],
-  offers: [Similarity],
-  new_tree: [Branch],
-  new_offers: [Similarity],
+spec fn is_step<S: Scored>(
+  tree: [Branch<S>],
+  offers: [S],
+  new_tree: [Branch<S>],
+  new_offers: [S],
   at: Int,
 ) -> Bool {
   if not (0 <= at < tree.size == offers.size and tree[at].parent < tree.size < 1 << 32) {
@@ -42,33 +42,38 @@ spec fn is_step(
   }
 
   (branch, offer) = (tree[at], offers[at])
-  takes_offer = is_above(offer, branch.similarity)
+  takes_offer = is_above(offer.score(), branch.similarity.score())
   kept = if takes_offer { Branch { parent: u32(tree.size), similarity: offer } } else { branch }
   weaker = if takes_offer { branch.similarity } else { offer }
-  passed_on = if is_above(weaker, offers[branch.parent]) { weaker } else { offers[branch.parent] }
-  new_tree == tree.with_item_at(at, kept)
-    and new_offers == offers.with_item_at(branch.parent, passed_on)
+  passed_on = if is_above(weaker.score(), offers[branch.parent].score()) {
+    weaker
+  } else {
+    offers[branch.parent]
+  }
+
+  identical(new_tree, tree.with_item_at(at, kept))
+    and identical(new_offers, offers.with_item_at(branch.parent, passed_on))
 }
 
 // A spoke, its parent and the newest spoke make a triangle, whose weakest side is never needed.
-proof fn step_connects_the_same(
+proof fn step_connects_the_same<S: Scored>(
   trial: Trial,
-  tree: [Branch],
-  offers: [Similarity],
-  new_tree: [Branch],
-  new_offers: [Similarity],
+  tree: [Branch<S>],
+  offers: [S],
+  new_tree: [Branch<S>],
+  new_offers: [S],
   at: Int,
 ) {
   require is_step(tree, offers, new_tree, new_offers, at), is_half_added(tree, offers, at)
   claim trial.follows(new_tree, new_offers, at + 1) == trial.follows(tree, offers, at)
 
   (branch, offer, parent) = (tree[at], offers[at], tree[at].parent)
-  one_is_stronger(trial.threshold, offer, offers[parent])
-  one_is_stronger(trial.threshold, branch.similarity, offers[parent])
+  one_is_stronger(trial.threshold, offer.score(), offers[parent].score())
+  one_is_stronger(trial.threshold, branch.similarity.score(), offers[parent].score())
 }
 
 // The stronger of two similarities meets every threshold that the weaker does.
-proof fn one_is_stronger(threshold: Similarity, a: Similarity, b: Similarity) {
+proof fn one_is_stronger(threshold: Score, a: Score, b: Score) {
   claim if is_above(a, b) {
     is_above(threshold, b) or not is_above(threshold, a)
   } else {
@@ -96,7 +101,7 @@ spec fn Trial.follows_pairs(self, ends: [(u32, u32)], spokes: [Spoke], count: In
 }
 
 // Whether a tree connects just what the pairs do, among as many of the spokes as it has so far.
-spec fn spans(tree: [Branch], ends: [(u32, u32)], spokes: [Spoke]) -> Bool {
+spec fn spans<S: Scored>(tree: [Branch<S>], ends: [(u32, u32)], spokes: [Spoke]) -> Bool {
   opaque
   every trial: Trial {
     trial.around(spokes).follows_tree(tree) == trial.follows_pairs(ends, spokes, tree.size)
@@ -104,7 +109,12 @@ spec fn spans(tree: [Branch], ends: [(u32, u32)], spokes: [Spoke]) -> Bool {
 }
 
 // Whether a tree spans just those of its node's spokes whose far ends are below `limit`.
-spec fn is_grown(tree: [Branch], ends: [(u32, u32)], spokes: [Spoke], limit: Int) -> Bool {
+spec fn is_grown<S: Scored>(
+  tree: [Branch<S>],
+  ends: [(u32, u32)],
+  spokes: [Spoke],
+  limit: Int,
+) -> Bool {
   tree.size <= spokes.size
     and (every at, spoke in spokes { (at < tree.size) == (spoke.neighbor < limit) })
     and is_tree(tree)
@@ -113,7 +123,12 @@ spec fn is_grown(tree: [Branch], ends: [(u32, u32)], spokes: [Spoke], limit: Int
 
 // Whether each tree has the spokes to the nodes before `far_end`, and those that `done` leads to
 // have the spoke to far_end too.
-spec fn are_grown(trees: [List<Branch>], network: Network, far_end: Int, done: [Spoke]) -> Bool {
+spec fn are_grown<S: Scored>(
+  trees: [List<Branch<S>>],
+  network: Network,
+  far_end: Int,
+  done: [Spoke],
+) -> Bool {
   trees.size == network.spokes.size and every node, tree in trees {
     is_grown(
       tree,
@@ -124,17 +139,22 @@ spec fn are_grown(trees: [List<Branch>], network: Network, far_end: Int, done: [
   }
 }
 
-spec fn are_offers(
-  offers: [Similarity],
+spec fn are_offers<S: Scored>(
+  offers: [S],
   ends: [(u32, u32)],
   far_end: u32,
   spokes: [Spoke],
 ) -> Bool {
   offers.size <= spokes.size
-    and every at, offer in offers { offer.is_between(ends, far_end, spokes[at].neighbor) }
+    and every at, offer in offers { offer.score().is_between(ends, far_end, spokes[at].neighbor) }
 }
 
-proof fn far_end_is_next(trees: [List<Branch>], network: Network, far_end: u32, at: Int) {
+proof fn far_end_is_next<S: Scored>(
+  trees: [List<Branch<S>>],
+  network: Network,
+  far_end: u32,
+  at: Int,
+) {
   require far_end < network.spokes.size, 0 <= at < network.spokes[far_end].size
   require are_grown(trees, network, far_end, network.spokes[far_end][..at])
 
@@ -146,18 +166,18 @@ proof fn far_end_is_next(trees: [List<Branch>], network: Network, far_end: u32, 
   claim every spoke in network.spokes[node] { touches(network.ends, spoke.neighbor) }
 }
 
-proof fn offers_share_the_node(offers: [Similarity], network: Network, far_end: u32, node: u32) {
+proof fn offers_share_the_node<S: Scored>(offers: [S], network: Network, far_end: u32, node: u32) {
   require node < network.spokes.size, leads_to(network.spokes[node], far_end)
   require are_offers(offers, network.ends, far_end, network.spokes[node])
-  claim every offer in offers { offer.shared > 0 }
+  claim every offer in offers { offer.score().top > 0 }
 
   prove nodes_in(network.ends).has(node) and is_near(network.ends, far_end, node)
 }
 
-proof fn tree_spans_one_more(
-  tree: [Branch],
-  offers: [Similarity],
-  grown: [Branch],
+proof fn tree_spans_one_more<S: Scored>(
+  tree: [Branch<S>],
+  offers: [S],
+  grown: [Branch<S>],
   ends: [(u32, u32)],
   spokes: [Spoke],
 ) {
@@ -167,9 +187,9 @@ proof fn tree_spans_one_more(
   claim spans(grown, ends, spokes)
 }
 
-proof fn one_tree_grew(
-  before: [List<Branch>],
-  trees: [List<Branch>],
+proof fn one_tree_grew<S: Scored>(
+  before: [List<Branch<S>>],
+  trees: [List<Branch<S>>],
   network: Network,
   far_end: u32,
   at: Int,
@@ -180,7 +200,7 @@ proof fn one_tree_grew(
   node = network.spokes[far_end][at].neighbor
 
   require node < trees.size == before.size,
-    every other, tree in trees { other == node or tree == before[other] }
+    every other, tree in trees { other == node or identical(tree, before[other]) }
   require trees[node].size == before[node].size + 1,
     is_tree(trees[node]),
     spans(trees[node], network.ends, network.spokes[node])
@@ -190,19 +210,23 @@ proof fn one_tree_grew(
   far_end_is_next(before, network, far_end, at)
 }
 
-proof fn other_trees_have_no_spoke(trees: [List<Branch>], network: Network, far_end: u32) {
+proof fn other_trees_have_no_spoke<S: Scored>(
+  trees: [List<Branch<S>>],
+  network: Network,
+  far_end: u32,
+) {
   require far_end < network.spokes.size, are_grown(trees, network, far_end, network.spokes[far_end])
   claim are_grown(trees, network, far_end + 1, [])
 }
 
 // The links for a tree's first `count` branches.
-spec fn links_in(tree: [Branch], spokes: [Spoke], count: Int) -> [Link] {
+spec fn links_in<S: Scored>(tree: [Branch<S>], spokes: [Spoke], count: Int) -> [Link<S>] {
   require count <= tree.size <= spokes.size, is_tree(tree)
   claim result.size == max(count, 0)
   claim every at, link in result {
     link.first == spokes[at].edge
       and link.second == spokes[tree[at].parent].edge
-      and link.similarity == tree[at].similarity
+      and identical(link.similarity, tree[at].similarity)
   }
 
   if count <= 0 { return [] }
@@ -216,20 +240,23 @@ spec fn links_in(tree: [Branch], spokes: [Spoke], count: Int) -> [Link] {
   ]
 }
 
-spec fn Trial.follows_trees(self, trees: [List<Branch>], network: Network) -> Bool {
+spec fn Trial.follows_trees<S: Scored>(self, trees: [List<Branch<S>>], network: Network) -> Bool {
   trees.size <= network.spokes.size
     and every node, tree in trees { @around(network.spokes[node]).follows_tree(tree) }
 }
 
-proof fn tree_adds_its_links(
-  before: [Link],
-  links: [Link],
-  trees: [List<Branch>],
+proof fn tree_adds_its_links<S: Scored>(
+  before: [Link<S>],
+  links: [Link<S>],
+  trees: [List<Branch<S>>],
   network: Network,
   node: Int,
 ) {
   require are_grown(trees, network, network.spokes.size, []), 0 <= node < trees.size
-  require links == before + links_in(trees[node], network.spokes[node], trees[node].size - 1)
+  require identical(
+    links,
+    before + links_in(trees[node], network.spokes[node], trees[node].size - 1),
+  )
   require are_between(before, network.ends.size)
   require every trial: Trial {
     trial.follows_links(before) == trial.follows_trees(trees[..node], network)
@@ -241,14 +268,14 @@ proof fn tree_adds_its_links(
   }
 }
 
-proof fn links_can_be_sorted(links: [Link]) {
+proof fn links_can_be_sorted<S: Scored>(links: [Link<S>]) {
   claim is_strict_weak_order(links, (a, b) => a.similarity.exceeds(b.similarity))
 }
 
-proof fn trees_decide_every_threshold(
-  links: [Link],
-  unsorted: [Link],
-  trees: [List<Branch>],
+proof fn trees_decide_every_threshold<S: Scored>(
+  links: [Link<S>],
+  unsorted: [Link<S>],
+  trees: [List<Branch<S>>],
   network: Network,
 ) {
   require are_grown(trees, network, network.spokes.size, []), is_permutation(links, unsorted)

@@ -1,10 +1,10 @@
 // Lemmas that carry what's proved of the numbered network over to the caller's own nodes.
 import ../definition {
-  Grouping, are_alike, far_ends, is_near, keeps_similar_together, near_both, near_either, nodes_in,
+  Grouping, Score, are_alike, far_ends, is_near, keeps_similar_together, near_both, near_either,
+  nodes_in,
 }
 import ../levels { Dendrogram, have_densities }
 import ../network { is_numbering }
-import ../similarity { Similarity }
 import ./labels { with_label }
 import ./linkage { Stage, are_linkages, is_linkage }
 import ./parts { total_parts, parts_of }
@@ -36,7 +36,7 @@ pub proof fn numbering_keeps_linkages<Node: Ordered + Exact>(
   claim are_linkages(stages, edges, none)
 
   prove every stage in stages {
-    every threshold: Similarity {
+    every threshold: Score {
       if is_linkage(stage.labels, ends, threshold) { is_linkage(stage.labels, edges, threshold) }
     }
   } by {
@@ -49,7 +49,7 @@ proof fn numbering_keeps_linkage<Node: Ordered + Exact>(
   ends: [(u32, u32)],
   edges: [(Node, Node)],
   nodes: [Node],
-  threshold: Similarity,
+  threshold: Score,
 ) {
   require is_numbering(ends, edges, nodes), is_linkage(labels, ends, threshold)
   claim is_linkage(labels, edges, threshold)
@@ -66,7 +66,7 @@ spec fn are_similar<Node: Ordered + Exact>(
   edges: [(Node, Node)],
   first: (Node, Node),
   second: (Node, Node),
-  threshold: Similarity,
+  threshold: Score,
 ) -> Bool {
   far_ends(first, second) is some((a, b)) and are_alike(edges, a, b, threshold)
 }
@@ -76,7 +76,7 @@ proof fn same_pairs_are_similar<Node: Ordered + Exact>(
   ends: [(u32, u32)],
   edges: [(Node, Node)],
   nodes: [Node],
-  threshold: Similarity,
+  threshold: Score,
 ) {
   require is_numbering(ends, edges, nodes)
   claim keeps_similar_together(labels, edges, threshold)
@@ -98,7 +98,7 @@ proof fn one_pair_is_as_similar<Node: Ordered + Exact>(
   nodes: [Node],
   i: Int,
   j: Int,
-  threshold: Similarity,
+  threshold: Score,
 ) {
   require is_numbering(ends, edges, nodes), 0 <= i < ends.size, 0 <= j < ends.size
   claim are_similar(edges, edges[i], edges[j], threshold)
