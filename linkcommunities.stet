@@ -43,7 +43,7 @@ pub type Hierarchy<Node: Ordered + Key + Copy> {
   claim is_standard(@edges) and @dendrogram.edge_count == @edges.size
   claim are_linkages(@dendrogram.stages, @edges, none)
   claim have_similarities<Similarity>(@dendrogram.levels, @dendrogram.stages)
-  claim have_densities(@dendrogram.levels, @dendrogram.stages, @edges)
+  claim have_densities(@dendrogram.levels, @dendrogram.stages, @edges, [])
 
 // Clusters a graph, given as the pairs of nodes that its edges join. Edges have no direction, and
 // one that's listed more than once counts once. It fails if an edge joins a node to itself.
@@ -60,7 +60,7 @@ pub fn cluster<Node: Ordered + Key + Copy>(pairs: [(Node, Node)]) -> Hierarchy<N
   network = Network.of(standard)
   dendrogram = Dendrogram.of<Overlaps>(network)
   proof numbering_keeps_linkages(dendrogram.stages, network.ends, standard, nodes_of(standard))
-  proof numbering_keeps_densities(dendrogram, network.ends, standard, nodes_of(standard))
+  proof numbering_keeps_densities(dendrogram, network.ends, standard, nodes_of(standard), [])
   Hierarchy { dendrogram, edges: standard }
 }
 

@@ -41,8 +41,11 @@ pub fn gather<Node: Ordered + Key + Copy>(
   claim every community in result { is_group(community.edges, edges, labels) }
   claim if is_standard(edges) { are_in_order(result) }
   claim if is_rooted(labels) { result.size == group_count(labels) }
-  claim if is_rooted(labels) {
-    result.sum(community => parts_of(community.edges)) == total_parts(edges, labels)
+  claim every weights: List<Int> {
+    if is_rooted(labels) {
+      result.sum(community => parts_of(community.edges, edges, weights))
+        == total_parts(edges, weights, labels)
+    }
   }
 
   var groups = Map<Size, List<(Node, Node)>>()
@@ -64,7 +67,12 @@ pub fn gather<Node: Ordered + Key + Copy>(
 
   proof if is_rooted(labels) {
     one_group_for_each_label(groups.keys(), labels)
-    groups_have_the_total_parts(groups, edges, labels)
+    prove every weights: List<Int> {
+      groups.values().sum(group => parts_of(group, edges, weights))
+        == total_parts(edges, weights, labels)
+    } by {
+      groups_have_the_total_parts(groups, edges, weights, labels)
+    }
   }
 
   var largest_first = groups.values()
@@ -94,7 +102,13 @@ fn communities_of<Node: Ordered + Key + Copy>(
       == groups.sum(group => degree(group, node))
   }
 
-  claim result.sum(community => parts_of(community.edges)) == groups.sum(group => parts_of(group))
+  claim every edges: List<(Node, Node)> {
+    every weights: List<Int> {
+      result.sum(community => parts_of(community.edges, edges, weights))
+        == groups.sum(group => parts_of(group, edges, weights))
+    }
+  }
+
   claim result.size == groups.size
   claim every at, community in result {
     identical(community.edges, groups[at])
@@ -152,5 +166,7 @@ pub spec fn times_listed<Node: Ordered + Key + Copy>(
 
 // The communities' density by the formula, before it's divided by the number of edges.
 pub spec fn density_sum_of<Node: Ordered + Key + Copy>(communities: [Community<Node>]) -> Ratio {
-  sum_of(communities.map(each => weighted_density(each.edges.size, each.nodes.size)))
+  sum_of(
+    communities.map(each => weighted_density(each.edges.size, each.edges.size, each.nodes.size))
+  )
 }

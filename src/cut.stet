@@ -40,7 +40,7 @@ pub fn cut_by_labels<Node: Ordered + Key + Copy>(
   claim if is_standard(edges) { are_in_order(result.communities) }
   claim if is_rooted(labels)
       and (old level).community_count == group_count(labels)
-      and (old level).has_parts(total_parts(edges, labels), edges.size) {
+      and (old level).has_parts(total_parts(edges, [], labels), edges.size) {
     result.matches_its_level(edges.size)
   }
 
@@ -52,7 +52,7 @@ pub fn cut_by_labels<Node: Ordered + Key + Copy>(
 
   gathered = gather(edges, labels)
   proof if is_standard(edges) { communities_follow_labels(gathered, edges, labels) }
-  proof parts_add_up_to_the_formula(gathered)
+  proof parts_add_up_to_the_formula(gathered, edges)
   Cut { level, memberships: memberships_of(gathered), communities: gathered }
 }
 

@@ -1,5 +1,6 @@
 // The method as README.md defines it, in words that claims can use. None of this is ever run, and
-// it shares nothing with the code that it describes.
+// it shares nothing with the code that it describes. A list of weights has one for each edge, or is
+// empty for a graph that has none.
 import ./edges { joins, touches }
 
 // The nodes that the edges touch, once each.
@@ -12,6 +13,32 @@ pub spec fn nodes_in<Node: Ordered + Exact>(edges: [(Node, Node)]) -> [Node] {
   earlier = nodes_in(edges[..edges.size - 1])
   with_a = if earlier.has(a) { earlier } else { earlier + [a] }
   if with_a.has(b) { with_a } else { with_a + [b] }
+}
+
+// The weight of the edge between two nodes, or 0 if there's no such edge.
+pub spec fn weight_between<Node: Ordered + Exact>(
+  edges: [(Node, Node)],
+  weights: [Int],
+  a: Node,
+  b: Node,
+) -> Int {
+  opaque
+  at = edges.find_where(edge => edge == (a, b) or edge == (b, a)) else return 0
+  weights.get(at) else 1
+}
+
+// The weight of a group of the edges.
+pub spec fn weight_of<Node: Ordered + Exact>(
+  group: [(Node, Node)],
+  edges: [(Node, Node)],
+  weights: [Int],
+) -> Int {
+  if weights.is_empty() { return group.size }
+  group.sum(edge => weight_between(edges, weights, edge.0, edge.1))
+}
+
+pub spec fn total_weight<Node: Ordered + Exact>(edges: [(Node, Node)], weights: [Int]) -> Int {
+  if weights.is_empty() { edges.size } else { weights.sum() }
 }
 
 // Whether `node` is in the neighborhood of `center`, which is its neighbors and itself.
@@ -117,11 +144,11 @@ pub spec fn sum_of(ratios: [Ratio]) -> Ratio {
   }
 }
 
-// The density of a community of m edges and n nodes, once for each of its edges.
-pub spec fn weighted_density(m: Int, n: Int) -> Ratio {
+// The density of a community of m edges and n nodes, times its weight.
+pub spec fn weighted_density(weight: Int, m: Int, n: Int) -> Ratio {
   if n <= 2 {
     Ratio { top: 0, bottom: 1 }
   } else {
-    Ratio { top: m * (m - n + 1), bottom: (n - 1) * (n - 2) / 2 }
+    Ratio { top: weight * (m - n + 1), bottom: (n - 1) * (n - 2) / 2 }
   }
 }

@@ -2,8 +2,8 @@
 //
 // A connected community of n nodes has at least a tree's n-1 edges, and room for (n-1)(n-2)/2 more.
 // Its density is the share of that room that it fills: 0 for a tree, and 1 for a clique. A lone
-// edge has no room, and scores 0. A level's density is the average, over all the edges, of the
-// density of the community that each is in.
+// edge has no room, and scores 0. A level's density is the average of its communities' densities,
+// each counted by its weight.
 part proofs/density
 
 import ./definition { Ratio, sum_of, weighted_density }
@@ -19,12 +19,12 @@ pub fn Shape.density(self) -> F64 {
   if @extra_edges() == 0 { 0.0 } else { F64(@extra_edges()) / F64(room(@node_count)) }
 }
 
-// The sum over all the edges of their communities' densities, as communities come and go.
+// The sum of each community's density times its weight, as communities come and go.
 pub type DensitySum {
   settled: Fraction = Fraction.zero(),
   // The numerators that are still to be added, by node count. Most communities that are made within
   // a level are merged away again before it ends, and so never cost any big arithmetic.
-  pending: Map<Int, Int> = Map(),
+  pending: Map<Int, i128> = Map(),
   // The same value as `settled`, in the whole numbers that proofs add up.
   settled_parts: ProofOnly<Parts> = proof_only(Parts { count: 0 }),
 }
@@ -38,32 +38,33 @@ pub fn DensitySum.new() -> DensitySum {
   DensitySum {}
 }
 
-pub fn DensitySum.add(edit self, shape: Shape) {
-  claim @parts() == (old self).parts() + density_parts(shape.edge_count, shape.node_count)
+pub fn DensitySum.add(edit self, shape: Shape, weight: Int) {
+  claim @parts() == (old self).parts() + density_parts(weight, shape.edge_count, shape.node_count)
 
-  @change(shape, 1)
+  @change(shape, weight, 1)
 }
 
-pub fn DensitySum.remove(edit self, shape: Shape) {
-  claim @parts() == (old self).parts() - density_parts(shape.edge_count, shape.node_count)
+pub fn DensitySum.remove(edit self, shape: Shape, weight: Int) {
+  claim @parts() == (old self).parts() - density_parts(weight, shape.edge_count, shape.node_count)
 
-  @change(shape, -1)
+  @change(shape, weight, -1)
 }
 
-fn DensitySum.change(edit self, shape: Shape, sign: Int) {
-  claim @parts() == (old self).parts() + sign * density_parts(shape.edge_count, shape.node_count)
+fn DensitySum.change(edit self, shape: Shape, weight: Int, sign: Int) {
+  claim @parts()
+    == (old self).parts() + sign * density_parts(weight, shape.edge_count, shape.node_count)
 
   if shape.extra_edges() == 0 { return }
-  numerator = sign * shape.edge_count * shape.extra_edges()
+  numerator = i128(sign) * weight * shape.extra_edges()
 
   // Without this step, the proof takes a long search.
   prove numerator * parts_per_edge(shape.node_count)
-    == sign * density_parts(shape.edge_count, shape.node_count)
+    == sign * density_parts(weight, shape.edge_count, shape.node_count)
   add_pending(edit @pending, shape.node_count, numerator)
 }
 
 // It's a function of its own so that its proof has only one product to deal with.
-fn add_pending(edit pending: Map<Int, Int>, node_count: Int, numerator: Int) {
+fn add_pending(edit pending: Map<Int, i128>, node_count: Int, numerator: i128) {
   claim pending_parts(pending)
     == pending_parts(old pending) + numerator * parts_per_edge(node_count)
 
@@ -90,13 +91,13 @@ pub fn DensitySum.total(edit self) -> Fraction {
 // The exact sum, in the parts of `fraction.whole`.
 pub spec fn DensitySum.parts(self) -> Int { @settled_parts.count + pending_parts(@pending) }
 
-spec fn pending_parts(pending: Map<Int, Int>) -> Int {
+spec fn pending_parts(pending: Map<Int, i128>) -> Int {
   pending.entry_list().sum(entry => entry.value * parts_per_edge(entry.key))
 }
 
-// What a community adds to that sum, which is its density once for each of its edges.
-pub spec fn density_parts(edge_count: Int, node_count: Int) -> Int {
-  edge_count * (edge_count - node_count + 1) * parts_per_edge(node_count)
+// What a community adds to that sum, which is its density times its weight.
+pub spec fn density_parts(weight: Int, edge_count: Int, node_count: Int) -> Int {
+  weight * (edge_count - node_count + 1) * parts_per_edge(node_count)
 }
 
 // How many parts of density each edge beyond a tree's gives to a community of this many nodes.

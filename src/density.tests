@@ -11,13 +11,19 @@ test "a tree scores 0, a clique 1, and others the share of the room that they fi
 test "the sum follows two triangles as they merge into a bow tie" {
   triangle = Shape { edge_count: 3, node_count: 3 }
   var sum = DensitySum.new()
-  sum.add(triangle)
-  sum.add(triangle)
-  sum.add(Shape { edge_count: 1, node_count: 2 })
+  sum.add(triangle, 3)
+  sum.add(triangle, 3)
+  sum.add(Shape { edge_count: 1, node_count: 2 }, 1)
   expect sum.total() == Fraction.zero().plus(6, 1)
 
-  sum.remove(triangle)
-  sum.remove(triangle)
-  sum.add(Shape { edge_count: 6, node_count: 5 })
+  sum.remove(triangle, 3)
+  sum.remove(triangle, 3)
+  sum.add(Shape { edge_count: 6, node_count: 5 }, 6)
   expect sum.total() == Fraction.zero().plus(2, 1)
+}
+
+test "a community counts by its weight, even if that times its edges is too large for an Int" {
+  var sum = DensitySum.new()
+  sum.add(Shape { edge_count: 1_999_000, node_count: 2000 }, 1 << 60)
+  expect sum.total() == Fraction.zero().plus(1 << 60, 1)
 }

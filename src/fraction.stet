@@ -16,20 +16,20 @@ pub fn Fraction.zero() -> Fraction {
 
 // Returns this plus top / bottom. Only small numbers' common factors are ever needed, as in Knuth's
 // method (The Art of Computer Programming, 4.5.1).
-pub fn Fraction.plus(self, top: Int, bottom: Int) -> Fraction {
-  require top > Int.min_value(), bottom > 0
+pub fn Fraction.plus(self, top: i128, bottom: Int) -> Fraction {
+  require bottom > 0
   claim is_sum(result, self, top, bottom)
 
-  common = top.gcd(bottom)
+  common = Int(top % bottom).gcd(bottom)
   @plus_reduced(top / common, bottom / common)
 }
 
-fn Fraction.plus_reduced(self, top: Int, bottom: Int) -> Fraction {
+fn Fraction.plus_reduced(self, top: i128, bottom: Int) -> Fraction {
   require bottom > 0
   claim is_sum(result, self, top, bottom)
 
   (own_rest, other_rest, common) = cancel(@denominator, bottom)
-  sum = @numerator.mul_int(other_rest).add(own_rest.mul_int(top))
+  sum = @numerator.mul_int(other_rest).add(own_rest.mul(Integer.from_i128(top)))
   (numerator, common_rest, _) = cancel(sum, common)
   Fraction { numerator, denominator: own_rest.mul_int(other_rest * common_rest) }
 }

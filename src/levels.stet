@@ -2,7 +2,7 @@
 part proofs/levels
 
 import graph { UnionFind }
-import ./definition { Ratio }
+import ./definition { Ratio, total_weight, weight_of }
 import ./density { DensitySum, Shape, density_parts }
 import ./edges { touches }
 import ./fraction { Fraction, is_greater }
@@ -27,10 +27,10 @@ pub type Level {
   // edge is alone.
   pub readonly similarity: F64?,
   pub readonly community_count: Size,
-  // The average, over the edges, of the density of each one's community. It's from 0 to 1.
+  // The average of the communities' densities, each counted by its weight. It's from 0 to 1.
   pub readonly density: F64,
-  // The density before it's divided by the number of edges and rounded. It can have thousands of
-  // bits, which is too much to keep for each level.
+  // The density before it's divided by the edges' total weight and rounded. It can have thousands
+  // of bits, which is too much to keep for each level.
   density_sum: ProofOnly<Fraction>,
 }
 
@@ -47,24 +47,24 @@ pub spec fn Level.is_denser_than(self, other: Level) -> Bool {
   is_greater(@density_sum, other.density_sum)
 }
 
-// Whether its exact sum is this one, and its density is that divided by the number of edges.
-internal spec fn Level.has_density(self, sum: Ratio, edge_count: Size) -> Bool {
+// Whether its exact sum is this one, and its density is that divided by the total weight.
+internal spec fn Level.has_density(self, sum: Ratio, total: Int) -> Bool {
   sum.bottom > 0
     and @density_sum.numerator.value() * sum.bottom == sum.top * @density_sum.denominator.value()
-    and @is_rounded(edge_count)
+    and @is_rounded(total)
 }
 
-// Whether its exact sum is this many parts, and its density is that sum for each edge, rounded
-// once.
-pub spec fn Level.has_parts(self, parts: Int, edge_count: Size) -> Bool {
-  @density_sum.is_parts(parts) and @is_rounded(edge_count)
+// Whether its exact sum is this many parts, and its density is that sum divided by the total
+// weight, rounded once.
+pub spec fn Level.has_parts(self, parts: Int, total: Int) -> Bool {
+  @density_sum.is_parts(parts) and @is_rounded(total)
 }
 
-pub spec fn Level.is_rounded(self, edge_count: Size) -> Bool {
+pub spec fn Level.is_rounded(self, total: Int) -> Bool {
   (@density_sum.numerator.value() == 0 and @density == 0.0)
-    or (edge_count > 0
-      and @density_sum.divide_to_float(edge_count) returns _
-      and identical(@density, @density_sum.divide_to_float(edge_count)))
+    or (0 < total <= Int.max_value()
+      and @density_sum.divide_to_float(total) returns _
+      and identical(@density, @density_sum.divide_to_float(total)))
 }
 
 pub type Dendrogram {
@@ -84,10 +84,10 @@ pub type Dendrogram {
 pub fn Dendrogram.of<R: Scorer>(network: Network) -> Dendrogram {
   claim result.edge_count == network.ends.size
   claim have_similarities<R.Similarity>(result.levels, result.stages)
-  claim have_densities(result.levels, result.stages, network.ends)
+  claim have_densities(result.levels, result.stages, network.ends, network.weights)
   claim are_linkages(result.stages, network.ends, none)
 
-  edge_count = network.ends.size
+  (edge_count, total) = (network.ends.size, network.total_weight())
   var densest: Size = 0, highest_sum = Fraction.zero()
   alone = Level {
     similarity: none,
@@ -98,15 +98,15 @@ pub fn Dendrogram.of<R: Scorer>(network: Network) -> Dendrogram {
 
   var levels: List<Level> = [alone], merger = Merger {}
   spec var stages: List<Stage> = [Stage { labels: labels_after([], edge_count), threshold: none }]
-  proof lone_edges_add_nothing(network.ends, labels_after([], edge_count))
+  proof lone_edges_add_nothing(network.ends, network.weights, labels_after([], edge_count))
 
   links = strongest_links<R>(network)
   for at, link in links {
     // The merger's sets, groups and running sum all describe the same communities.
-    invariant merger.is_in_step(edge_count) and merger.has_sums(network.ends)
+    invariant merger.is_in_step(edge_count) and merger.has_sums(network)
 
     // The levels so far are right, for every threshold above this link's similarity.
-    invariant have_densities(levels, stages, network.ends)
+    invariant have_densities(levels, stages, network.ends, network.weights)
     invariant levels.size > 0 and are_recorded(levels, stages, merger.merges, edge_count)
     invariant merger.labels(edge_count) == labels_by(links[..at], edge_count)
     invariant are_linkages(stages, network.ends, next_similarity(links, at))
@@ -132,14 +132,14 @@ pub fn Dendrogram.of<R: Scorer>(network: Network) -> Dendrogram {
     level = Level {
       similarity: link.similarity.to_float(),
       community_count,
-      density: density_sum.divide_to_float(edge_count),
+      density: density_sum.divide_to_float(total),
       density_sum: proof_only(density_sum),
     }
 
     if not highest_sum.exceeds(density_sum) { (densest, highest_sum) = (levels.size, density_sum) }
     spec stage = Stage { labels: merger.labels(edge_count), threshold: link.similarity.score() }
     proof new_level_is_recorded(levels, stages, level, stage, merger.merges, edge_count)
-    prove level.has_parts(total_parts(network.ends, stage.labels), edge_count)
+    prove level.has_parts(total_parts(network.ends, network.weights, stage.labels), total)
     proof stage_is_added(stages, stage, links, network.ends, at)
     levels.push(level)
     spec stages = stages + [stage]
@@ -175,7 +175,7 @@ type Merger {
   density_sum: DensitySum = DensitySum.new(),
 }
 
-type Group { edge_count: Int, nodes: Set<u32> }
+type Group { edge_count: Int, weight: Int, nodes: Set<u32> }
 
 fn Group.shape(self) -> Shape { Shape { edge_count: @edge_count, node_count: @nodes.size } }
 
@@ -185,8 +185,8 @@ fn Merger.merge(edit self, network: Network, first: u32, second: u32) {
   spec before = (old self).labels(count)
 
   proved require first < count and second < count and @is_in_step(count)
-  proved require @has_sums(network.ends)
-  claim @has_sums(network.ends)
+  proved require @has_sums(network)
+  claim @has_sums(network)
   claim @is_in_step(count) and (old @merges).is_prefix_of(@merges)
   claim @labels(count) == joined(before, before[first], before[second])
 
@@ -212,41 +212,44 @@ fn Merger.join_groups(
   root: Size,
   labels: ProofOnly<List<Int>>,
 ) {
-  proved require are_summed(@groups, @density_sum, network.ends, labels)
+  proved require are_summed(@groups, @density_sum, network, labels)
   proved require is_root(labels, a) and is_root(labels, b) and a != b and root == min(a, b)
-  claim are_summed(@groups, @density_sum, network.ends, joined(labels, a, b))
+  claim are_summed(@groups, @density_sum, network, joined(labels, a, b))
   claim identical(@sets, old @sets) and @merges == old @merges
 
   var larger = @remove_group(network, a), smaller = @remove_group(network, b)
   spec (first, second) = (larger, smaller)
-  proof is_the_group(first, old @groups, network.ends, labels, a)
-  proof is_the_group(second, old @groups, network.ends, labels, b)
+  proof is_the_group(first, old @groups, network, labels, a)
+  proof is_the_group(second, old @groups, network, labels, b)
 
   // Moving the smaller group's nodes keeps the total work to O(m log m).
   if larger.nodes.size < smaller.nodes.size { swap(edit larger, edit smaller) }
   larger.nodes.add_all(smaller.nodes)
   larger.edge_count += smaller.edge_count
-  proof union_is_the_group(larger, first, second, network.ends, labels, a, b)
+  larger.weight += smaller.weight
+  proof union_is_the_group(larger, first, second, network, labels, a, b)
 
-  @density_sum.add(larger.shape())
+  @density_sum.add(larger.shape(), larger.weight)
   @groups[root] = larger
-  proof joining_replaces_two_terms(network.ends, labels, a, b)
-  proof groups_follow_the_merge(old @groups, @groups, network.ends, labels, a, b)
+  proof joining_replaces_two_terms(network.ends, network.weights, labels, a, b)
+  proof groups_follow_the_merge(old @groups, @groups, network, labels, a, b)
 }
 
 fn Merger.remove_group(edit self, network: Network, root: Size) -> Group {
   claim identical(@sets, old @sets) and @merges == old @merges
-  claim is_found_in(result, old @groups, network.ends, root)
+  claim is_found_in(result, old @groups, network, root)
   claim every other: Size {
     other == root or identical(@groups.get(other), (old @groups).get(other))
   }
 
   claim @density_sum.parts()
-    == (old @density_sum).parts() - density_parts(result.edge_count, result.nodes.size)
+    == (old @density_sum).parts()
+      - density_parts(result.weight, result.edge_count, result.nodes.size)
 
   (a, b) = network.ends[root]
-  group = @groups.swap_remove(root) else Group { edge_count: 1, nodes: Set.of([a, b]) }
-  @density_sum.remove(group.shape())
+  group = @groups.swap_remove(root)
+    else Group { edge_count: 1, weight: network.weight(root), nodes: Set.of([a, b]) }
+  @density_sum.remove(group.shape(), group.weight)
   group
 }
 
@@ -273,9 +276,13 @@ pub spec fn have_densities<Node: Ordered + Exact>(
   levels: [Level],
   stages: [Stage],
   edges: [(Node, Node)],
+  weights: [Int],
 ) -> Bool {
   stages.size == levels.size and edges.size <= Size.max_items() and every at, stage in stages {
     stage.labels.size == edges.size
-      and levels[at].has_parts(total_parts(edges, stage.labels), edges.size)
+      and levels[at].has_parts(
+        total_parts(edges, weights, stage.labels),
+        total_weight(edges, weights),
+      )
   }
 }

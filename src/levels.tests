@@ -27,3 +27,10 @@ test "edges that never touch stay apart" {
   expect dendrogram_of([]).levels.map(level => level.community_count) == [0]
   expect dendrogram_of([(0, 1), (2, 3)]).levels.map(level => level.community_count) == [2]
 }
+
+test "a level's density counts each community by its weight" {
+  network = Network.of([(0, 1), (0, 2), (1, 2), (2, 3)], [1, 1, 1, 10])
+  tailed = Dendrogram.of<Overlaps>(network)
+  expect tailed.levels.map(level => level.density) == [0.0, 0.0, 3.0 / 13.0, 1.0 / 3.0]
+  expect tailed.densest == 3
+}

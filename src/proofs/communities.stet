@@ -3,23 +3,27 @@ part of communities
 
 pub proof fn parts_add_up_to_the_formula<Node: Ordered + Key + Copy>(
   communities: [Community<Node>],
+  edges: [(Node, Node)],
 ) {
   require every community in communities { community.is_well_formed() }
   claim is_ratio_of_parts(
     density_sum_of(communities),
-    communities.sum(each => parts_of(each.edges)),
+    communities.sum(each => parts_of(each.edges, edges, [])),
   )
 
   prove every each in communities {
-    is_ratio_of_parts(weighted_density(each.edges.size, each.nodes.size), parts_of(each.edges))
+    is_ratio_of_parts(
+      weighted_density(each.edges.size, each.edges.size, each.nodes.size),
+      parts_of(each.edges, edges, []),
+    )
   } by {
-    parts_by_nodes(each.edges, each.nodes)
-    parts_are_the_formula(each.edges.size, each.nodes.size)
+    parts_by_nodes(each.edges, each.nodes, edges, [])
+    parts_are_the_formula(each.edges.size, each.edges.size, each.nodes.size)
   }
 
   parts_add_as_ratios_do(
-    communities.map(each => weighted_density(each.edges.size, each.nodes.size)),
-    communities.map(each => parts_of(each.edges)),
+    communities.map(each => weighted_density(each.edges.size, each.edges.size, each.nodes.size)),
+    communities.map(each => parts_of(each.edges, edges, [])),
   )
 }
 

@@ -1,11 +1,11 @@
 // Lemmas for the claims in density.stet.
 part of density
 
-pub proof fn parts_are_the_formula(edge_count: Int, node_count: Int) {
+pub proof fn parts_are_the_formula(weight: Int, edge_count: Int, node_count: Int) {
   require 1 <= node_count <= 1 << 56
   claim is_ratio_of_parts(
-    weighted_density(edge_count, node_count),
-    density_parts(edge_count, node_count),
+    weighted_density(weight, edge_count, node_count),
+    density_parts(weight, edge_count, node_count),
   )
 
   if node_count > 2 { whole_is_divisible((node_count - 1) * (node_count - 2) / 2) }

@@ -65,122 +65,127 @@ proof fn new_level_is_recorded(
 }
 
 // Whether the groups and the running sum are those of the edges as they're labeled now.
-spec fn Merger.has_sums(self, ends: [(u32, u32)]) -> Bool {
-  ends.size <= Size.max_items() and are_summed(@groups, @density_sum, ends, @labels(ends.size))
+spec fn Merger.has_sums(self, network: Network) -> Bool {
+  network.ends.size <= Size.max_items()
+    and are_summed(@groups, @density_sum, network, @labels(network.ends.size))
 }
 
 spec fn are_summed(
   groups: Map<Size, Group>,
   sum: DensitySum,
-  ends: [(u32, u32)],
+  network: Network,
   labels: [Int],
 ) -> Bool {
   opaque
-  are_groups(groups, ends, labels) and sum.parts() == total_parts(ends, labels)
+  are_groups(groups, network, labels)
+    and sum.parts() == total_parts(network.ends, network.weights, labels)
 }
 
 spec fn is_root(labels: [Int], edge: Size) -> Bool { edge < labels.size and labels[edge] == edge }
 
-spec fn are_groups(groups: Map<Size, Group>, ends: [(u32, u32)], labels: [Int]) -> Bool {
-  labels.size == ends.size
-    and every root, label in labels { label != root or has_group(groups, ends, labels, root) }
+spec fn are_groups(groups: Map<Size, Group>, network: Network, labels: [Int]) -> Bool {
+  labels.size == network.ends.size
+    and every root, label in labels { label != root or has_group(groups, network, labels, root) }
 }
 
-spec fn has_group(groups: Map<Size, Group>, ends: [(u32, u32)], labels: [Int], root: Int) -> Bool {
-  require labels.size == ends.size
+spec fn has_group(groups: Map<Size, Group>, network: Network, labels: [Int], root: Int) -> Bool {
+  require labels.size == network.ends.size
 
   if groups.get(root) is some(group) {
-    group.is_of(with_label(ends, labels, root))
+    group.is_of(with_label(network.ends, labels, root), network)
   } else {
     every at, label in labels { label != root or at == root }
   }
 }
 
-spec fn Group.is_of(self, edges: [(u32, u32)]) -> Bool {
-  @edge_count == edges.size and every node: u32 { @nodes.has(node) == touches(edges, node) }
+spec fn Group.is_of(self, edges: [(u32, u32)], network: Network) -> Bool {
+  @edge_count == edges.size
+    and @weight == weight_of(edges, network.ends, network.weights)
+    and every node: u32 { @nodes.has(node) == touches(edges, node) }
 }
 
-spec fn is_found_in(
-  group: Group,
-  groups: Map<Size, Group>,
-  ends: [(u32, u32)],
-  root: Size,
-) -> Bool {
+spec fn is_found_in(group: Group, groups: Map<Size, Group>, network: Network, root: Size) -> Bool {
   if groups.get(root) is some(kept) {
     identical(group, kept)
   } else {
-    root < ends.size and group.is_of([ends[root]])
+    root < network.ends.size and group.is_of([network.ends[root]], network)
   }
 }
 
 proof fn is_the_group(
   group: Group,
   groups: Map<Size, Group>,
-  ends: [(u32, u32)],
+  network: Network,
   labels: [Int],
   root: Size,
 ) {
-  require are_groups(groups, ends, labels), root < labels.size, labels[root] == root
-  require is_found_in(group, groups, ends, root)
-  claim group.is_of(with_label(ends, labels, root))
-  claim density_parts(group.edge_count, group.nodes.size)
-    == parts_of(with_label(ends, labels, root))
+  require are_groups(groups, network, labels), root < labels.size, labels[root] == root
+  require is_found_in(group, groups, network, root)
+  claim group.is_of(with_label(network.ends, labels, root), network)
+  claim density_parts(group.weight, group.edge_count, group.nodes.size)
+    == parts_of(with_label(network.ends, labels, root), network.ends, network.weights)
 
-  group_has_its_parts(group, with_label(ends, labels, root))
+  group_has_its_parts(group, with_label(network.ends, labels, root), network)
 }
 
-proof fn group_has_its_parts(group: Group, edges: [(u32, u32)]) {
-  require group.is_of(edges)
-  claim density_parts(group.edge_count, group.nodes.size) == parts_of(edges)
+proof fn group_has_its_parts(group: Group, edges: [(u32, u32)], network: Network) {
+  require group.is_of(edges, network)
+  claim density_parts(group.weight, group.edge_count, group.nodes.size)
+    == parts_of(edges, network.ends, network.weights)
 
   prove every edge in edges { touches(edges, edge.0) and touches(edges, edge.1) }
 
-  parts_by_nodes(edges, group.nodes.keys())
+  parts_by_nodes(edges, group.nodes.keys(), network.ends, network.weights)
 }
 
 proof fn union_is_the_group(
   both: Group,
   first: Group,
   second: Group,
-  ends: [(u32, u32)],
+  network: Network,
   labels: [Int],
   a: Size,
   b: Size,
 ) {
-  require labels.size == ends.size, a != b
-  require first.is_of(with_label(ends, labels, a)), second.is_of(with_label(ends, labels, b))
-  require both.edge_count == first.edge_count + second.edge_count
+  require labels.size == network.ends.size, a != b
+  require first.is_of(with_label(network.ends, labels, a), network),
+    second.is_of(with_label(network.ends, labels, b), network)
+  require both.edge_count == first.edge_count + second.edge_count,
+    both.weight == first.weight + second.weight
   require every node: u32 {
     both.nodes.has(node) == (first.nodes.has(node) or second.nodes.has(node))
   }
 
-  edges = with_label(ends, joined(labels, a, b), min(a, b))
-  claim both.is_of(edges) and density_parts(both.edge_count, both.nodes.size) == parts_of(edges)
+  edges = with_label(network.ends, joined(labels, a, b), min(a, b))
+  claim both.is_of(edges, network)
+    and density_parts(both.weight, both.edge_count, both.nodes.size)
+      == parts_of(edges, network.ends, network.weights)
 
-  joined_group_has_both(ends, labels, a, b)
-  group_has_its_parts(both, edges)
+  joined_group_has_both(network.ends, network.weights, labels, a, b)
+  group_has_its_parts(both, edges, network)
 }
 
 proof fn groups_follow_the_merge(
   before: Map<Size, Group>,
   groups: Map<Size, Group>,
-  ends: [(u32, u32)],
+  network: Network,
   labels: [Int],
   a: Size,
   b: Size,
 ) {
-  require are_groups(before, ends, labels), a != b, labels.size <= Size.max_items()
+  require are_groups(before, network, labels), a != b, labels.size <= Size.max_items()
 
   after = joined(labels, a, b)
 
-  require groups.get(min(a, b)) is some(both) and both.is_of(with_label(ends, after, min(a, b)))
+  require groups.get(min(a, b)) is some(both)
+    and both.is_of(with_label(network.ends, after, min(a, b)), network)
   require every other: Size {
     other == a or other == b or identical(groups.get(other), before.get(other))
   }
 
-  claim are_groups(groups, ends, after)
+  claim are_groups(groups, network, after)
 
-  prove every root, label in after { label != root or has_group(groups, ends, after, root) } by {
-    if root != a and root != b { other_groups_stay(ends, labels, a, b, root) }
+  prove every root, label in after { label != root or has_group(groups, network, after, root) } by {
+    if root != a and root != b { other_groups_stay(network.ends, labels, a, b, root) }
   }
 }

@@ -14,15 +14,16 @@ pub proof fn numbering_keeps_densities<Node: Ordered + Exact>(
   ends: [(u32, u32)],
   edges: [(Node, Node)],
   nodes: [Node],
+  weights: [Int],
 ) {
   require is_numbering(ends, edges, nodes),
-    have_densities(dendrogram.levels, dendrogram.stages, ends)
-  claim have_densities(dendrogram.levels, dendrogram.stages, edges)
+    have_densities(dendrogram.levels, dendrogram.stages, ends, weights)
+  claim have_densities(dendrogram.levels, dendrogram.stages, edges, weights)
 
   prove every stage in dendrogram.stages {
-    total_parts(edges, stage.labels) == total_parts(ends, stage.labels)
+    total_parts(edges, weights, stage.labels) == total_parts(ends, weights, stage.labels)
   } by {
-    numbering_keeps_parts(ends, edges, nodes, stage.labels)
+    numbering_keeps_parts(ends, edges, nodes, weights, stage.labels)
   }
 }
 
@@ -148,13 +149,15 @@ proof fn numbering_keeps_parts<Node: Ordered + Exact>(
   ends: [(u32, u32)],
   edges: [(Node, Node)],
   nodes: [Node],
+  weights: [Int],
   labels: [Int],
 ) {
   require is_numbering(ends, edges, nodes), labels.size == edges.size
-  claim total_parts(edges, labels) == total_parts(ends, labels)
+  claim total_parts(edges, weights, labels) == total_parts(ends, weights, labels)
 
   prove every label in 0..labels.size {
-    parts_of(with_label(edges, labels, label)) == parts_of(with_label(ends, labels, label))
+    parts_of(with_label(edges, labels, label), edges, weights)
+      == parts_of(with_label(ends, labels, label), ends, weights)
   } by {
     groups_are_numbered(ends, edges, nodes, labels, label)
     nodes_are_numbered(with_label(ends, labels, label), with_label(edges, labels, label), nodes)

@@ -1,29 +1,44 @@
 // The density of a whole labeling, and how it changes when two groups join. It's only for proofs.
-import ../definition { nodes_in }
+import ../definition { nodes_in, weight_of }
 import ../density { density_parts }
 import ../edges { touches }
 import ./counting { counts_match, range_has_each_once, sums_match }
 import ./labels { is_rooted, joined, with_label }
 
-pub spec fn parts_of<Node: Ordered + Exact>(group: [(Node, Node)]) -> Int {
+pub spec fn parts_of<Node: Ordered + Exact>(
+  group: [(Node, Node)],
+  edges: [(Node, Node)],
+  weights: [Int],
+) -> Int {
   opaque
 
   claim if group.size == 0 { result == 0 }
 
-  density_parts(group.size, nodes_in(group).size)
+  density_parts(weight_of(group, edges, weights), group.size, nodes_in(group).size)
 }
 
-pub spec fn total_parts<Node: Ordered + Exact>(edges: [(Node, Node)], labels: [Int]) -> Int {
+pub spec fn total_parts<Node: Ordered + Exact>(
+  edges: [(Node, Node)],
+  weights: [Int],
+  labels: [Int],
+) -> Int {
   require labels.size == edges.size
 
-  range_list(0, labels.size).sum(label => parts_of(with_label(edges, labels, label)))
+  range_list(0, labels.size)
+    .sum(label => parts_of(with_label(edges, labels, label), edges, weights))
 }
 
 // Any list of a group's nodes gives its parts, if it has each of them once.
-pub proof fn parts_by_nodes<Node: Ordered + Exact>(group: [(Node, Node)], nodes: [Node]) {
+pub proof fn parts_by_nodes<Node: Ordered + Exact>(
+  group: [(Node, Node)],
+  nodes: [Node],
+  edges: [(Node, Node)],
+  weights: [Int],
+) {
   require nodes.all_distinct(node => node), every node in nodes { touches(group, node) }
   require every edge in group { nodes.has(edge.0) and nodes.has(edge.1) }
-  claim parts_of(group) == density_parts(group.size, nodes.size)
+  claim parts_of(group, edges, weights)
+    == density_parts(weight_of(group, edges, weights), group.size, nodes.size)
 
   counts_match(nodes, _ => true, nodes_in(group), _ => true, node => node)
 }
@@ -34,13 +49,15 @@ pub proof fn lone_edge_is_its_group(ends: [(u32, u32)], labels: [Int], edge: Int
   claim with_label(ends, labels, edge) == [ends[edge]]
 }
 
-pub proof fn lone_edges_add_nothing(ends: [(u32, u32)], labels: [Int]) {
+pub proof fn lone_edges_add_nothing(ends: [(u32, u32)], weights: [Int], labels: [Int]) {
   require labels.size == ends.size,
     every at, label in labels { label == at },
     every (a, b) in ends { a != b }
-  claim total_parts(ends, labels) == 0
+  claim total_parts(ends, weights, labels) == 0
 
-  prove every label in 0..labels.size { parts_of(with_label(ends, labels, label)) == 0 } by {
+  prove every label in 0..labels.size {
+    parts_of(with_label(ends, labels, label), ends, weights) == 0
+  } by {
     lone_edge_is_its_group(ends, labels, label)
   }
 }
@@ -50,12 +67,20 @@ pub proof fn other_groups_stay(ends: [(u32, u32)], labels: [Int], a: Int, b: Int
   claim with_label(ends, joined(labels, a, b), label) == with_label(ends, labels, label)
 }
 
-pub proof fn joined_group_has_both(ends: [(u32, u32)], labels: [Int], a: Int, b: Int) {
+pub proof fn joined_group_has_both(
+  ends: [(u32, u32)],
+  weights: [Int],
+  labels: [Int],
+  a: Int,
+  b: Int,
+) {
   require labels.size == ends.size, a != b
 
   (first, second) = (with_label(ends, labels, a), with_label(ends, labels, b))
   both = with_label(ends, joined(labels, a, b), min(a, b))
   claim both.size == first.size + second.size
+  claim weight_of(both, ends, weights)
+    == weight_of(first, ends, weights) + weight_of(second, ends, weights)
   claim every node: u32 {
     touches(both, node) == (touches(first, node) or touches(second, node))
   }
@@ -65,15 +90,21 @@ pub proof fn joined_group_has_both(ends: [(u32, u32)], labels: [Int], a: Int, b:
   prove every edge in second { both.has(edge) }
 }
 
-pub proof fn joining_replaces_two_terms(ends: [(u32, u32)], labels: [Int], a: Int, b: Int) {
+pub proof fn joining_replaces_two_terms(
+  ends: [(u32, u32)],
+  weights: [Int],
+  labels: [Int],
+  a: Int,
+  b: Int,
+) {
   require labels.size == ends.size, 0 <= a < labels.size, 0 <= b < labels.size, a != b
 
   after = joined(labels, a, b)
-  claim total_parts(ends, after)
-    == total_parts(ends, labels)
-      - parts_of(with_label(ends, labels, a))
-      - parts_of(with_label(ends, labels, b))
-      + parts_of(with_label(ends, after, min(a, b)))
+  claim total_parts(ends, weights, after)
+    == total_parts(ends, weights, labels)
+      - parts_of(with_label(ends, labels, a), ends, weights)
+      - parts_of(with_label(ends, labels, b), ends, weights)
+      + parts_of(with_label(ends, after, min(a, b)), ends, weights)
 
   prove every label in 0..labels.size {
     label == a or label == b or with_label(ends, after, label) == with_label(ends, labels, label)
@@ -86,14 +117,22 @@ pub proof fn joining_replaces_two_terms(ends: [(u32, u32)], labels: [Int], a: In
   sum_differs_at(
     all,
     max(a, b),
-    label => parts_of(with_label(ends, labels, label)),
-    label => if label == max(a, b) { 0 } else { parts_of(with_label(ends, labels, label)) },
+    label => parts_of(with_label(ends, labels, label), ends, weights),
+    label => if label == max(a, b) {
+      0
+    } else {
+      parts_of(with_label(ends, labels, label), ends, weights)
+    },
   )
   sum_differs_at(
     all,
     min(a, b),
-    label => if label == max(a, b) { 0 } else { parts_of(with_label(ends, labels, label)) },
-    label => parts_of(with_label(ends, after, label)),
+    label => if label == max(a, b) {
+      0
+    } else {
+      parts_of(with_label(ends, labels, label), ends, weights)
+    },
+    label => parts_of(with_label(ends, after, label), ends, weights),
   )
 }
 
@@ -101,6 +140,7 @@ pub proof fn joining_replaces_two_terms(ends: [(u32, u32)], labels: [Int], a: In
 pub proof fn groups_have_the_total_parts<Node: Ordered + Key + Copy>(
   groups: Map<Size, List<(Node, Node)>>,
   edges: [(Node, Node)],
+  weights: [Int],
   labels: [Int],
 ) {
   require labels.size == edges.size, is_rooted(labels), every label in labels { groups.has(label) }
@@ -108,14 +148,15 @@ pub proof fn groups_have_the_total_parts<Node: Ordered + Key + Copy>(
     labels.has(label) and group == with_label(edges, labels, label)
   }
 
-  claim groups.values().sum(group => parts_of(group)) == total_parts(edges, labels)
+  claim groups.values().sum(group => parts_of(group, edges, weights))
+    == total_parts(edges, weights, labels)
 
   range_has_each_once(labels.size)
   sums_match(
     groups.entry_list(),
-    entry => parts_of(entry.value),
+    entry => parts_of(entry.value, edges, weights),
     range_list(0, labels.size),
-    label => parts_of(with_label(edges, labels, label)),
+    label => parts_of(with_label(edges, labels, label), edges, weights),
     entry => Int(entry.key),
   )
 }
