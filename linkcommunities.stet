@@ -41,7 +41,7 @@ pub type Hierarchy<Node: Ordered + Key + Copy> {
   dendrogram: Dendrogram,
 }
   claim is_standard(@edges) and @dendrogram.edge_count == @edges.size
-  claim are_linkages(@dendrogram.stages, @edges, none)
+  claim are_linkages(@dendrogram.stages, @edges, [], none)
   claim have_similarities<Similarity>(@dendrogram.levels, @dendrogram.stages)
   claim have_densities(@dendrogram.levels, @dendrogram.stages, @edges, [])
 
@@ -59,7 +59,7 @@ pub fn cluster<Node: Ordered + Key + Copy>(pairs: [(Node, Node)]) -> Hierarchy<N
   standard = standardize(pairs)
   network = Network.of(standard)
   dendrogram = Dendrogram.of<Overlaps>(network)
-  proof numbering_keeps_linkages(dendrogram.stages, network.ends, standard, nodes_of(standard))
+  proof numbering_keeps_linkages(dendrogram.stages, network.ends, standard, nodes_of(standard), [])
   proof numbering_keeps_densities(dendrogram, network.ends, standard, nodes_of(standard), [])
   Hierarchy { dendrogram, edges: standard }
 }

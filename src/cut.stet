@@ -45,7 +45,7 @@ pub fn cut_by_labels<Node: Ordered + Key + Copy>(
   }
 
   claim every threshold: Score {
-    if is_standard(edges) and is_linkage(labels, edges, threshold) {
+    if is_standard(edges) and is_linkage(labels, edges, [], threshold) {
       is_linked_at(result, threshold, edges)
     }
   }
@@ -90,7 +90,7 @@ pub spec fn is_linked_at<Node: Ordered + Key + Copy>(
 ) -> Bool {
   every i, first in edges {
     every j, second in edges {
-      are_together(found.communities, first, second) == are_linked(edges, i, j, threshold)
+      are_together(found.communities, first, second) == are_linked(edges, [], i, j, threshold)
     }
   }
 }

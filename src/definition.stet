@@ -59,6 +59,59 @@ pub spec fn near_either<Node: Ordered + Exact>(edges: [(Node, Node)], a: Node, b
   nodes_in(edges).count(node => is_near(edges, a, node) or is_near(edges, b, node))
 }
 
+pub spec fn neighbor_count<Node: Ordered + Exact>(edges: [(Node, Node)], center: Node) -> Int {
+  nodes_in(edges).count(node => joins(edges, center, node))
+}
+
+// The total weight of the edges to a node's neighbors.
+pub spec fn strength<Node: Ordered + Exact>(
+  edges: [(Node, Node)],
+  weights: [Int],
+  center: Node,
+) -> Int {
+  nodes_in(edges).sum(node => weight_between(edges, weights, center, node))
+}
+
+// What the profile of `center` gives a node, times the number of neighbors so that it's whole.
+pub spec fn profile<Node: Ordered + Exact>(
+  edges: [(Node, Node)],
+  weights: [Int],
+  center: Node,
+  node: Node,
+) -> Int {
+  if node == center { return strength(edges, weights, center) }
+  neighbor_count(edges, center) * weight_between(edges, weights, center, node)
+}
+
+pub spec fn dot<Node: Ordered + Exact>(
+  edges: [(Node, Node)],
+  weights: [Int],
+  a: Node,
+  b: Node,
+) -> Int {
+  opaque
+  nodes_in(edges).sum(node => profile(edges, weights, a, node) * profile(edges, weights, b, node))
+}
+
+// The similarity of two touching edges whose far ends are a and b.
+pub spec fn similarity_of<Node: Ordered + Exact>(
+  edges: [(Node, Node)],
+  weights: [Int],
+  a: Node,
+  b: Node,
+) -> Ratio {
+  opaque
+  if weights.is_empty() {
+    return Ratio { top: near_both(edges, a, b), bottom: near_either(edges, a, b) }
+  }
+
+  // This is p·q / (p·p + q·q − p·q), with every term multiplied by m²n².
+  (m, n) = (neighbor_count(edges, a), neighbor_count(edges, b))
+  shared = dot(edges, weights, a, b) * m * n
+  squares = dot(edges, weights, a, a) * n * n + dot(edges, weights, b, b) * m * m
+  Ratio { top: shared, bottom: squares - shared }
+}
+
 // The far ends of two different edges that meet, or none if they don't.
 pub spec fn far_ends<Node: Ordered + Exact>(
   first: (Node, Node),
@@ -78,24 +131,27 @@ pub spec data Score { top: Int, bottom: Int } where bottom > 0
 pub spec fn is_above(a: Score, b: Score) -> Bool { a.top * b.bottom > b.top * a.bottom }
 
 // Whether this is the similarity of two touching edges whose far ends are a and b.
-pub spec fn Score.is_between(self, ends: [(u32, u32)], a: u32, b: u32) -> Bool {
-  @top == near_both(ends, a, b) and @bottom == near_either(ends, a, b)
+pub spec fn Score.is_between(self, ends: [(u32, u32)], weights: [Int], a: u32, b: u32) -> Bool {
+  similarity_of(ends, weights, a, b) == Ratio { top: @top, bottom: @bottom }
 }
 
-// Whether the overlap of two nodes' neighborhoods is at least the threshold.
+// Whether two touching edges whose far ends are a and b are at least as similar as the threshold.
 pub spec fn are_alike<Node: Ordered + Exact>(
   edges: [(Node, Node)],
+  weights: [Int],
   a: Node,
   b: Node,
   threshold: Score,
 ) -> Bool {
-  near_both(edges, a, b) * threshold.bottom >= threshold.top * near_either(edges, a, b)
+  similarity = similarity_of(edges, weights, a, b)
+  similarity.top * threshold.bottom >= threshold.top * similarity.bottom
 }
 
 // Whether every two edges that meet, and are at least this similar, have the same label.
 pub spec fn keeps_similar_together<Node: Ordered + Exact>(
   labels: [Int],
   edges: [(Node, Node)],
+  weights: [Int],
   threshold: Score,
 ) -> Bool {
   opaque
@@ -104,7 +160,7 @@ pub spec fn keeps_similar_together<Node: Ordered + Exact>(
 
   labels.size == edges.size and every i, first in edges {
     every j, second in edges {
-      if far_ends(first, second) is some((a, b)) and are_alike(edges, a, b, threshold) {
+      if far_ends(first, second) is some((a, b)) and are_alike(edges, weights, a, b, threshold) {
         labels[i] == labels[j]
       }
     }
@@ -118,13 +174,14 @@ pub spec data Grouping { labels: List<Int> }
 // together can put the two apart.
 pub spec fn are_linked<Node: Ordered + Exact>(
   edges: [(Node, Node)],
+  weights: [Int],
   i: Int,
   j: Int,
   threshold: Score,
 ) -> Bool {
   opaque
   every grouping: Grouping {
-    if keeps_similar_together(grouping.labels, edges, threshold) {
+    if keeps_similar_together(grouping.labels, edges, weights, threshold) {
       grouping.labels.get(i) == grouping.labels.get(j)
     }
   }

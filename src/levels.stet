@@ -85,7 +85,7 @@ pub fn Dendrogram.of<R: Scorer>(network: Network) -> Dendrogram {
   claim result.edge_count == network.ends.size
   claim have_similarities<R.Similarity>(result.levels, result.stages)
   claim have_densities(result.levels, result.stages, network.ends, network.weights)
-  claim are_linkages(result.stages, network.ends, none)
+  claim are_linkages(result.stages, network.ends, network.weights, none)
 
   (edge_count, total) = (network.ends.size, network.total_weight())
   var densest: Size = 0, highest_sum = Fraction.zero()
@@ -109,7 +109,7 @@ pub fn Dendrogram.of<R: Scorer>(network: Network) -> Dendrogram {
     invariant have_densities(levels, stages, network.ends, network.weights)
     invariant levels.size > 0 and are_recorded(levels, stages, merger.merges, edge_count)
     invariant merger.labels(edge_count) == labels_by(links[..at], edge_count)
-    invariant are_linkages(stages, network.ends, next_similarity(links, at))
+    invariant are_linkages(stages, network.ends, network.weights, next_similarity(links, at))
       and have_similarities<R.Similarity>(levels, stages)
     invariant is_densest(levels, densest) and identical(highest_sum, levels[densest].density_sum)
 
@@ -118,13 +118,13 @@ pub fn Dendrogram.of<R: Scorer>(network: Network) -> Dendrogram {
 
     // A level ends only after the last of the links that tie, and only if they changed something.
     if links.get(at + 1) is some(next) and not link.similarity.exceeds(next.similarity) {
-      proof tie_goes_on(stages, links, network.ends, at)
+      proof tie_goes_on(stages, links, network, at)
       continue
     }
 
     community_count = edge_count - merger.merges.size
     if community_count == levels[levels.size - 1].community_count {
-      proof stage_goes_on(stages, links, network.ends, at)
+      proof stage_goes_on(stages, links, network, at)
       continue
     }
 
@@ -140,7 +140,7 @@ pub fn Dendrogram.of<R: Scorer>(network: Network) -> Dendrogram {
     spec stage = Stage { labels: merger.labels(edge_count), threshold: link.similarity.score() }
     proof new_level_is_recorded(levels, stages, level, stage, merger.merges, edge_count)
     prove level.has_parts(total_parts(network.ends, network.weights, stage.labels), total)
-    proof stage_is_added(stages, stage, links, network.ends, at)
+    proof stage_is_added(stages, stage, links, network, at)
     levels.push(level)
     spec stages = stages + [stage]
   }

@@ -1,3 +1,4 @@
+import ./profiles { Profiles }
 import ./similarity { Overlaps }
 
 fn dendrogram_of(edges: [(Int, Int)]) -> Dendrogram { Dendrogram.of<Overlaps>(Network.of(edges)) }
@@ -30,7 +31,7 @@ test "edges that never touch stay apart" {
 
 test "a level's density counts each community by its weight" {
   network = Network.of([(0, 1), (0, 2), (1, 2), (2, 3)], [1, 1, 1, 10])
-  tailed = Dendrogram.of<Overlaps>(network)
+  tailed = Dendrogram.of<Profiles>(network)
   expect tailed.levels.map(level => level.density) == [0.0, 0.0, 3.0 / 13.0, 1.0 / 3.0]
   expect tailed.densest == 3
 }

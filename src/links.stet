@@ -5,12 +5,10 @@
 // keeps only such a tree, and updates it as its edges arrive, as in Sibson's SLINK algorithm.
 part proofs/links
 
-import ./definition {
-  Score, are_alike, far_ends, is_above, is_near, keeps_similar_together, near_both, near_either,
-  nodes_in,
-}
+import ./definition { Score, are_alike, far_ends, is_above, keeps_similar_together }
 import ./edges { touches }
 import ./network { Network, Spoke, leads_to }
+import ./proofs/measure { neighbors_are_related, similarity_is_mutual }
 import ./scoring { Scored, Scorer }
 
 // Two edges that are in one community at this similarity, and at any lower one.
@@ -22,7 +20,7 @@ data Branch<S: Scored> { parent: u32, similarity: S }
 
 // Returns fewer than two links for each edge, most similar first.
 pub fn strongest_links<R: Scorer>(network: Network) -> List<Link<R.Similarity>> {
-  claim are_strongest_links(result, network.ends)
+  claim are_strongest_links(result, network)
 
   trees = spanning_trees<R>(network)
   var links = List<Link<R.Similarity>>()
@@ -71,7 +69,7 @@ fn spanning_trees<R: Scorer>(network: Network) -> List<List<Branch<R.Similarity>
       offers.clear()
       for count, earlier in network.spokes[spoke.neighbor][..tree.size] {
         invariant offers.size == count
-        invariant are_offers(offers, network.ends, u32(far_end), network.spokes[spoke.neighbor])
+        invariant are_offers(offers, network, u32(far_end), network.spokes[spoke.neighbor])
 
         offers.push(scorer.similarity_to(earlier.neighbor))
       }
@@ -83,7 +81,7 @@ fn spanning_trees<R: Scorer>(network: Network) -> List<List<Branch<R.Similarity>
         before[spoke.neighbor],
         offered,
         tree,
-        network.ends,
+        network,
         network.spokes[spoke.neighbor],
       )
       proof one_tree_grew(before, trees, network, u32(far_end), at)
@@ -137,7 +135,8 @@ fn add_spoke<S: Scored>(edit tree: List<Branch<S>>, edit offers: [S]) {
 
 // Whether the links are most similar first, and at every threshold they connect just what all of
 // the pairs of touching edges would.
-pub spec fn are_strongest_links<S: Scored>(links: [Link<S>], ends: [(u32, u32)]) -> Bool {
+pub spec fn are_strongest_links<S: Scored>(links: [Link<S>], network: Network) -> Bool {
+  ends = network.ends
   are_between(links, ends.size)
     and (every j in 0..links.size {
       every i in 0..j {
@@ -146,7 +145,8 @@ pub spec fn are_strongest_links<S: Scored>(links: [Link<S>], ends: [(u32, u32)])
     })
     and every trial: Trial {
       if trial.labels.size == ends.size {
-        trial.follows_links(links) == keeps_similar_together(trial.labels, ends, trial.threshold)
+        trial.follows_links(links)
+          == keeps_similar_together(trial.labels, ends, network.weights, trial.threshold)
       }
     }
 }

@@ -40,7 +40,7 @@ pub trait Scorer: Owned {
             and earlier < node
             and touches(network.ends, node)
             and touches(network.ends, earlier) {
-          result.score().is_between(network.ends, node, earlier)
+          result.score().is_between(network.ends, network.weights, node, earlier)
         }
       }
     }

@@ -1,6 +1,7 @@
 // Why merging the links in order gives single linkage at every threshold. It's only for proofs.
 import ../definition { Grouping, Score, are_linked, is_above, keeps_similar_together }
 import ../links { Link, Trial, are_between, are_strongest_links }
+import ../network { Network }
 import ../scoring { Scored }
 import ./labels { joined, labels_after }
 
@@ -36,12 +37,13 @@ spec fn Stage.is_above(self, similarity: Score) -> Bool {
 pub spec fn is_linkage<Node: Ordered + Exact>(
   labels: [Int],
   edges: [(Node, Node)],
+  weights: [Int],
   threshold: Score,
 ) -> Bool {
   opaque
   labels.size == edges.size and every i in 0..edges.size {
     every j in 0..edges.size {
-      (labels[i] == labels[j]) == are_linked(edges, i, j, threshold)
+      (labels[i] == labels[j]) == are_linked(edges, weights, i, j, threshold)
     }
   }
 }
@@ -50,6 +52,7 @@ pub spec fn is_linkage<Node: Ordered + Exact>(
 pub spec fn are_linkages<Node: Ordered + Exact>(
   stages: [Stage],
   edges: [(Node, Node)],
+  weights: [Int],
   next: Score?,
 ) -> Bool {
   are_falling(stages)
@@ -57,7 +60,7 @@ pub spec fn are_linkages<Node: Ordered + Exact>(
     and every level, stage in stages {
       every threshold: Score {
         if is_level_for(stages, level, threshold) and is_settled(threshold, next) {
-          is_linkage(stage.labels, edges, threshold)
+          is_linkage(stage.labels, edges, weights, threshold)
         }
       }
     }
@@ -116,11 +119,11 @@ spec fn stops_at<S: Scored>(links: [Link<S>], stop: Int, threshold: Score) -> Bo
 
 proof fn links_stop_there<S: Scored>(
   links: [Link<S>],
-  ends: [(u32, u32)],
+  network: Network,
   stop: Int,
   threshold: Score,
 ) {
-  require are_strongest_links(links, ends), 0 <= stop <= links.size
+  require are_strongest_links(links, network), 0 <= stop <= links.size
   require stop == 0 or not is_above(threshold, links[stop - 1].similarity.score()),
     is_settled(threshold, next_similarity(links, stop))
   claim stops_at(links, stop, threshold)
@@ -128,105 +131,102 @@ proof fn links_stop_there<S: Scored>(
 
 proof fn merged_links_are_the_linkage<S: Scored>(
   links: [Link<S>],
-  ends: [(u32, u32)],
+  network: Network,
   stop: Int,
   threshold: Score,
 ) {
-  require ends.size <= Size.max_items(), are_strongest_links(links, ends), 0 <= stop <= links.size
+  require network.ends.size <= Size.max_items(),
+    are_strongest_links(links, network),
+    0 <= stop <= links.size
   require stop == 0 or not is_above(threshold, links[stop - 1].similarity.score()),
     is_settled(threshold, next_similarity(links, stop))
 
-  labels = labels_by(links[..stop], ends.size)
-  claim is_linkage(labels, ends, threshold)
+  labels = labels_by(links[..stop], network.ends.size)
+  claim is_linkage(labels, network.ends, network.weights, threshold)
 
-  links_stop_there(links, ends, stop, threshold)
-  merged_links_are_followed(links, stop, ends.size)
+  links_stop_there(links, network, stop, threshold)
+  merged_links_are_followed(links, stop, network.ends.size)
   prove Trial { labels, threshold }.follows_links(links)
-  prove keeps_similar_together(Grouping { labels }.labels, ends, threshold)
-  prove every i in 0..ends.size {
-    every j in 0..ends.size {
-      (labels[i] == labels[j]) == are_linked(ends, i, j, threshold)
+  prove keeps_similar_together(Grouping { labels }.labels, network.ends, network.weights, threshold)
+  prove every i in 0..network.ends.size {
+    every j in 0..network.ends.size {
+      (labels[i] == labels[j]) == are_linked(network.ends, network.weights, i, j, threshold)
     }
   } by {
     if labels[i] == labels[j] {
-      every_grouping_joins_them(links, ends, stop, i, j, threshold)
+      every_grouping_joins_them(links, network, stop, i, j, threshold)
     } else {
-      one_grouping_parts_them(Grouping { labels }, ends, i, j, threshold)
+      one_grouping_parts_them(Grouping { labels }, network, i, j, threshold)
     }
   }
 }
 
 proof fn every_grouping_joins_them<S: Scored>(
   links: [Link<S>],
-  ends: [(u32, u32)],
+  network: Network,
   stop: Int,
   i: Int,
   j: Int,
   threshold: Score,
 ) {
-  require ends.size <= Size.max_items(),
-    are_strongest_links(links, ends),
+  require network.ends.size <= Size.max_items(),
+    are_strongest_links(links, network),
     stops_at(links, stop, threshold)
 
-  labels = labels_by(links[..stop], ends.size)
+  labels = labels_by(links[..stop], network.ends.size)
 
-  require 0 <= i < ends.size, 0 <= j < ends.size, labels[i] == labels[j]
+  require 0 <= i < network.ends.size, 0 <= j < network.ends.size, labels[i] == labels[j]
 
-  claim are_linked(ends, i, j, threshold)
+  claim are_linked(network.ends, network.weights, i, j, threshold)
 
   prove every other: Grouping {
-    if keeps_similar_together(other.labels, ends, threshold) {
+    if keeps_similar_together(other.labels, network.ends, network.weights, threshold) {
       other.labels.get(i) == other.labels.get(j)
     }
   } by {
-    grouping_has_the_merges(links, ends, stop, other.labels, threshold)
+    grouping_has_the_merges(links, network, stop, other.labels, threshold)
   }
 }
 
 proof fn grouping_has_the_merges<S: Scored>(
   links: [Link<S>],
-  ends: [(u32, u32)],
+  network: Network,
   stop: Int,
   other: [Int],
   threshold: Score,
 ) {
-  require ends.size <= Size.max_items(),
-    are_strongest_links(links, ends),
+  require network.ends.size <= Size.max_items(),
+    are_strongest_links(links, network),
     stops_at(links, stop, threshold)
-  claim if keeps_similar_together(other, ends, threshold) {
-    every edge, label in labels_by(links[..stop], ends.size) { other[edge] == other[label] }
+  claim if keeps_similar_together(other, network.ends, network.weights, threshold) {
+    every edge, label in labels_by(links[..stop], network.ends.size) { other[edge] == other[label] }
   }
 
-  if keeps_similar_together(other, ends, threshold) {
-    nothing_else_is_merged(links, stop, ends.size, other)
+  if keeps_similar_together(other, network.ends, network.weights, threshold) {
+    nothing_else_is_merged(links, stop, network.ends.size, other)
   }
 }
 
 proof fn one_grouping_parts_them(
   grouping: Grouping,
-  ends: [(u32, u32)],
+  network: Network,
   i: Int,
   j: Int,
   threshold: Score,
 ) {
-  require keeps_similar_together(grouping.labels, ends, threshold),
+  require keeps_similar_together(grouping.labels, network.ends, network.weights, threshold),
     grouping.labels.get(i) != grouping.labels.get(j)
-  claim not are_linked(ends, i, j, threshold)
+  claim not are_linked(network.ends, network.weights, i, j, threshold)
 }
 
-pub proof fn tie_goes_on<S: Scored>(
-  stages: [Stage],
-  links: [Link<S>],
-  ends: [(u32, u32)],
-  at: Int,
-) {
-  require are_strongest_links(links, ends), 0 <= at < links.size - 1
+pub proof fn tie_goes_on<S: Scored>(stages: [Stage], links: [Link<S>], network: Network, at: Int) {
+  require are_strongest_links(links, network), 0 <= at < links.size - 1
 
   (own, next) = (links[at].similarity.score(), links[at + 1].similarity.score())
 
-  require are_linkages(stages, ends, own), not is_above(own, next)
+  require are_linkages(stages, network.ends, network.weights, own), not is_above(own, next)
 
-  claim are_linkages(stages, ends, next)
+  claim are_linkages(stages, network.ends, network.weights, next)
 }
 
 // Whether the link at `at` is the last of those that tie.
@@ -235,16 +235,23 @@ pub spec fn ends_a_tie<S: Scored>(links: [Link<S>], at: Int) -> Bool {
 }
 
 // The thresholds from a tie's similarity down to the next link's all get the labels after that tie.
-proof fn tie_settles_thresholds<S: Scored>(links: [Link<S>], ends: [(u32, u32)], at: Int) {
-  require ends.size <= Size.max_items(), are_strongest_links(links, ends), ends_a_tie(links, at)
+proof fn tie_settles_thresholds<S: Scored>(links: [Link<S>], network: Network, at: Int) {
+  require network.ends.size <= Size.max_items(),
+    are_strongest_links(links, network),
+    ends_a_tie(links, at)
 
   (own, next) = (links[at].similarity.score(), next_similarity(links, at + 1))
   claim every threshold: Score {
     if is_settled(threshold, next) and not is_above(threshold, own) {
-      is_linkage(labels_by(links[..at + 1], ends.size), ends, threshold)
+      is_linkage(
+        labels_by(links[..at + 1], network.ends.size),
+        network.ends,
+        network.weights,
+        threshold,
+      )
     }
   } by {
-    merged_links_are_the_linkage(links, ends, at + 1, threshold)
+    merged_links_are_the_linkage(links, network, at + 1, threshold)
   }
 
   claim every other: Score {
@@ -255,29 +262,38 @@ proof fn tie_settles_thresholds<S: Scored>(links: [Link<S>], ends: [(u32, u32)],
 pub proof fn stage_goes_on<S: Scored>(
   stages: [Stage],
   links: [Link<S>],
-  ends: [(u32, u32)],
+  network: Network,
   at: Int,
 ) {
-  require ends.size <= Size.max_items(), are_strongest_links(links, ends), ends_a_tie(links, at)
-  require are_linkages(stages, ends, links[at].similarity.score())
-  require stages[stages.size - 1].labels == labels_by(links[..at + 1], ends.size)
-  claim are_linkages(stages, ends, next_similarity(links, at + 1))
+  require network.ends.size <= Size.max_items(),
+    are_strongest_links(links, network),
+    ends_a_tie(links, at)
+  require are_linkages(stages, network.ends, network.weights, links[at].similarity.score())
+  require stages[stages.size - 1].labels == labels_by(links[..at + 1], network.ends.size)
+  claim are_linkages(stages, network.ends, network.weights, next_similarity(links, at + 1))
 
-  tie_settles_thresholds(links, ends, at)
+  tie_settles_thresholds(links, network, at)
 }
 
 pub proof fn stage_is_added<S: Scored>(
   stages: [Stage],
   stage: Stage,
   links: [Link<S>],
-  ends: [(u32, u32)],
+  network: Network,
   at: Int,
 ) {
-  require ends.size <= Size.max_items(), are_strongest_links(links, ends), ends_a_tie(links, at)
-  require are_linkages(stages, ends, links[at].similarity.score())
-  require stage.labels == labels_by(links[..at + 1], ends.size),
+  require network.ends.size <= Size.max_items(),
+    are_strongest_links(links, network),
+    ends_a_tie(links, at)
+  require are_linkages(stages, network.ends, network.weights, links[at].similarity.score())
+  require stage.labels == labels_by(links[..at + 1], network.ends.size),
     stage.threshold == links[at].similarity.score()
-  claim are_linkages(stages + [stage], ends, next_similarity(links, at + 1))
+  claim are_linkages(
+    stages + [stage],
+    network.ends,
+    network.weights,
+    next_similarity(links, at + 1),
+  )
 
-  tie_settles_thresholds(links, ends, at)
+  tie_settles_thresholds(links, network, at)
 }

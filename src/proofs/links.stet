@@ -90,10 +90,16 @@ spec fn Trial.around(self, spokes: [Spoke]) -> Trial {
 }
 
 // Whether it follows every pair of a node's first `count` spokes.
-spec fn Trial.follows_pairs(self, ends: [(u32, u32)], spokes: [Spoke], count: Int) -> Bool {
+spec fn Trial.follows_pairs(self, network: Network, spokes: [Spoke], count: Int) -> Bool {
   every j in 0..min(count, spokes.size) {
     every i in 0..j {
-      if are_alike(ends, spokes[j].neighbor, spokes[i].neighbor, @threshold) {
+      if are_alike(
+        network.ends,
+        network.weights,
+        spokes[j].neighbor,
+        spokes[i].neighbor,
+        @threshold,
+      ) {
         @label(spokes[i].edge) == @label(spokes[j].edge)
       }
     }
@@ -101,24 +107,24 @@ spec fn Trial.follows_pairs(self, ends: [(u32, u32)], spokes: [Spoke], count: In
 }
 
 // Whether a tree connects just what the pairs do, among as many of the spokes as it has so far.
-spec fn spans<S: Scored>(tree: [Branch<S>], ends: [(u32, u32)], spokes: [Spoke]) -> Bool {
+spec fn spans<S: Scored>(tree: [Branch<S>], network: Network, spokes: [Spoke]) -> Bool {
   opaque
   every trial: Trial {
-    trial.around(spokes).follows_tree(tree) == trial.follows_pairs(ends, spokes, tree.size)
+    trial.around(spokes).follows_tree(tree) == trial.follows_pairs(network, spokes, tree.size)
   }
 }
 
 // Whether a tree spans just those of its node's spokes whose far ends are below `limit`.
 spec fn is_grown<S: Scored>(
   tree: [Branch<S>],
-  ends: [(u32, u32)],
+  network: Network,
   spokes: [Spoke],
   limit: Int,
 ) -> Bool {
   tree.size <= spokes.size
     and (every at, spoke in spokes { (at < tree.size) == (spoke.neighbor < limit) })
     and is_tree(tree)
-    and spans(tree, ends, spokes)
+    and spans(tree, network, spokes)
 }
 
 // Whether each tree has the spokes to the nodes before `far_end`, and those that `done` leads to
@@ -132,7 +138,7 @@ spec fn are_grown<S: Scored>(
   trees.size == network.spokes.size and every node, tree in trees {
     is_grown(
       tree,
-      network.ends,
+      network,
       network.spokes[node],
       far_end + Int(any spoke in done { spoke.neighbor == node }),
     )
@@ -141,12 +147,13 @@ spec fn are_grown<S: Scored>(
 
 spec fn are_offers<S: Scored>(
   offers: [S],
-  ends: [(u32, u32)],
+  network: Network,
   far_end: u32,
   spokes: [Spoke],
 ) -> Bool {
-  offers.size <= spokes.size
-    and every at, offer in offers { offer.score().is_between(ends, far_end, spokes[at].neighbor) }
+  offers.size <= spokes.size and every at, offer in offers {
+    offer.score().is_between(network.ends, network.weights, far_end, spokes[at].neighbor)
+  }
 }
 
 proof fn far_end_is_next<S: Scored>(
@@ -160,7 +167,7 @@ proof fn far_end_is_next<S: Scored>(
 
   node = network.spokes[far_end][at].neighbor
   claim node < trees.size and touches(network.ends, far_end)
-  claim is_grown(trees[node], network.ends, network.spokes[node], far_end)
+  claim is_grown(trees[node], network, network.spokes[node], far_end)
   claim trees[node].size < network.spokes[node].size
     and network.spokes[node][trees[node].size].neighbor == far_end
   claim every spoke in network.spokes[node] { touches(network.ends, spoke.neighbor) }
@@ -168,23 +175,32 @@ proof fn far_end_is_next<S: Scored>(
 
 proof fn offers_share_the_node<S: Scored>(offers: [S], network: Network, far_end: u32, node: u32) {
   require node < network.spokes.size, leads_to(network.spokes[node], far_end)
-  require are_offers(offers, network.ends, far_end, network.spokes[node])
+  require are_offers(offers, network, far_end, network.spokes[node])
   claim every offer in offers { offer.score().top > 0 }
 
-  prove nodes_in(network.ends).has(node) and is_near(network.ends, far_end, node)
+  prove every at, offer in offers { offer.score().top > 0 } by {
+    neighbors_are_related(
+      network.ends,
+      network.weights,
+      node,
+      far_end,
+      network.spokes[node][at].neighbor,
+    )
+  }
 }
 
 proof fn tree_spans_one_more<S: Scored>(
   tree: [Branch<S>],
   offers: [S],
   grown: [Branch<S>],
-  ends: [(u32, u32)],
+  network: Network,
   spokes: [Spoke],
 ) {
   require offers.size == tree.size < spokes.size, grown.size == tree.size + 1
-  require spans(tree, ends, spokes), are_offers(offers, ends, spokes[tree.size].neighbor, spokes)
+  require spans(tree, network, spokes),
+    are_offers(offers, network, spokes[tree.size].neighbor, spokes)
   require every trial: Trial { trial.follows_tree(grown) == trial.follows(tree, offers, 0) }
-  claim spans(grown, ends, spokes)
+  claim spans(grown, network, spokes)
 }
 
 proof fn one_tree_grew<S: Scored>(
@@ -203,7 +219,7 @@ proof fn one_tree_grew<S: Scored>(
     every other, tree in trees { other == node or identical(tree, before[other]) }
   require trees[node].size == before[node].size + 1,
     is_tree(trees[node]),
-    spans(trees[node], network.ends, network.spokes[node])
+    spans(trees[node], network, network.spokes[node])
 
   claim are_grown(trees, network, far_end, network.spokes[far_end][..at + 1])
 
@@ -286,7 +302,7 @@ proof fn trees_decide_every_threshold<S: Scored>(
   claim every trial: Trial {
     if trial.labels.size == network.ends.size {
       trial.follows_links(links)
-        == keeps_similar_together(trial.labels, network.ends, trial.threshold)
+        == keeps_similar_together(trial.labels, network.ends, network.weights, trial.threshold)
     }
   } by {
     pairs_meet_at_nodes(trial, network)
@@ -298,13 +314,14 @@ proof fn pairs_meet_at_nodes(trial: Trial, network: Network) {
   require trial.labels.size == network.ends.size
 
   ends = network.ends
-  claim keeps_similar_together(trial.labels, ends, trial.threshold)
-    == every spokes in network.spokes { trial.follows_pairs(ends, spokes, spokes.size) }
+  claim keeps_similar_together(trial.labels, network.ends, network.weights, trial.threshold)
+    == every spokes in network.spokes { trial.follows_pairs(network, spokes, spokes.size) }
 
-  if every spokes in network.spokes { trial.follows_pairs(ends, spokes, spokes.size) } {
+  if every spokes in network.spokes { trial.follows_pairs(network, spokes, spokes.size) } {
     prove every i in 0..ends.size {
       every j in 0..ends.size {
-        if far_ends(ends[i], ends[j]) is some((a, b)) and are_alike(ends, a, b, trial.threshold) {
+        if far_ends(ends[i], ends[j]) is some((a, b))
+            and are_alike(network.ends, network.weights, a, b, trial.threshold) {
           trial.labels[i] == trial.labels[j]
         }
       }
@@ -318,15 +335,14 @@ proof fn touching_edges_are_a_pair(trial: Trial, network: Network, first: Int, s
   ends = network.ends
 
   require 0 <= first < ends.size, 0 <= second < ends.size
-  require every spokes in network.spokes { trial.follows_pairs(ends, spokes, spokes.size) }
+  require every spokes in network.spokes { trial.follows_pairs(network, spokes, spokes.size) }
 
   claim if far_ends(ends[first], ends[second]) is some((a, b))
-      and are_alike(ends, a, b, trial.threshold) {
+      and are_alike(network.ends, network.weights, a, b, trial.threshold) {
     trial.label(first) == trial.label(second)
   }
 
   if far_ends(ends[first], ends[second]) is some((a, b)) {
-    prove near_both(ends, a, b) == near_both(ends, b, a)
-      and near_either(ends, a, b) == near_either(ends, b, a)
+    similarity_is_mutual(ends, network.weights, a, b)
   }
 }

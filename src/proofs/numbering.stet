@@ -1,7 +1,6 @@
 // Lemmas that carry what's proved of the numbered network over to the caller's own nodes.
 import ../definition {
-  Grouping, Score, are_alike, far_ends, is_near, keeps_similar_together, near_both, near_either,
-  nodes_in,
+  Grouping, Score, are_alike, far_ends, is_near, keeps_similar_together, nodes_in, similarity_of,
 }
 import ../levels { Dendrogram, have_densities }
 import ../network { is_numbering }
@@ -32,16 +31,19 @@ pub proof fn numbering_keeps_linkages<Node: Ordered + Exact>(
   ends: [(u32, u32)],
   edges: [(Node, Node)],
   nodes: [Node],
+  weights: [Int],
 ) {
-  require is_numbering(ends, edges, nodes), are_linkages(stages, ends, none)
-  claim are_linkages(stages, edges, none)
+  require is_numbering(ends, edges, nodes), are_linkages(stages, ends, weights, none)
+  claim are_linkages(stages, edges, weights, none)
 
   prove every stage in stages {
     every threshold: Score {
-      if is_linkage(stage.labels, ends, threshold) { is_linkage(stage.labels, edges, threshold) }
+      if is_linkage(stage.labels, ends, weights, threshold) {
+        is_linkage(stage.labels, edges, weights, threshold)
+      }
     }
   } by {
-    numbering_keeps_linkage(stage.labels, ends, edges, nodes, threshold)
+    numbering_keeps_linkage(stage.labels, ends, edges, nodes, weights, threshold)
   }
 }
 
@@ -50,26 +52,28 @@ proof fn numbering_keeps_linkage<Node: Ordered + Exact>(
   ends: [(u32, u32)],
   edges: [(Node, Node)],
   nodes: [Node],
+  weights: [Int],
   threshold: Score,
 ) {
-  require is_numbering(ends, edges, nodes), is_linkage(labels, ends, threshold)
-  claim is_linkage(labels, edges, threshold)
+  require is_numbering(ends, edges, nodes), is_linkage(labels, ends, weights, threshold)
+  claim is_linkage(labels, edges, weights, threshold)
 
   prove every grouping: Grouping {
-    keeps_similar_together(grouping.labels, edges, threshold)
-      == keeps_similar_together(grouping.labels, ends, threshold)
+    keeps_similar_together(grouping.labels, edges, weights, threshold)
+      == keeps_similar_together(grouping.labels, ends, weights, threshold)
   } by {
-    same_pairs_are_similar(grouping.labels, ends, edges, nodes, threshold)
+    same_pairs_are_similar(grouping.labels, ends, edges, nodes, weights, threshold)
   }
 }
 
 spec fn are_similar<Node: Ordered + Exact>(
   edges: [(Node, Node)],
+  weights: [Int],
   first: (Node, Node),
   second: (Node, Node),
   threshold: Score,
 ) -> Bool {
-  far_ends(first, second) is some((a, b)) and are_alike(edges, a, b, threshold)
+  far_ends(first, second) is some((a, b)) and are_alike(edges, weights, a, b, threshold)
 }
 
 proof fn same_pairs_are_similar<Node: Ordered + Exact>(
@@ -77,19 +81,20 @@ proof fn same_pairs_are_similar<Node: Ordered + Exact>(
   ends: [(u32, u32)],
   edges: [(Node, Node)],
   nodes: [Node],
+  weights: [Int],
   threshold: Score,
 ) {
   require is_numbering(ends, edges, nodes)
-  claim keeps_similar_together(labels, edges, threshold)
-    == keeps_similar_together(labels, ends, threshold)
+  claim keeps_similar_together(labels, edges, weights, threshold)
+    == keeps_similar_together(labels, ends, weights, threshold)
 
   prove every i in 0..ends.size {
     every j in 0..ends.size {
-      are_similar(edges, edges[i], edges[j], threshold)
-        == are_similar(ends, ends[i], ends[j], threshold)
+      are_similar(edges, weights, edges[i], edges[j], threshold)
+        == are_similar(ends, weights, ends[i], ends[j], threshold)
     }
   } by {
-    one_pair_is_as_similar(ends, edges, nodes, i, j, threshold)
+    one_pair_is_as_similar(ends, edges, nodes, weights, i, j, threshold)
   }
 }
 
@@ -97,16 +102,17 @@ proof fn one_pair_is_as_similar<Node: Ordered + Exact>(
   ends: [(u32, u32)],
   edges: [(Node, Node)],
   nodes: [Node],
+  weights: [Int],
   i: Int,
   j: Int,
   threshold: Score,
 ) {
   require is_numbering(ends, edges, nodes), 0 <= i < ends.size, 0 <= j < ends.size
-  claim are_similar(edges, edges[i], edges[j], threshold)
-    == are_similar(ends, ends[i], ends[j], threshold)
+  claim are_similar(edges, weights, edges[i], edges[j], threshold)
+    == are_similar(ends, weights, ends[i], ends[j], threshold)
 
   if far_ends(ends[i], ends[j]) is some((a, b)) {
-    overlaps_are_the_same(ends, edges, nodes, a, b, nodes[a], nodes[b])
+    overlaps_are_the_same(ends, edges, nodes, weights, a, b, nodes[a], nodes[b])
   }
 }
 
@@ -114,6 +120,7 @@ proof fn overlaps_are_the_same<Node: Ordered + Exact>(
   ends: [(u32, u32)],
   edges: [(Node, Node)],
   nodes: [Node],
+  weights: [Int],
   a: u32,
   b: u32,
   x: Node,
@@ -121,8 +128,7 @@ proof fn overlaps_are_the_same<Node: Ordered + Exact>(
 ) {
   require is_numbering(ends, edges, nodes), a < nodes.size, b < nodes.size
   require x == nodes[a], y == nodes[b]
-  claim near_both(edges, x, y) == near_both(ends, a, b)
-    and near_either(edges, x, y) == near_either(ends, a, b)
+  claim similarity_of(edges, weights, x, y) == similarity_of(ends, weights, a, b)
 
   nodes_are_numbered(ends, edges, nodes)
   (numbers, names) = (nodes_in(ends), nodes_in(edges))

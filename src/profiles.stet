@@ -1,0 +1,102 @@
+// How alike two touching edges are in a graph with weights. A node's profile gives each neighbor
+// the weight of the edge to it, and the node itself the mean of those. Far ends whose profiles are
+// p and q score p·q / (p·p + q·q − p·q).
+//
+// A mean needn't be whole, so every profile here is multiplied by its node's degree.
+import big { Integer }
+import ./network { Network, Spoke }
+import ./quotient { Quotient }
+import ./scoring { Scorer }
+
+// The strength is the total weight of a node's edges, and the square is its profile times itself.
+data Profile { degree: u32, strength: Int, square: Integer }
+
+fn Profile.of(network: Network, spokes: [Spoke]) -> Profile {
+  (degree, strength) = (u32(spokes.size), spokes.sum(spoke => network.weights[spoke.edge]))
+  squares = spokes.sum(spoke => i128(network.weights[spoke.edge]) * network.weights[spoke.edge])
+  own = Integer.from_int(strength).mul_int(strength)
+  square = Integer.from_i128(squares).mul_int(degree).mul_int(degree).add(own)
+  Profile { degree, strength, square }
+}
+
+// What two nodes have in common.
+data Overlap {
+  // For each neighbor of both, the product of the weights of their edges to it, all added up.
+  through: i128 = 0,
+  // The weight of the edge between them, or 0 if there's none.
+  direct: Int = 0,
+}
+
+// Works as `similarity.Overlaps` does, but adds up the weights of the paths that it would count.
+pub type Profiles {
+  profiles: List<Profile>,
+  // The node that's being compared, and its overlap with each earlier one.
+  node: u32 = 0,
+  overlaps: List<Overlap>,
+  // The nodes whose overlaps aren't zero.
+  reached: List<u32> = [],
+}
+
+pub Profiles is Scorer {
+  fn new(network: Network) -> Profiles {
+    if network.weights.size != network.ends.size { panic("each edge has a weight") }
+    profiles = network.spokes.map(spokes => Profile.of(network, spokes))
+    Profiles { profiles, overlaps: List.filled(profiles.size, Overlap {}) }
+  }
+
+  fn move_to(edit self, network: Network, node: u32) {
+    for other in @reached { @overlaps[other] = Overlap {} }
+
+    @reached.clear()
+    @node = node
+
+    for spoke in network.spokes[node] {
+      weight = network.weights[spoke.edge]
+      if spoke.neighbor < node { @add(spoke.neighbor, Overlap { direct: weight }) }
+      @add_paths(network, spoke.neighbor, weight)
+    }
+  }
+
+  fn similarity_to(self, earlier: u32) -> Quotient {
+    (a, b, overlap) = (@profiles[@node], @profiles[earlier], @overlaps[earlier])
+    small_similarity(a, b, overlap) else large_similarity(a, b, overlap)
+  }
+
+  spec fn is_for(self, _network: Network) -> Bool { true }
+
+  spec fn is_at(self, _network: Network, node: u32) -> Bool { @node == node }
+}
+
+// Adds the path through a neighbor to each of its neighbors that's earlier than the current node.
+inline fn Profiles.add_paths(edit self, network: Network, neighbor: u32, weight: Int) {
+  for onward in network.spokes[neighbor] {
+    if onward.neighbor >= @node { break }
+    @add(onward.neighbor, Overlap { through: i128(weight) * network.weights[onward.edge] })
+  }
+}
+
+fn Profiles.add(edit self, other: u32, more: Overlap) {
+  if @overlaps[other] == Overlap {} { @reached.push(other) }
+  @overlaps[other].through += more.through
+  @overlaps[other].direct += more.direct
+}
+
+// Both profiles are brought to one scale, which is the product of the degrees.
+fn large_similarity(a: Profile, b: Profile, overlap: Overlap) -> Quotient {
+  (m, n) = (Int(a.degree), Int(b.degree))
+  at_ends = Integer.from_i128(i128(a.strength) * n + i128(b.strength) * m).mul_int(overlap.direct)
+  shared = Integer.from_i128(overlap.through).mul_int(m * n).add(at_ends).mul_int(m * n)
+  Quotient.of(shared, a.square.mul_int(n * n).add(b.square.mul_int(m * m)).sub(shared))
+}
+
+// The same, but far quicker, or none if the numbers are too large for that.
+fn small_similarity(a: Profile, b: Profile, overlap: Overlap) -> Quotient? {
+  (m, n) = (Int(a.degree), Int(b.degree))
+  squares =
+    try Int.of(i128(try a.square.to_int()) * (n * n) + i128(try b.square.to_int()) * (m * m))
+
+  // As 2 p·q is at most p·p + q·q, the rest fits too.
+  at_ends = overlap.direct * (a.strength * n) + overlap.direct * (b.strength * m)
+  shared = (Int(overlap.through) * (m * n) + at_ends) * (m * n)
+  Quotient.small(shared, squares - shared)
+}

@@ -1,0 +1,62 @@
+// An exact similarity of any size. With weights, its two parts can have over 200 bits each.
+import big { Integer }
+import ./definition { Score }
+import ./scoring { Scored }
+
+data Parts { top: Integer, bottom: Integer } where bottom.sign() > 0
+
+type Positive = Int where it > 0
+
+// It isn't reduced, so compare with `exceeds` and not `==`. Most are small, and need no allocation.
+pub type Quotient = small(Int, Positive) | large(Frozen<Parts>)
+
+pub fn Quotient.of(take top: Integer, take bottom: Integer) -> Quotient {
+  claim result.score() == Score { top: (old top).value(), bottom: (old bottom).value() }
+
+  :large(Frozen.of(Parts { top, bottom }))
+}
+
+fn Quotient.parts(self) -> Frozen<Parts> {
+  claim @score() == Score { top: result.top.value(), bottom: result.bottom.value() }
+
+  match self {
+    :small(top, bottom) =>
+      Frozen.of(Parts { top: Integer.from_int(top), bottom: Integer.from_int(bottom) })
+    :large(parts) => parts
+  }
+}
+
+pub Quotient is Scored {
+  fn unrelated() -> Quotient { :small(0, 1) }
+
+  fn exceeds(self, other: Quotient) -> Bool {
+    if self is :small(top, bottom) and other is :small(other_top, other_bottom) {
+      return i128(top) * other_bottom > i128(other_top) * bottom
+    }
+
+    (a, b) = (@parts(), other.parts())
+    a.top.mul(b.bottom).compare(b.top.mul(a.bottom)) > 0
+  }
+
+  // Dividing two floats would round three times, once the parts have more than 53 bits.
+  fn to_float(self) -> F64 {
+    parts = @parts()
+    parts.top.divide_to_float(parts.bottom) else panic("it's within F64's range")
+  }
+
+  spec fn score(self) -> Score {
+    match self {
+      :small(top, bottom) => Score { top, bottom }
+      :large(parts) => Score { top: parts.top.value(), bottom: parts.bottom.value() }
+    }
+  }
+
+  spec fn is_rounded(exact: Score, rounded: F64) -> Bool {
+    any parts: Parts {
+      exact == Score { top: parts.top.value(), bottom: parts.bottom.value() }
+        and parts.top.divide_to_float(parts.bottom) returns _
+        and parts.top.divide_to_float(parts.bottom) is some(nearest)
+        and identical(rounded, nearest)
+    }
+  }
+}
