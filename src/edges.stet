@@ -2,7 +2,7 @@
 // why the order of the input can't affect an answer.
 
 // Edges and nodes are numbered in 32 bits, and there can be two nodes for each edge.
-const max_edges = (1 << 31) - 1
+pub const max_edges = (1 << 31) - 1
 
 // A self_loop holds the position in the input of the first edge that joins a node to itself.
 pub type Problem = self_loop(Int) | too_many_edges
