@@ -38,8 +38,12 @@ pub Quotient is Scored {
     a.top.mul(b.bottom).compare(b.top.mul(a.bottom)) > 0
   }
 
-  // Dividing two floats would round three times, once the parts have more than 53 bits.
   fn to_float(self) -> F64 {
+    // Larger parts would each be rounded before they were divided.
+    if self is :small(top, bottom) and 0 <= top <= 1 << 53 and bottom <= 1 << 53 {
+      return F64(top) / F64(bottom)
+    }
+
     parts = @parts()
     parts.top.divide_to_float(parts.bottom) else panic("it's within F64's range")
   }
@@ -52,11 +56,19 @@ pub Quotient is Scored {
   }
 
   spec fn is_rounded(exact: Score, rounded: F64) -> Bool {
-    any parts: Parts {
-      exact == Score { top: parts.top.value(), bottom: parts.bottom.value() }
+    is_rounding(rounded, exact.top, exact.bottom)
+  }
+}
+
+// Whether a float is top / bottom, as floats divide those exactly or else as `big` does.
+pub spec fn is_rounding(rounded: F64, top: Int, bottom: Int) -> Bool {
+  opaque
+  (0 <= top <= 1 << 53 and 0 < bottom <= 1 << 53 and identical(rounded, F64(top) / F64(bottom)))
+    or any parts: Parts {
+      parts.top.value() == top
+        and parts.bottom.value() == bottom
         and parts.top.divide_to_float(parts.bottom) returns _
         and parts.top.divide_to_float(parts.bottom) is some(nearest)
         and identical(rounded, nearest)
     }
-  }
 }
