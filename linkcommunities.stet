@@ -18,6 +18,9 @@ import ./src/network { Network }
 import ./src/proofs/linkage { are_falling, are_linkages, is_level_for }
 import ./src/proofs/numbering { numbering_keeps_linkages, numbering_keeps_densities }
 import ./src/similarity { Overlaps, Similarity }
+import ./src/weighted_cut
+import ./src/weighted_edges { is_reason, is_refused, is_summed_form, standardize_weighted }
+import ./src/weighted_hierarchy { hierarchy_of }
 
 // One way to divide the edges, with its similarity, density and number of communities.
 pub type Level = levels.Level
@@ -33,6 +36,13 @@ pub type Membership = memberships.Membership
 
 // Why a list of edges was refused.
 pub type Problem = edges.Problem
+
+// The same for a graph whose edges have weights. Its communities and memberships have them too.
+pub type WeightedHierarchy<Node: Ordered + Key + Copy> = weighted_hierarchy.WeightedHierarchy<Node>
+pub type WeightedCut<Node: Ordered + Key + Copy> = weighted_cut.WeightedCut<Node>
+pub type WeightedCommunity<Node: Ordered + Key + Copy> = weighted_cut.WeightedCommunity<Node>
+pub type WeightedMembership = weighted_cut.WeightedMembership
+pub type WeightedProblem = weighted_edges.WeightedProblem
 
 // Every level at which a graph's edges can be divided into communities.
 pub type Hierarchy<Node: Ordered + Key + Copy> {
@@ -63,6 +73,23 @@ pub fn cluster<Node: Ordered + Key + Copy>(pairs: [(Node, Node)]) -> Hierarchy<N
   proof numbering_keeps_densities(dendrogram, network.ends, standard, nodes_of(standard), [])
   Hierarchy { dendrogram, edges: standard }
 }
+
+// Clusters a graph whose edges each have a weight, from 1 to 1,000,000,000. An edge that's listed
+// more than once, either way round, has the sum of its weights. It fails at the first entry that
+// joins a node to itself, or has a weight out of that range.
+pub fn cluster_weighted<Node: Ordered + Key + Copy>(
+  entries: [(Node, Node, Int)],
+) -> WeightedHierarchy<Node> fails WeightedProblem {
+  claim fails == is_refused(entries)
+  claim if fails problem { is_reason(problem, entries) }
+  claim if succeeds { is_summed_form(result.edges, result.weights, entries) }
+
+  (standard, weights) = standardize_weighted(entries)
+  hierarchy_of(standard, weights)
+}
+
+// Returns the weight of each of `edges`, which is 1 however often it was listed.
+pub fn Hierarchy.weights(self) -> List<Int> { List.filled(@edges.size, 1) }
 
 // At level 0 each edge is alone, and at the last there's a community for each connected part of the
 // graph. There's a level between them for each similarity at which some communities merge.

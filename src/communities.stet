@@ -16,6 +16,9 @@ pub data Community<Node: Ordered + Key + Copy> {
   density: F64,
 }
 
+// In a graph without weights, each edge weighs 1.
+pub fn Community.weight(self) -> Int { @edges.size }
+
 fn Community.of(take edges: List<(Node, Node)>) -> Community<Node> {
   claim identical(result.edges, old edges) and are_nodes_of(result.nodes, result.edges)
   claim if result.edges.size > 0 { result.has_own_density() }

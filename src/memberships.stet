@@ -14,6 +14,9 @@ pub data Membership {
   share: F64,
 }
 
+// In a graph without weights, each edge weighs 1.
+pub fn Membership.weight(self) -> Int { @edge_count }
+
 // Returns the memberships of each node, in ascending order of the nodes. A node's largest share
 // comes first, and equal ones are in the order of their communities.
 pub fn memberships_of<Node: Ordered + Key + Copy>(
