@@ -1,6 +1,6 @@
 // Times the package on large graphs of several shapes. The argument is about how many edges each
 // has, and is a million if it's left out.
-import linkcommunities
+import linkcommunities { Level }
 import random
 
 fn main() -> u8 {
@@ -19,6 +19,9 @@ fn main() -> u8 {
   time("heavy-tailed degrees", preferential_attachment(edge_count))
   time("one clique", clique(List.filled_by((2 * edge_count).isqrt(), node => node)))
   time("one hub", List.filled_by(edge_count / 20, leaf => (0, leaf + 1)))
+  time_weighted("overlapping groups", overlapping_groups(edge_count), 1000)
+  time_weighted("overlapping groups", overlapping_groups(edge_count), 1_000_000_000)
+  time_weighted("heavy-tailed degrees", preferential_attachment(edge_count), 1000)
   0
 }
 
@@ -27,9 +30,30 @@ fn time(shape: Str, edges: [(Int, Int)]) {
   hierarchy = linkcommunities.cluster(edges)
   clustered = Clock.monotonic()
   found = hierarchy.best_cut()
+  report(shape, hierarchy.levels(), found.level, start, clustered)
+}
+
+// Gives each edge a random weight from 1 to `max_weight`.
+fn time_weighted(shape: Str, edges: [(Int, Int)], max_weight: Size) {
+  var rng = random.new(3)
+  entries = edges.map(((a, b)) => (a, b, 1 + rng.below(max_weight)))
+  start = Clock.monotonic()
+  hierarchy = linkcommunities.cluster_weighted(entries)
+  clustered = Clock.monotonic()
+  found = hierarchy.best_cut()
+  report("{shape}, weights to {max_weight}", hierarchy.levels(), found.level, start, clustered)
+}
+
+fn report(
+  shape: Str,
+  levels: [Level],
+  best: Level,
+  start: MonotonicTime,
+  clustered: MonotonicTime,
+) {
   end = Clock.monotonic()
   Console.print(
-    "{shape}: {hierarchy.edges.size} edges, {hierarchy.levels().size} levels, {found.communities.size} communities"
+    "{shape}: {levels[0].community_count} edges, {levels.size} levels, {best.community_count} communities"
   )
   Console.print("  clustered in {(clustered - start).ms()} ms, cut in {(end - clustered).ms()} ms")
 }
