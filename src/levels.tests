@@ -1,5 +1,6 @@
 import ./profiles { Profiles }
 import ./similarity { Overlaps }
+import ./weighted_edges { standardize_weighted }
 
 fn dendrogram_of(edges: [(Int, Int)]) -> Dendrogram { Dendrogram.of<Overlaps>(Network.of(edges)) }
 
@@ -35,3 +36,19 @@ test "a level's density counts each community by its weight" {
   expect tailed.levels.map(level => level.density) == [0.0, 0.0, 3.0 / 13.0, 1.0 / 3.0]
   expect tailed.densest == 3
 }
+
+// As the weights grow, first some of the similarities and then all of them need big integers.
+test "the levels are the same however large the weights are" (pairs: List<(Node, Node, u8)>) {
+  (edges, weights) = standardize_weighted(
+    pairs.filter(((a, b, _)) => a != b).map(((a, b, weight)) => (a, b, Int(weight) + 1))
+  )
+
+  expected = Dendrogram.of<Profiles>(Network.of(edges, weights))
+  most = Int.max_value() / (weights.sum() + 1)
+  for scale in [most >> 6, most >> 3, most] {
+    found = Dendrogram.of<Profiles>(Network.of(edges, weights.map(weight => weight * scale)))
+    expect found.levels == expected.levels and found.densest == expected.densest
+  }
+}
+
+type Node = Int where 0 <= it < 8

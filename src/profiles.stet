@@ -5,7 +5,7 @@
 // A mean needn't be whole, so every profile here is multiplied by its node's degree.
 import big { Integer }
 import ./network { Network, Spoke }
-import ./quotient { Quotient }
+import ./quotient { Quotient, Small }
 import ./scoring { Scorer }
 
 // The strength is the total weight of a node's edges, and the square is its profile times itself.
@@ -92,11 +92,12 @@ fn large_similarity(a: Profile, b: Profile, overlap: Overlap) -> Quotient {
 // The same, but far quicker, or none if the numbers are too large for that.
 fn small_similarity(a: Profile, b: Profile, overlap: Overlap) -> Quotient? {
   (m, n) = (Int(a.degree), Int(b.degree))
-  squares =
-    try Int.of(i128(try a.square.to_int()) * (n * n) + i128(try b.square.to_int()) * (m * m))
+  first = try (try a.square.to_i128()).checked_mul(n * n)
+  second = try (try b.square.to_i128()).checked_mul(m * m)
+  squares = try Small.of(try first.checked_add(second))
 
   // As 2 p·q is at most p·p + q·q, the rest fits too.
-  at_ends = overlap.direct * (a.strength * n) + overlap.direct * (b.strength * m)
-  shared = (Int(overlap.through) * (m * n) + at_ends) * (m * n)
+  at_ends = (i128(a.strength) * n + i128(b.strength) * m) * overlap.direct
+  shared = (overlap.through * (m * n) + at_ends) * (m * n)
   Quotient.small(shared, squares - shared)
 }

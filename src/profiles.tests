@@ -7,7 +7,7 @@ fn similarity(network: Network, node: u32, earlier: u32) -> Quotient {
 }
 
 test "a triangle with a heavy tail scores the same at any scale" {
-  scale = 1 << each(0..=57)
+  scale = 1 << each(0..=59)
   network = Network.of([(0, 1), (0, 2), (1, 2), (2, 3)], [scale, scale, scale, 10 * scale])
   expect similarity(network, 1, 0).to_float() == 1.0
   expect similarity(network, 2, 0).to_float() == 6.0 / 115.0

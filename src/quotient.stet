@@ -5,10 +5,13 @@ import ./scoring { Scored }
 
 data Parts { top: Integer, bottom: Integer } where bottom.sign() > 0
 
-type Positive = Int where it > 0
+// A number that can be split into two digits of 63 bits.
+pub type Small = i128 where 0 <= it < 1 << 126
+
+type Positive = Small where it > 0
 
 // It isn't reduced, so compare with `exceeds` and not `==`. Most are small, and need no allocation.
-pub type Quotient = small(Int, Positive) | large(Frozen<Parts>)
+pub type Quotient = small(Small, Positive) | large(Frozen<Parts>)
 
 pub fn Quotient.of(take top: Integer, take bottom: Integer) -> Quotient {
   claim result.score() == Score { top: (old top).value(), bottom: (old bottom).value() }
@@ -21,7 +24,7 @@ fn Quotient.parts(self) -> Frozen<Parts> {
 
   match self {
     :small(top, bottom) =>
-      Frozen.of(Parts { top: Integer.from_int(top), bottom: Integer.from_int(bottom) })
+      Frozen.of(Parts { top: Integer.from_i128(top), bottom: Integer.from_i128(bottom) })
     :large(parts) => parts
   }
 }
@@ -31,7 +34,7 @@ pub Quotient is Scored {
 
   fn exceeds(self, other: Quotient) -> Bool {
     if self is :small(top, bottom) and other is :small(other_top, other_bottom) {
-      return i128(top) * other_bottom > i128(other_top) * bottom
+      return is_smaller_product(other_top, bottom, top, other_bottom)
     }
 
     (a, b) = (@parts(), other.parts())
@@ -40,8 +43,8 @@ pub Quotient is Scored {
 
   fn to_float(self) -> F64 {
     // Larger parts would each be rounded before they were divided.
-    if self is :small(top, bottom) and 0 <= top <= 1 << 53 and bottom <= 1 << 53 {
-      return F64(top) / F64(bottom)
+    if self is :small(top, bottom) and top <= 1 << 53 and bottom <= 1 << 53 {
+      return F64(Int(top)) / F64(Int(bottom))
     }
 
     parts = @parts()
@@ -59,6 +62,18 @@ pub Quotient is Scored {
     is_rounding(rounded, exact.top, exact.bottom)
   }
 }
+
+// Works out a * b - c * d by long multiplication, and keeps only its sign.
+fn is_smaller_product(a: Small, b: Small, c: Small, d: Small) -> Bool {
+  claim result == (a * b < c * d)
+
+  ((a1, a0), (b1, b0), (c1, c0), (d1, d0)) = (digits(a), digits(b), digits(c), digits(d))
+  low = a0 * b0 - c0 * d0
+  middle = (a1 * b0 + a0 * b1) - (c1 * d0 + c0 * d1) + (low >> 63)
+  a1 * b1 - c1 * d1 + (middle >> 63) < 0
+}
+
+inline fn digits(number: Small) -> (i128, i128) { (number >> 63, number & ((1 << 63) - 1)) }
 
 // Whether a float is top / bottom, as floats divide those exactly or else as `big` does.
 pub spec fn is_rounding(rounded: F64, top: Int, bottom: Int) -> Bool {

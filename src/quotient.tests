@@ -1,4 +1,4 @@
-// The same value as top / bottom, with parts that are too large for Ints.
+// The same value as top / bottom, with parts that are too large to be small.
 fn enlarged(top: Int, bottom: Int) -> Quotient {
   factor = Integer.from_int(3).pow(90)
   Quotient.of(factor.mul_int(top), factor.mul_int(bottom))
@@ -29,4 +29,22 @@ test "a quotient is rounded once" {
   (top, bottom) = ((1 << 53) + 1, 3 * ((1 << 53) + 1))
   expect Quotient.small(top, bottom).to_float() == 1.0 / 3.0
   expect F64(top) / F64(bottom) != 1.0 / 3.0
+}
+
+fn small(high: u64, low: u64) -> Small { (i128(high >> 1) << 63) + (low >> 1) }
+
+test "long multiplication agrees with big integers" (digits: [u64; 8]) {
+  (a, b) = (small(digits[0], digits[1]), small(digits[2], digits[3]))
+  (c, d) = (small(digits[4], digits[5]), small(digits[6], digits[7]))
+  first = Integer.from_i128(a).mul(Integer.from_i128(b))
+  second = Integer.from_i128(c).mul(Integer.from_i128(d))
+  expect is_smaller_product(a, b, c, d) == (first.compare(second) < 0)
+}
+
+test "the largest products are told apart by their last digit" {
+  most: Small = (1 << 126) - 1
+  expect is_smaller_product(most - 2, most, most - 1, most - 1)
+  expect not is_smaller_product(most - 1, most - 1, most - 2, most)
+  expect not is_smaller_product(most, most, most, most)
+  expect is_smaller_product(0, 0, most, most) and not is_smaller_product(most, most, 0, 0)
 }
