@@ -9,7 +9,7 @@ pub data ModelLevel {
   groups: List<List<Edge>>,
 }
 
-data Pair { first: Size, second: Size, similarity: F64 }
+pub data Pair { first: Size, second: Size, similarity: F64 }
 
 // Tries every similarity as a threshold, from the highest down, and keeps those that change the
 // groups. Floats are exact enough for that on a small graph.
@@ -48,7 +48,7 @@ fn touching_pairs(edges: [Edge]) -> List<Pair> {
   pairs
 }
 
-fn groups_joined_by(edges: [Edge], pairs: [Pair]) -> List<List<Edge>> {
+pub fn groups_joined_by(edges: [Edge], pairs: [Pair]) -> List<List<Edge>> {
   var labels = List.filled_by(edges.size, at => at)
   for pair in pairs {
     (gone, kept) = (labels[pair.first], labels[pair.second])
