@@ -23,6 +23,10 @@ pub spec fn weight_between<Node: Ordered + Exact>(
   b: Node,
 ) -> Int {
   opaque
+
+  claim if not joins(edges, a, b) { result == 0 }
+  claim if joins(edges, a, b) and every weight in weights { weight > 0 } { result > 0 }
+
   at = edges.find_where(edge => edge == (a, b) or edge == (b, a)) else return 0
   weights.get(at) else 1
 }

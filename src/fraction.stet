@@ -21,6 +21,8 @@ pub fn Fraction.plus(self, top: i128, bottom: Int) -> Fraction {
   claim is_sum(result, self, top, bottom)
 
   common = Int(top % bottom).gcd(bottom)
+  prove top == top / bottom * (bottom / common) * common + top % bottom / common * common
+  prove top / common * common == top and bottom / common * common == bottom
   @plus_reduced(top / common, bottom / common)
 }
 

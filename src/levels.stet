@@ -5,7 +5,7 @@ import graph { UnionFind }
 import ./definition { Ratio, total_weight, weight_of }
 import ./density { DensitySum, Shape, density_parts }
 import ./edges { touches }
-import ./fraction { Fraction, is_greater }
+import ./fraction { Fraction, is_greater, order_is_transitive }
 import ./links { strongest_links }
 import ./network { Network }
 import ./proofs/labels {
@@ -15,6 +15,7 @@ import ./proofs/linkage {
   Stage, are_linkages, labels_by, next_similarity, one_more_link, stage_goes_on, stage_is_added,
   tie_goes_on,
 }
+import ./proofs/measure { edge_has_its_weight }
 import ./proofs/parts {
   joined_group_has_both, joining_replaces_two_terms, lone_edges_add_nothing, other_groups_stay,
   total_parts, parts_by_nodes, parts_of,
@@ -136,6 +137,7 @@ pub fn Dendrogram.of<R: Scorer>(network: Network) -> Dendrogram {
       density_sum: proof_only(density_sum),
     }
 
+    proof densest_is_kept_or_replaced(levels, densest, level)
     if not highest_sum.exceeds(density_sum) { (densest, highest_sum) = (levels.size, density_sum) }
     spec stage = Stage { labels: merger.labels(edge_count), threshold: link.similarity.score() }
     proof new_level_is_recorded(levels, stages, level, stage, merger.merges, edge_count)
@@ -247,6 +249,7 @@ fn Merger.remove_group(edit self, network: Network, root: Size) -> Group {
       - density_parts(result.weight, result.edge_count, result.nodes.size)
 
   (a, b) = network.ends[root]
+  proof edge_has_its_weight(network.ends, network.weights, root)
   group = @groups.swap_remove(root)
     else Group { edge_count: 1, weight: network.weight(root), nodes: Set.of([a, b]) }
   @density_sum.remove(group.shape(), group.weight)

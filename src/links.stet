@@ -116,7 +116,7 @@ fn add_spoke<S: Scored>(edit tree: List<Branch<S>>, edit offers: [S]) {
     // This spoke keeps the stronger of its branch and its offer. Through it, its old parent reaches
     // the newest spoke at the weaker one, so the parent is offered that.
     parent = branch.parent
-    var weaker = offers[at]
+    var weaker = copy offers[at]
     if weaker.exceeds(branch.similarity) {
       swap(edit weaker, edit branch.similarity)
       branch.parent = newest

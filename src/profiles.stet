@@ -3,20 +3,33 @@
 // p and q score p·q / (p·p + q·q − p·q).
 //
 // A mean needn't be whole, so every profile here is multiplied by its node's degree.
+part proofs/profiles
+
 import big { Integer }
-import ./network { Network, Spoke }
+import ./definition {
+  Ratio, dot, neighbor_count, nodes_in, similarity_of, strength, weight_between,
+}
+import ./edges { joins, touches }
+import ./network { Network, Spoke, leads_to }
+import ./proofs/counting { sums_match }
+import ./proofs/measure { dot_by_paths, edge_has_its_weight, through, weight_is_mutual }
 import ./quotient { Quotient, Small }
-import ./scoring { Scorer }
+import ./scoring { Scored, Scorer }
 
 // The strength is the total weight of a node's edges, and the square is its profile times itself.
 data Profile { degree: u32, strength: Int, square: Integer }
 
-fn Profile.of(network: Network, spokes: [Spoke]) -> Profile {
-  (degree, strength) = (u32(spokes.size), spokes.sum(spoke => network.weights[spoke.edge]))
+fn Profile.of(network: Network, node: u32) -> Profile {
+  claim if touches(network.ends, node) { result.is_of(network, node) }
+
+  spokes = network.spokes[node]
+  proof spokes_give_the_profile(network, node)
+  proof if touches(network.ends, node) { dot_by_paths(network.ends, network.weights, node, node) }
+  (degree, total) = (u32(spokes.size), spokes.sum(spoke => network.weights[spoke.edge]))
   squares = spokes.sum(spoke => i128(network.weights[spoke.edge]) * network.weights[spoke.edge])
-  own = Integer.from_int(strength).mul_int(strength)
+  own = Integer.from_int(total).mul_int(total)
   square = Integer.from_i128(squares).mul_int(degree).mul_int(degree).add(own)
-  Profile { degree, strength, square }
+  Profile { degree, strength: total, square }
 }
 
 // What two nodes have in common.
@@ -36,11 +49,14 @@ pub type Profiles {
   // The nodes whose overlaps aren't zero.
   reached: List<u32> = [],
 }
+  claim every other, overlap in @overlaps {
+    overlap == Overlap {} or any each in @reached { each == other }
+  }
 
 pub Profiles is Scorer {
   fn new(network: Network) -> Profiles {
     if network.weights.size != network.ends.size { panic("each edge has a weight") }
-    profiles = network.spokes.map(spokes => Profile.of(network, spokes))
+    profiles = List.filled_by(network.spokes.size, node => Profile.of(network, u32(node)))
     Profiles { profiles, overlaps: List.filled(profiles.size, Overlap {}) }
   }
 
@@ -50,32 +66,86 @@ pub Profiles is Scorer {
     @reached.clear()
     @node = node
 
-    for spoke in network.spokes[node] {
+    for at, spoke in network.spokes[node] {
+      invariant every other: u32 {
+        if other < node {
+          @overlap_with(other).direct == weight_to(network, network.spokes[node][..at], other)
+            and @overlap_with(other).through
+              == network.spokes[node][..at].sum(each => path_weight(network, each, other))
+        }
+      }
+
       weight = network.weights[spoke.edge]
       if spoke.neighbor < node { @add(spoke.neighbor, Overlap { direct: weight }) }
       @add_paths(network, spoke.neighbor, weight)
+    }
+
+    prove every other: u32 {
+      if other < node { @overlap_with(other).is_of(network, node, other) }
+    } by {
+      spokes_give_the_overlap(network, node, other)
     }
   }
 
   fn similarity_to(self, earlier: u32) -> Quotient {
     (a, b, overlap) = (@profiles[@node], @profiles[earlier], @overlaps[earlier])
+    prove every network: Network {
+      if @is_for(network)
+          and @is_at(network, @node)
+          and earlier < @node
+          and touches(network.ends, @node)
+          and touches(network.ends, earlier) {
+        formula(a, b, overlap) == similarity_of(network.ends, network.weights, @node, earlier)
+      }
+    } by {
+      formula_is_the_similarity(network, @node, earlier, a, b, overlap)
+    }
+
     small_similarity(a, b, overlap) else large_similarity(a, b, overlap)
   }
 
-  spec fn is_for(self, _network: Network) -> Bool { true }
+  spec fn is_for(self, network: Network) -> Bool {
+    network.weights.size == network.ends.size and every node: u32 {
+      if touches(network.ends, node) {
+        node < @profiles.size and @profiles[node].is_of(network, node)
+      }
+    }
+  }
 
-  spec fn is_at(self, _network: Network, node: u32) -> Bool { @node == node }
+  spec fn is_at(self, network: Network, node: u32) -> Bool {
+    @node == node and every other: u32 {
+      if other < node { @overlap_with(other).is_of(network, node, other) }
+    }
+  }
 }
 
 // Adds the path through a neighbor to each of its neighbors that's earlier than the current node.
 inline fn Profiles.add_paths(edit self, network: Network, neighbor: u32, weight: Int) {
-  for onward in network.spokes[neighbor] {
+  claim @node == old @node and identical(@profiles, old @profiles)
+  claim every other: u32 {
+    if other < @node {
+      @has_gained(old self, other, weight * between(network, neighbor, other), 0)
+    }
+  } by {
+    weight_to_is_between(network, neighbor, other)
+  }
+
+  spokes = network.spokes[neighbor]
+  for at, onward in spokes {
+    invariant every other: u32 {
+      @has_gained(old self, other, weight * weight_to(network, spokes[..at], other), 0)
+    }
+
     if onward.neighbor >= @node { break }
     @add(onward.neighbor, Overlap { through: i128(weight) * network.weights[onward.edge] })
   }
 }
 
 fn Profiles.add(edit self, other: u32, more: Overlap) {
+  claim @node == old @node and identical(@profiles, old @profiles)
+  claim @has_gained(old self, other, more.through, more.direct)
+  claim every each: u32 { each == other or @has_gained(old self, each, 0, 0) }
+
   if @overlaps[other] == Overlap {} { @reached.push(other) }
   @overlaps[other].through += more.through
   @overlaps[other].direct += more.direct
@@ -83,6 +153,8 @@ fn Profiles.add(edit self, other: u32, more: Overlap) {
 
 // Both profiles are brought to one scale, which is the product of the degrees.
 fn large_similarity(a: Profile, b: Profile, overlap: Overlap) -> Quotient {
+  claim is_formula(result, a, b, overlap)
+
   (m, n) = (Int(a.degree), Int(b.degree))
   at_ends = Integer.from_i128(i128(a.strength) * n + i128(b.strength) * m).mul_int(overlap.direct)
   shared = Integer.from_i128(overlap.through).mul_int(m * n).add(at_ends).mul_int(m * n)
@@ -91,6 +163,8 @@ fn large_similarity(a: Profile, b: Profile, overlap: Overlap) -> Quotient {
 
 // The same, but far quicker, or none if the numbers are too large for that.
 fn small_similarity(a: Profile, b: Profile, overlap: Overlap) -> Quotient? {
+  claim if result is some(small) { is_formula(small, a, b, overlap) }
+
   (m, n) = (Int(a.degree), Int(b.degree))
   first = try (try a.square.to_i128()).checked_mul(n * n)
   second = try (try b.square.to_i128()).checked_mul(m * m)

@@ -1,5 +1,3 @@
-import ./scoring { Scored }
-
 fn similarity(network: Network, node: u32, earlier: u32) -> Quotient {
   var profiles = Profiles.new(network)
   for each in 0..=node { profiles.move_to(network, u32(each)) }

@@ -3,7 +3,9 @@ import big { Integer }
 import ./definition { Score }
 import ./scoring { Scored }
 
-data Parts { top: Integer, bottom: Integer } where bottom.sign() > 0
+// The limits of a graph keep each part within 256 bits, so comparing can't run out of room.
+data Parts { top: Integer, bottom: Integer }
+  where bottom.sign() > 0 and top.magnitude.limbs.size <= 4 and bottom.magnitude.limbs.size <= 4
 
 // A number that can be split into two digits of 63 bits.
 pub type Small = i128 where 0 <= it < 1 << 126

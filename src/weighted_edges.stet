@@ -1,6 +1,6 @@
 // Puts a caller's weighted edges in one standard form, as edges.stet does for those without
 // weights.
-import ./edges { is_standard_form, max_edges, smaller_first }
+import ./edges { is_standard_form, joins, max_edges, smaller_first }
 
 const max_weight = 1_000_000_000
 
@@ -28,8 +28,19 @@ pub fn standardize_weighted<Node: Ordered + Key + Copy>(
 
   if entries.size > max_edges { fail :too_many_edges }
 
+  spec pairs = pairs_of(entries)
   var totals = Map<(Node, Node), Int>()
   for position, (a, b, weight) in entries {
+    invariant every edge: (Node, Node) {
+      totals.has(edge) == (edge.0 < edge.1 and joins(pairs[..position], edge.0, edge.1))
+    }
+
+    invariant every edge: (Node, Node) {
+      if edge.0 < edge.1 {
+        (totals.get(edge) else 0) == listed_weight(entries[..position], edge.0, edge.1)
+      }
+    }
+
     if a == b { fail :self_loop(position) }
     if not (1 <= weight <= max_weight) { fail :weight_out_of_range(position) }
     totals.get_or_insert(smaller_first((a, b)), 0) += weight
@@ -63,6 +74,12 @@ pub spec fn is_reason<Node: Ordered + Exact>(
   }
 }
 
+pub spec fn pairs_of<Node: Ordered + Exact>(entries: [(Node, Node, Int)]) -> [(Node, Node)] {
+  claim result.size == entries.size and every at, (a, b, _) in entries { result[at] == (a, b) }
+
+  entries.map(entry => (entry.0, entry.1))
+}
+
 // The sum of the weights that are listed between two nodes, either way round.
 pub spec fn listed_weight<Node: Ordered + Exact>(
   entries: [(Node, Node, Int)],
@@ -78,7 +95,7 @@ pub spec fn is_summed_form<Node: Ordered + Exact>(
   weights: [Int],
   entries: [(Node, Node, Int)],
 ) -> Bool {
-  is_standard_form(standard, entries.map(entry => (entry.0, entry.1)))
+  is_standard_form(standard, pairs_of(entries))
     and weights.size == standard.size
     and every at, (a, b) in standard { weights[at] == listed_weight(entries, a, b) }
 }

@@ -64,6 +64,20 @@ proof fn new_level_is_recorded(
   claim are_recorded(levels + [level], stages + [stage], merges, edge_count)
 }
 
+proof fn densest_is_kept_or_replaced(levels: [Level], best: Size, level: Level) {
+  require is_densest(levels, best), levels.size <= Size.max_items()
+  claim is_densest(
+    levels + [level],
+    if levels[best].is_denser_than(level) { best } else { levels.size },
+  )
+
+  prove every each in levels {
+    levels[best].is_denser_than(level) or not each.is_denser_than(level)
+  } by {
+    order_is_transitive(each.density_sum, levels[best].density_sum, level.density_sum)
+  }
+}
+
 // Whether the groups and the running sum are those of the edges as they're labeled now.
 spec fn Merger.has_sums(self, network: Network) -> Bool {
   network.ends.size <= Size.max_items()

@@ -1,7 +1,10 @@
 // Lemmas that carry what's proved of the numbered network over to the caller's own nodes.
 import ../definition {
-  Grouping, Score, are_alike, far_ends, is_near, keeps_similar_together, nodes_in, similarity_of,
+  Grouping, Score, are_alike, dot, far_ends, is_near, keeps_similar_together, near_both,
+  near_either, neighbor_count, nodes_in, profile, similarity_of, strength, weight_between,
+  weight_of,
 }
+import ../edges { joins }
 import ../levels { Dendrogram, have_densities }
 import ../network { is_numbering }
 import ./labels { with_label }
@@ -137,6 +140,80 @@ proof fn overlaps_are_the_same<Node: Ordered + Exact>(
       and is_near(edges, y, names[at]) == is_near(ends, b, number)
   } by {
     same_nodes_are_near(ends, edges, nodes, a, number)
+    same_nodes_are_near(ends, edges, nodes, b, number)
+  }
+
+  prove near_both(edges, x, y) == near_both(ends, a, b)
+    and near_either(edges, x, y) == near_either(ends, a, b)
+  profiles_are_the_same(ends, edges, nodes, weights, a, x)
+  profiles_are_the_same(ends, edges, nodes, weights, b, y)
+  prove dot(edges, weights, x, y) == dot(ends, weights, a, b)
+  prove dot(edges, weights, x, x) == dot(ends, weights, a, a)
+  prove dot(edges, weights, y, y) == dot(ends, weights, b, b)
+}
+
+proof fn profiles_are_the_same<Node: Ordered + Exact>(
+  ends: [(u32, u32)],
+  edges: [(Node, Node)],
+  nodes: [Node],
+  weights: [Int],
+  a: u32,
+  x: Node,
+) {
+  require is_numbering(ends, edges, nodes), a < nodes.size, x == nodes[a]
+
+  (numbers, names) = (nodes_in(ends), nodes_in(edges))
+  claim neighbor_count(edges, x) == neighbor_count(ends, a)
+  claim names.size == numbers.size and every at, number in numbers {
+    profile(edges, weights, x, names[at]) == profile(ends, weights, a, number)
+  }
+
+  nodes_are_numbered(ends, edges, nodes)
+  prove every at, number in numbers {
+    joins(edges, x, names[at]) == joins(ends, a, number)
+      and weight_between(edges, weights, x, names[at]) == weight_between(ends, weights, a, number)
+  } by {
+    weights_are_the_same(ends, edges, nodes, weights, a, number)
+  }
+
+  prove neighbor_count(edges, x) == neighbor_count(ends, a)
+  prove strength(edges, weights, x) == strength(ends, weights, a)
+}
+
+proof fn weights_are_the_same<Node: Ordered + Exact>(
+  ends: [(u32, u32)],
+  edges: [(Node, Node)],
+  nodes: [Node],
+  weights: [Int],
+  a: u32,
+  b: u32,
+) {
+  require is_numbering(ends, edges, nodes), a < nodes.size, b < nodes.size
+  claim joins(edges, nodes[a], nodes[b]) == joins(ends, a, b)
+  claim weight_between(edges, weights, nodes[a], nodes[b]) == weight_between(ends, weights, a, b)
+
+  prove every at, edge in ends {
+    (edge == (a, b)) == (edges[at] == (nodes[a], nodes[b]))
+      and (edge == (b, a)) == (edges[at] == (nodes[b], nodes[a]))
+  }
+}
+
+proof fn group_weighs_the_same<Node: Ordered + Exact>(
+  numbered: [(u32, u32)],
+  group: [(Node, Node)],
+  ends: [(u32, u32)],
+  edges: [(Node, Node)],
+  nodes: [Node],
+  weights: [Int],
+) {
+  require is_numbering(ends, edges, nodes), is_numbering(numbered, group, nodes)
+  claim weight_of(group, edges, weights) == weight_of(numbered, ends, weights)
+
+  prove every at, edge in numbered {
+    weight_between(edges, weights, group[at].0, group[at].1)
+      == weight_between(ends, weights, edge.0, edge.1)
+  } by {
+    weights_are_the_same(ends, edges, nodes, weights, edge.0, edge.1)
   }
 }
 
@@ -167,6 +244,14 @@ proof fn numbering_keeps_parts<Node: Ordered + Exact>(
   } by {
     groups_are_numbered(ends, edges, nodes, labels, label)
     nodes_are_numbered(with_label(ends, labels, label), with_label(edges, labels, label), nodes)
+    group_weighs_the_same(
+      with_label(ends, labels, label),
+      with_label(edges, labels, label),
+      ends,
+      edges,
+      nodes,
+      weights,
+    )
   }
 }
 

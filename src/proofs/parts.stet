@@ -1,5 +1,5 @@
 // The density of a whole labeling, and how it changes when two groups join. It's only for proofs.
-import ../definition { nodes_in, weight_of }
+import ../definition { nodes_in, weight_between, weight_of }
 import ../density { density_parts }
 import ../edges { touches }
 import ./counting { counts_match, range_has_each_once, sums_match }
@@ -85,9 +85,29 @@ pub proof fn joined_group_has_both(
     touches(both, node) == (touches(first, node) or touches(second, node))
   }
 
+  joined_group_adds_up(ends, labels, a, b, edge => weight_between(ends, weights, edge.0, edge.1))
   prove every edge in both { first.has(edge) or second.has(edge) }
   prove every edge in first { both.has(edge) }
   prove every edge in second { both.has(edge) }
+}
+
+proof fn joined_group_adds_up(
+  ends: [(u32, u32)],
+  labels: [Int],
+  a: Int,
+  b: Int,
+  term: fn((u32, u32)) -> Int,
+) {
+  require labels.size == ends.size, a != b
+  decreases ends.size
+  claim with_label(ends, joined(labels, a, b), min(a, b)).sum(term)
+    == with_label(ends, labels, a).sum(term) + with_label(ends, labels, b).sum(term)
+
+  if ends.size > 0 {
+    last = ends.size - 1
+    joined_group_adds_up(ends[..last], labels[..last], a, b, term)
+    prove joined(labels, a, b)[..last] == joined(labels[..last], a, b)
+  }
 }
 
 pub proof fn joining_replaces_two_terms(
