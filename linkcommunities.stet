@@ -147,7 +147,7 @@ pub fn Hierarchy.cut(self, level: Size) -> Cut<Node> {
   // missed.
   claim every threshold: Score {
     if is_level_for(@dendrogram.stages, level, threshold) {
-      is_linked_at(result, threshold, @edges)
+      is_linked_at(result, threshold, @edges, [])
     }
   }
 

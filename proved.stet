@@ -1,5 +1,5 @@
 // This file is only here for its proofs, and the package's users can't import it.
-import ./linkcommunities { Cut, cluster }
+import ./linkcommunities { Cut, cluster, cluster_weighted }
 import ./src/communities { times_listed }
 import ./src/edges { is_standard_form, joins, standardize }
 
@@ -71,6 +71,18 @@ pub fn bridges_of_numbers(pairs: [(Int, Int)]) -> List<Int> { cluster(pairs).bes
 pub fn bridges_of_texts(pairs: [(Text, Text)]) -> List<Text> { cluster(pairs).best_cut().bridges() }
 
 pub fn bridges_of_strs(pairs: [(Str, Str)]) -> List<Str> { cluster(pairs).best_cut().bridges() }
+
+pub fn weighted_bridges_of_numbers(entries: [(Int, Int, Int)]) -> List<Int> {
+  cluster_weighted(entries).best_cut().bridges()
+}
+
+pub fn weighted_bridges_of_texts(entries: [(Text, Text, Int)]) -> List<Text> {
+  cluster_weighted(entries).best_cut().bridges()
+}
+
+pub fn weighted_bridges_of_strs(entries: [(Str, Str, Int)]) -> List<Str> {
+  cluster_weighted(entries).best_cut().bridges()
+}
 
 pub spec fn has_each_edge_once<Node: Ordered + Key + Copy>(
   found: Cut<Node>,

@@ -2,8 +2,8 @@
 part proofs/cut
 
 import ./communities {
-  Community, are_in_order, are_together, communities_follow_labels, density_sum_of, gather,
-  times_listed, parts_add_up_to_the_formula,
+  Community, are_in_order, are_together, communities_follow_labels, densities_of, density_sum_of,
+  gather, times_listed, parts_add_up_to_the_formula,
 }
 import ./definition { Score, are_linked }
 import ./edges { degree, is_standard, touches }
@@ -14,7 +14,7 @@ import ./memberships {
 import ./proofs/counting { counts_match, range_has_each_once }
 import ./proofs/labels { group_count, is_rooted }
 import ./proofs/linkage { is_linkage }
-import ./proofs/parts { total_parts }
+import ./proofs/parts { parts_of, total_parts }
 
 pub type Cut<Node: Ordered + Key + Copy> {
   pub readonly level: Level,
@@ -44,15 +44,25 @@ pub fn cut_by_labels<Node: Ordered + Key + Copy>(
     result.matches_its_level(edges.size)
   }
 
-  claim every threshold: Score {
-    if is_standard(edges) and is_linkage(labels, edges, [], threshold) {
-      is_linked_at(result, threshold, edges)
+  claim if is_rooted(labels) { result.communities.size == group_count(labels) }
+  claim every weights: List<Int> {
+    if is_rooted(labels) {
+      result.communities.sum(each => parts_of(each.edges, edges, weights))
+        == total_parts(edges, weights, labels)
+    }
+  }
+
+  claim every weights: List<Int> {
+    every threshold: Score {
+      if is_standard(edges) and is_linkage(labels, edges, weights, threshold) {
+        is_linked_at(result, threshold, edges, weights)
+      }
     }
   }
 
   gathered = gather(edges, labels)
   proof if is_standard(edges) { communities_follow_labels(gathered, edges, labels) }
-  proof parts_add_up_to_the_formula(gathered, edges)
+  proof parts_add_up_to_the_formula(gathered, densities_of(gathered), edges, [])
   Cut { level, memberships: memberships_of(gathered), communities: gathered }
 }
 
@@ -87,10 +97,11 @@ pub spec fn is_linked_at<Node: Ordered + Key + Copy>(
   found: Cut<Node>,
   threshold: Score,
   edges: [(Node, Node)],
+  weights: [Int],
 ) -> Bool {
   every i, first in edges {
     every j, second in edges {
-      are_together(found.communities, first, second) == are_linked(edges, [], i, j, threshold)
+      are_together(found.communities, first, second) == are_linked(edges, weights, i, j, threshold)
     }
   }
 }

@@ -41,6 +41,25 @@ pub spec fn weight_of<Node: Ordered + Exact>(
   group.sum(edge => weight_between(edges, weights, edge.0, edge.1))
 }
 
+// The weight of those of a group's edges that end at a node.
+pub spec fn weight_at<Node: Ordered + Exact>(
+  node: Node,
+  group: [(Node, Node)],
+  edges: [(Node, Node)],
+  weights: [Int],
+) -> Int {
+  group.sum(edge => weight_on(node, edge, edges, weights))
+}
+
+pub spec fn weight_on<Node: Ordered + Exact>(
+  node: Node,
+  edge: (Node, Node),
+  edges: [(Node, Node)],
+  weights: [Int],
+) -> Int {
+  if edge.0 == node or edge.1 == node { weight_between(edges, weights, edge.0, edge.1) } else { 0 }
+}
+
 pub spec fn total_weight<Node: Ordered + Exact>(edges: [(Node, Node)], weights: [Int]) -> Int {
   if weights.is_empty() { edges.size } else { weights.sum() }
 }

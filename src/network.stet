@@ -30,7 +30,6 @@ pub fn Network.of<Node: Ordered + Key + Copy>(
   require every at in 1..edges.size { edges[at - 1] < edges[at] }
   require weights.is_empty() or weights.size == edges.size, every weight in weights { weight > 0 }
   claim is_numbering(result.ends, edges, nodes_of(edges)) and result.weights == weights
-  claim is_standard(edges)
 
   proof neighbors_in_order_are_standard(edges)
   nodes = nodes_of(edges)

@@ -1,9 +1,17 @@
 // The hierarchy of a graph whose edges have weights. It has the same calls as one without them.
-import ./cut { cut_by_labels }
-import ./levels { Dendrogram, Level }
-import ./network { Network }
+import ./communities { are_in_order }
+import ./cut { cut_by_labels, is_linked_at }
+import ./definition { Score, total_weight }
+import ./edges { is_standard, nodes_of }
+import ./levels { Dendrogram, Level, have_densities, have_similarities }
+import ./network { Network, neighbors_in_order_are_standard }
 import ./profiles { Profiles }
-import ./weighted_cut { WeightedCut, weigh }
+import ./proofs/linkage { are_falling, are_linkages, is_level_for }
+import ./proofs/numbering { numbering_keeps_densities, numbering_keeps_linkages }
+import ./quotient { Quotient }
+import ./weighted_cut {
+  WeightedCut, weigh, weighted_cut_matches_its_level, weighted_cuts_compare_as_levels_do,
+}
 
 pub type WeightedHierarchy<Node: Ordered + Key + Copy> {
   // Each edge once, with its smaller end first, in ascending order.
@@ -12,6 +20,10 @@ pub type WeightedHierarchy<Node: Ordered + Key + Copy> {
   pub readonly weights: List<Int>,
   dendrogram: Dendrogram,
 }
+  claim is_standard(@edges) and @dendrogram.edge_count == @edges.size == @weights.size
+  claim are_linkages(@dendrogram.stages, @edges, @weights, none)
+  claim have_similarities<Quotient>(@dendrogram.levels, @dendrogram.stages)
+  claim have_densities(@dendrogram.levels, @dendrogram.stages, @edges, @weights)
 
 // The edges must be in standard form, and each must have a weight.
 pub fn hierarchy_of<Node: Ordered + Key + Copy>(
@@ -19,25 +31,75 @@ pub fn hierarchy_of<Node: Ordered + Key + Copy>(
   take weights: List<Int>,
 ) -> WeightedHierarchy<Node> {
   require weights.size == edges.size
+  claim identical(result.edges, old edges) and result.weights == old weights
 
   network = Network.of(edges, weights)
   dendrogram = Dendrogram.of<Profiles>(network)
+  proof neighbors_in_order_are_standard(edges)
+  proof numbering_keeps_linkages(dendrogram.stages, network.ends, edges, nodes_of(edges), weights)
+  proof numbering_keeps_densities(dendrogram, network.ends, edges, nodes_of(edges), weights)
   WeightedHierarchy { edges, weights, dendrogram }
 }
 
 // At level 0 each edge is alone, and at the last there's a community for each connected part of the
 // graph. There's a level between them for each similarity at which some communities merge.
-pub fn WeightedHierarchy.levels(self) -> [Level] { @dendrogram.levels }
+pub fn WeightedHierarchy.levels(self) -> [Level] {
+  claim result.size > 0 and result[0].community_count == @edges.size
+  claim result.strictly_sorted((a, b) => a.community_count > b.community_count)
+  claim have_similarities<Quotient>(result, @dendrogram.stages) and are_falling(@dendrogram.stages)
+
+  @dendrogram.levels
+}
 
 // Returns the position of the densest level. If several tie, it's the one with fewest communities.
-pub fn WeightedHierarchy.best_level(self) -> Size { @dendrogram.densest }
+pub fn WeightedHierarchy.best_level(self) -> Size {
+  claim result < @levels().size
+  claim every level in @levels() { not level.is_denser_than(@levels()[result]) }
+  claim every later in result + 1..@levels().size {
+    @levels()[result].is_denser_than(@levels()[later])
+  }
+
+  @dendrogram.densest
+}
 
 // Returns the communities at the densest level.
-pub fn WeightedHierarchy.best_cut(self) -> WeightedCut<Node> { @cut(@best_level()) }
+pub fn WeightedHierarchy.best_cut(self) -> WeightedCut<Node> {
+  claim identical(result, @cut(@best_level()))
+
+  // No other cut is denser, and one that has fewer communities is less dense.
+  claim every level in 0..@levels().size {
+    if @cut(level) returns other {
+      not other.is_denser_than(result)
+        and (other.communities.size >= result.communities.size or result.is_denser_than(other))
+    }
+  } by {
+    if @cut(level) returns other {
+      weighted_cuts_compare_as_levels_do(other, result, total_weight(@edges, @weights))
+      weighted_cuts_compare_as_levels_do(result, other, total_weight(@edges, @weights))
+    }
+  }
+
+  @cut(@best_level())
+}
 
 // Returns the communities at one of the positions in `levels()`.
 pub fn WeightedHierarchy.cut(self, level: Size) -> WeightedCut<Node> {
   require level < @levels().size
+  claim identical(result.level, @levels()[level])
+  claim result.plain.partitions(@edges) and are_in_order(result.plain.communities)
+  claim result.has_weights(@edges, @weights) and result.adds_up(@edges, @weights)
+  claim result.matches_its_level(total_weight(@edges, @weights))
 
-  weigh(cut_by_labels(@levels()[level], @edges, @dendrogram.labels(level)), @edges, @weights)
+  // These are the communities for the level's own similarity, and for any that's between it and the
+  // next level's.
+  claim every threshold: Score {
+    if is_level_for(@dendrogram.stages, level, threshold) {
+      is_linked_at(result.plain, threshold, @edges, @weights)
+    }
+  }
+
+  plain = cut_by_labels(@levels()[level], @edges, @dendrogram.labels(level))
+  found = weigh(plain, @edges, @weights)
+  proof weighted_cut_matches_its_level(found, @edges, @weights)
+  found
 }

@@ -3,28 +3,30 @@ part of communities
 
 pub proof fn parts_add_up_to_the_formula<Node: Ordered + Key + Copy>(
   communities: [Community<Node>],
+  densities: [Ratio],
   edges: [(Node, Node)],
+  weights: [Int],
 ) {
   require every community in communities { community.is_well_formed() }
+  require densities.size == communities.size,
+    every at, each in communities {
+      densities[at]
+        == weighted_density(weight_of(each.edges, edges, weights), each.edges.size, each.nodes.size)
+    }
+
   claim is_ratio_of_parts(
-    density_sum_of(communities),
-    communities.sum(each => parts_of(each.edges, edges, [])),
+    sum_of(densities),
+    communities.sum(each => parts_of(each.edges, edges, weights)),
   )
 
-  prove every each in communities {
-    is_ratio_of_parts(
-      weighted_density(each.edges.size, each.edges.size, each.nodes.size),
-      parts_of(each.edges, edges, []),
-    )
+  prove every at, each in communities {
+    is_ratio_of_parts(densities[at], parts_of(each.edges, edges, weights))
   } by {
-    parts_by_nodes(each.edges, each.nodes, edges, [])
-    parts_are_the_formula(each.edges.size, each.edges.size, each.nodes.size)
+    parts_by_nodes(each.edges, each.nodes, edges, weights)
+    parts_are_the_formula(weight_of(each.edges, edges, weights), each.edges.size, each.nodes.size)
   }
 
-  parts_add_as_ratios_do(
-    communities.map(each => weighted_density(each.edges.size, each.edges.size, each.nodes.size)),
-    communities.map(each => parts_of(each.edges, edges, [])),
-  )
+  parts_add_as_ratios_do(densities, communities.map(each => parts_of(each.edges, edges, weights)))
 }
 
 pub proof fn communities_follow_labels<Node: Ordered + Key + Copy>(
