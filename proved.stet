@@ -1,7 +1,11 @@
 // This file is only here for its proofs, and the package's users can't import it.
-import ./linkcommunities { Cut, cluster, cluster_weighted }
+import ./linkcommunities { Cut, WeightedHierarchy, cluster, cluster_weighted }
 import ./src/communities { times_listed }
 import ./src/edges { is_standard_form, joins, standardize }
+import ./src/proofs/scaling {
+  are_all, are_scaled, equal_weights_link_as_none_do, link_alike, scaled_weights_link_alike,
+}
+import ./src/weighted_edges { is_summed_form, listed_weight, pairs_of, standardize_weighted }
 
 // Two lists of the same edges give the very same hierarchy, however they're ordered, flipped or
 // repeated.
@@ -29,6 +33,86 @@ pub proof fn order_of_strs_is_ignored(a: [(Str, Str)], b: [(Str, Str)]) {
 
   if standardize(a) returns first and standardize(b) returns second {
     standard_form_is_unique(first, a, second, b)
+  }
+}
+
+// Two weighted lists give the very same hierarchy if each edge's weights add up to the same,
+// however they're ordered, flipped or split.
+pub proof fn splitting_of_numbers_is_ignored(a: [(Int, Int, Int)], b: [(Int, Int, Int)]) {
+  require have_same_sums(a, b)
+  claim if cluster_weighted(a) returns first and cluster_weighted(b) returns second {
+    identical(first, second)
+  }
+
+  if standardize_weighted(a) returns first and standardize_weighted(b) returns second {
+    summed_form_is_unique(first.0, first.1, a, second.0, second.1, b)
+  }
+}
+
+pub proof fn splitting_of_texts_is_ignored(a: [(Text, Text, Int)], b: [(Text, Text, Int)]) {
+  require have_same_sums(a, b)
+  claim if cluster_weighted(a) returns first and cluster_weighted(b) returns second {
+    identical(first, second)
+  }
+
+  if standardize_weighted(a) returns first and standardize_weighted(b) returns second {
+    summed_form_is_unique(first.0, first.1, a, second.0, second.1, b)
+  }
+}
+
+pub proof fn splitting_of_strs_is_ignored(a: [(Str, Str, Int)], b: [(Str, Str, Int)]) {
+  require have_same_sums(a, b)
+  claim if cluster_weighted(a) returns first and cluster_weighted(b) returns second {
+    identical(first, second)
+  }
+
+  if standardize_weighted(a) returns first and standardize_weighted(b) returns second {
+    summed_form_is_unique(first.0, first.1, a, second.0, second.1, b)
+  }
+}
+
+// Multiplying every weight by one number links the same edges at every threshold, and equal weights
+// link the same edges as none do.
+pub proof fn scale_of_numbers_is_ignored(
+  graph: WeightedHierarchy<Int>,
+  scaled: [Int],
+  factor: Int,
+) {
+  (edges, weights) = (graph.edges, graph.weights)
+  claim if are_scaled(scaled, weights, factor) { link_alike(edges, scaled, weights) } by {
+    scaled_weights_link_alike(edges, scaled, weights, factor)
+  }
+
+  claim every weight: Int {
+    if are_all(weights, weight) { link_alike(edges, weights, []) }
+  } by {
+    equal_weights_link_as_none_do(edges, weights, weight)
+  }
+}
+
+pub proof fn scale_of_texts_is_ignored(graph: WeightedHierarchy<Text>, scaled: [Int], factor: Int) {
+  (edges, weights) = (graph.edges, graph.weights)
+  claim if are_scaled(scaled, weights, factor) { link_alike(edges, scaled, weights) } by {
+    scaled_weights_link_alike(edges, scaled, weights, factor)
+  }
+
+  claim every weight: Int {
+    if are_all(weights, weight) { link_alike(edges, weights, []) }
+  } by {
+    equal_weights_link_as_none_do(edges, weights, weight)
+  }
+}
+
+pub proof fn scale_of_strs_is_ignored(graph: WeightedHierarchy<Str>, scaled: [Int], factor: Int) {
+  (edges, weights) = (graph.edges, graph.weights)
+  claim if are_scaled(scaled, weights, factor) { link_alike(edges, scaled, weights) } by {
+    scaled_weights_link_alike(edges, scaled, weights, factor)
+  }
+
+  claim every weight: Int {
+    if are_all(weights, weight) { link_alike(edges, weights, []) }
+  } by {
+    equal_weights_link_as_none_do(edges, weights, weight)
   }
 }
 
@@ -95,6 +179,34 @@ pub spec fn has_each_edge_once<Node: Ordered + Key + Copy>(
 
 pub spec fn have_same_edges<Node: Ordered + Exact>(a: [(Node, Node)], b: [(Node, Node)]) -> Bool {
   (every pair in a { joins(b, pair.0, pair.1) }) and (every pair in b { joins(a, pair.0, pair.1) })
+}
+
+pub spec fn have_same_sums<Node: Ordered + Exact>(
+  a: [(Node, Node, Int)],
+  b: [(Node, Node, Int)],
+) -> Bool {
+  have_same_edges(pairs_of(a), pairs_of(b))
+    and every (x, y, _) in a { listed_weight(a, x, y) == listed_weight(b, x, y) }
+}
+
+proof fn summed_form_is_unique<Node: Ordered + Exact>(
+  first: [(Node, Node)],
+  first_weights: [Int],
+  a: [(Node, Node, Int)],
+  second: [(Node, Node)],
+  second_weights: [Int],
+  b: [(Node, Node, Int)],
+) {
+  require have_same_sums(a, b),
+    is_summed_form(first, first_weights, a),
+    is_summed_form(second, second_weights, b)
+  claim identical(first, second) and first_weights == second_weights
+
+  standard_form_is_unique(first, pairs_of(a), second, pairs_of(b))
+  prove every (x, y) in first { listed_weight(a, x, y) == listed_weight(b, x, y) } by {
+    prove listed_weight(a, x, y) == listed_weight(a, y, x)
+      and listed_weight(b, x, y) == listed_weight(b, y, x)
+  }
 }
 
 proof fn standard_form_is_unique<Node: Ordered + Exact>(
