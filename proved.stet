@@ -203,10 +203,6 @@ proof fn summed_form_is_unique<Node: Ordered + Exact>(
   claim identical(first, second) and first_weights == second_weights
 
   standard_form_is_unique(first, pairs_of(a), second, pairs_of(b))
-  prove every (x, y) in first { listed_weight(a, x, y) == listed_weight(b, x, y) } by {
-    prove listed_weight(a, x, y) == listed_weight(a, y, x)
-      and listed_weight(b, x, y) == listed_weight(b, y, x)
-  }
 }
 
 proof fn standard_form_is_unique<Node: Ordered + Exact>(

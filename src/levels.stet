@@ -5,7 +5,7 @@ import graph { UnionFind }
 import ./definition { Ratio, total_weight, weight_of }
 import ./density { DensitySum, Shape, density_parts }
 import ./edges { touches }
-import ./fraction { Fraction, is_greater, order_is_transitive }
+import ./fraction { Fraction, is_greater }
 import ./links { strongest_links }
 import ./network { Network }
 import ./proofs/labels {
@@ -141,7 +141,6 @@ pub fn Dendrogram.of<R: Scorer>(network: Network) -> Dendrogram {
     if not highest_sum.exceeds(density_sum) { (densest, highest_sum) = (levels.size, density_sum) }
     spec stage = Stage { labels: merger.labels(edge_count), threshold: link.similarity.score() }
     proof new_level_is_recorded(levels, stages, level, stage, merger.merges, edge_count)
-    prove level.has_parts(total_parts(network.ends, network.weights, stage.labels), total)
     proof stage_is_added(stages, stage, links, network, at)
     levels.push(level)
     spec stages = stages + [stage]

@@ -69,6 +69,8 @@ fn spanning_trees<R: Scorer>(network: Network) -> List<List<Branch<R.Similarity>
       offers.clear()
       for count, earlier in network.spokes[spoke.neighbor][..tree.size] {
         invariant offers.size == count
+
+        // Each offer is the similarity that the definition gives its pair of spokes.
         invariant are_offers(offers, network, u32(far_end), network.spokes[spoke.neighbor])
 
         offers.push(scorer.similarity_to(earlier.neighbor))

@@ -10,9 +10,9 @@ import ./definition {
   Ratio, dot, neighbor_count, nodes_in, similarity_of, strength, weight_between,
 }
 import ./edges { joins, touches }
-import ./network { Network, Spoke, leads_to }
+import ./network { Network, Spoke }
 import ./proofs/counting { sums_match }
-import ./proofs/measure { dot_by_paths, edge_has_its_weight, through, weight_is_mutual }
+import ./proofs/measure { dot_by_paths, through }
 import ./quotient { Quotient, Small }
 import ./scoring { Scored, Scorer }
 

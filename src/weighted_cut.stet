@@ -11,7 +11,6 @@ import ./edges { degree, is_standard, touches }
 import ./levels { Level }
 import ./memberships { Membership, are_memberships_of, is_count }
 import ./proofs/counting { range_has_each_once, sums_match }
-import ./proofs/measure { edge_has_its_weight }
 import ./proofs/parts { parts_of }
 import ./quotient { Quotient, is_rounding }
 import ./scoring { Scored }
@@ -107,12 +106,7 @@ fn weigh_community<Node: Ordered + Key + Copy>(
   claim is_copy(result, community) and result.weight == weight_of(community.edges, edges, weights)
 
   var weight = 0
-  for at, edge in community.edges {
-    invariant weight
-      == community.edges[..at].sum(each => weight_between(edges, weights, each.0, each.1))
-
-    weight += find_weight(edge, edges, weights)
-  }
+  for edge in community.edges { weight += find_weight(edge, edges, weights) }
 
   WeightedCommunity {
     edges: community.edges,
@@ -130,9 +124,7 @@ fn find_weight<Node: Ordered + Key + Copy>(
   proved require is_standard(edges), weights.size == edges.size, edges.has(edge)
   claim result == weight_between(edges, weights, edge.0, edge.1)
 
-  at = edges.partition_point(each => each < edge)
-  proof edge_has_its_weight(edges, weights, at)
-  weights[at]
+  weights[edges.partition_point(each => each < edge)]
 }
 
 // Returns the weight of each node's edges in each of its communities.

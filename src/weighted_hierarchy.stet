@@ -4,7 +4,7 @@ import ./cut { cut_by_labels, is_linked_at }
 import ./definition { Score, total_weight }
 import ./edges { is_standard, nodes_of }
 import ./levels { Dendrogram, Level, have_densities, have_similarities }
-import ./network { Network, neighbors_in_order_are_standard }
+import ./network { Network }
 import ./profiles { Profiles }
 import ./proofs/linkage { are_falling, are_linkages, is_level_for }
 import ./proofs/numbering { numbering_keeps_densities, numbering_keeps_linkages }
@@ -35,7 +35,6 @@ pub fn hierarchy_of<Node: Ordered + Key + Copy>(
 
   network = Network.of(edges, weights)
   dendrogram = Dendrogram.of<Profiles>(network)
-  proof neighbors_in_order_are_standard(edges)
   proof numbering_keeps_linkages(dendrogram.stages, network.ends, edges, nodes_of(edges), weights)
   proof numbering_keeps_densities(dendrogram, network.ends, edges, nodes_of(edges), weights)
   WeightedHierarchy { edges, weights, dendrogram }
@@ -75,7 +74,6 @@ pub fn WeightedHierarchy.best_cut(self) -> WeightedCut<Node> {
   } by {
     if @cut(level) returns other {
       weighted_cuts_compare_as_levels_do(other, result, total_weight(@edges, @weights))
-      weighted_cuts_compare_as_levels_do(result, other, total_weight(@edges, @weights))
     }
   }
 

@@ -24,10 +24,6 @@ proof fn factorial_is_divisible(n: Int, bottom: Int) {
   if bottom < n { factorial_is_divisible(n - 1, bottom) }
 }
 
-pub proof fn order_is_transitive(a: Fraction, b: Fraction, c: Fraction) {
-  claim is_greater(a, b) or is_greater(b, c) or not is_greater(a, c)
-}
-
 pub proof fn parts_add(sum: Fraction, a: Fraction, parts: Int, top: Int, bottom: Int) {
   require 0 < bottom <= max_denominator(), is_sum(sum, a, top, bottom), a.is_parts(parts)
   claim sum.is_parts(parts + top * (whole() / bottom))

@@ -70,12 +70,6 @@ proof fn densest_is_kept_or_replaced(levels: [Level], best: Size, level: Level) 
     levels + [level],
     if levels[best].is_denser_than(level) { best } else { levels.size },
   )
-
-  prove every each in levels {
-    levels[best].is_denser_than(level) or not each.is_denser_than(level)
-  } by {
-    order_is_transitive(each.density_sum, levels[best].density_sum, level.density_sum)
-  }
 }
 
 // Whether the groups and the running sum are those of the edges as they're labeled now.

@@ -13,7 +13,7 @@ pub proof fn edge_has_its_weight<Node: Ordered + Exact>(
   claim weight_between(edges, weights, edges[at].0, edges[at].1) == (weights.get(at) else 1)
 }
 
-pub proof fn weight_is_mutual<Node: Ordered + Exact>(
+proof fn weight_is_mutual<Node: Ordered + Exact>(
   edges: [(Node, Node)],
   weights: [Int],
   a: Node,
@@ -35,11 +35,6 @@ pub proof fn neighbors_are_related(ends: [(u32, u32)], weights: [Int], node: u32
 
   profile_is_positive(ends, weights, a, node)
   profile_is_positive(ends, weights, b, node)
-  term_is_in_sum(
-    nodes_in(ends),
-    each => profile(ends, weights, a, each) * profile(ends, weights, b, each),
-    node,
-  )
   prove dot(ends, weights, a, b) > 0
 }
 
@@ -47,14 +42,6 @@ proof fn profile_is_positive(ends: [(u32, u32)], weights: [Int], center: u32, no
   require joins(ends, center, node), node != center, every weight in weights { weight > 0 }
   claim neighbor_count(ends, center) > 0 and profile(ends, weights, center, node) > 0
   claim every each: u32 { profile(ends, weights, center, each) >= 0 }
-
-  prove nodes_in(ends).has(node)
-  prove strength(ends, weights, center) >= 0
-}
-
-proof fn term_is_in_sum(nodes: [u32], term: fn(u32) -> Int, node: u32) {
-  require nodes.has(node), every each in nodes { term(each) >= 0 }
-  claim nodes.sum(term) >= term(node)
 }
 
 // What two nodes' profiles have in common at the other nodes, before they're scaled.

@@ -32,7 +32,7 @@ proof fn next_edge_comes_last(
   claim are_spokes_of(after, ends[..edge + 1])
 }
 
-pub proof fn neighbors_in_order_are_standard<Node: Ordered + Exact>(edges: [(Node, Node)]) {
+proof fn neighbors_in_order_are_standard<Node: Ordered + Exact>(edges: [(Node, Node)]) {
   require every edge in edges { edge.0 < edge.1 }
   require every at in 1..edges.size { edges[at - 1] < edges[at] }
   decreases edges.size

@@ -140,7 +140,6 @@ proof fn overlaps_are_the_same<Node: Ordered + Exact>(
       and is_near(edges, y, names[at]) == is_near(ends, b, number)
   } by {
     same_nodes_are_near(ends, edges, nodes, a, number)
-    same_nodes_are_near(ends, edges, nodes, b, number)
   }
 
   prove near_both(edges, x, y) == near_both(ends, a, b)
@@ -212,8 +211,6 @@ proof fn group_weighs_the_same<Node: Ordered + Exact>(
   prove every at, edge in numbered {
     weight_between(edges, weights, group[at].0, group[at].1)
       == weight_between(ends, weights, edge.0, edge.1)
-  } by {
-    weights_are_the_same(ends, edges, nodes, weights, edge.0, edge.1)
   }
 }
 

@@ -132,7 +132,6 @@ pub proof fn joining_replaces_two_terms(
     if label != a and label != b { other_groups_stay(ends, labels, a, b, label) }
   }
 
-  prove with_label(ends, after, max(a, b)).size == 0
   all = range_list(0, labels.size)
   sum_differs_at(
     all,

@@ -66,9 +66,6 @@ proof fn spokes_have_their_weights(network: Network, node: u32) {
   require node < network.spokes.size
   claim every spoke in network.spokes[node] {
     weight_of_spoke(network, spoke) == between(network, node, spoke.neighbor)
-  } by {
-    edge_has_its_weight(network.ends, network.weights, spoke.edge)
-    weight_is_mutual(network.ends, network.weights, node, spoke.neighbor)
   }
 }
 
@@ -105,7 +102,6 @@ proof fn spokes_give_the_profile(network: Network, node: u32) {
   claim spokes.sum(spoke => weight_of_spoke(network, spoke) * weight_of_spoke(network, spoke))
     == through(ends, weights, node, node)
 
-  spokes_have_their_weights(network, node)
   sum_by_spokes(network, node, _ => 1, other => Int(joins(ends, node, other)))
   sum_by_spokes(
     network,
@@ -126,24 +122,7 @@ proof fn weight_to_is_between(network: Network, node: u32, other: u32) {
   require node < network.spokes.size
   claim weight_to(network, network.spokes[node], other) == between(network, node, other)
 
-  spokes = network.spokes[node]
   spokes_have_their_weights(network, node)
-  prove leads_to(spokes, other) == joins(network.ends, node, other)
-  one_spoke_leads_there(network, spokes, other, between(network, node, other))
-}
-
-proof fn one_spoke_leads_there(network: Network, spokes: [Spoke], node: u32, weight: Int) {
-  require spokes.strictly_sorted((a, b) => a.neighbor < b.neighbor)
-  require every spoke in spokes {
-    spoke.neighbor != node or weight_of_spoke(network, spoke) == weight
-  }
-
-  decreases spokes.size
-  claim weight_to(network, spokes, node) == if leads_to(spokes, node) { weight } else { 0 }
-
-  if spokes.size > 0 {
-    one_spoke_leads_there(network, spokes[..spokes.size - 1], node, weight)
-  }
 }
 
 // What one of the current node's spokes adds to its overlap with another node.
@@ -160,12 +139,6 @@ proof fn spokes_give_the_overlap(network: Network, node: u32, other: u32) {
   claim weight_to(network, spokes, other) == between(network, node, other)
 
   weight_to_is_between(network, node, other)
-  spokes_have_their_weights(network, node)
-  prove every spoke in spokes {
-    between(network, spoke.neighbor, other) == between(network, other, spoke.neighbor)
-  } by {
-    weight_is_mutual(ends, weights, spoke.neighbor, other)
-  }
 
   sum_by_spokes(
     network,

@@ -147,11 +147,6 @@ proof fn profile_is_scaled<Node: Ordered + Exact>(
     profile(edges, scaled, center, node) == factor * profile(edges, weights, center, node)
   }
 
-  prove every node in nodes_in(edges) {
-    weight_between(edges, scaled, center, node)
-      == factor * weight_between(edges, weights, center, node)
-  }
-
   sum_scaled(
     nodes_in(edges),
     factor,
@@ -172,8 +167,11 @@ proof fn equal_weights_score_as_none_do<Node: Ordered + Exact>(
   claim score_alike(edges, weights, [], a, b)
 
   (m, n) = (neighbor_count(edges, a), neighbor_count(edges, b))
+
+  // Neither degree is zero, so the factor between the two fractions is positive.
   node_has_a_neighbor(edges, a)
   node_has_a_neighbor(edges, b)
+
   prove near_either(edges, a, b)
     == near_both(edges, a, a) + near_both(edges, b, b) - near_both(edges, a, b)
   dot_counts_shared_nodes(edges, weights, weight, a, b)
@@ -225,10 +223,6 @@ proof fn profile_is_flat<Node: Ordered + Exact>(
   claim every node in nodes_in(edges) {
     profile(edges, weights, center, node)
       == if is_near(edges, center, node) { weight * neighbor_count(edges, center) } else { 0 }
-  }
-
-  prove every node in nodes_in(edges) {
-    weight_between(edges, weights, center, node) == weight * Int(joins(edges, center, node))
   }
 
   sum_scaled(

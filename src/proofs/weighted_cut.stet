@@ -17,10 +17,6 @@ proof fn communities_have_listed_edges<Node: Ordered + Key + Copy>(
   require plain.partitions(edges)
   claim every community in plain.communities {
     every edge in community.edges { edges.has(edge) }
-  } by {
-    count_of_positive(community.edges, edge)
-    count_of_positive(edges, edge)
-    prove times_listed(plain.communities, edge) > 0
   }
 }
 
@@ -28,8 +24,6 @@ proof fn edge_ends_are_listed<Node: Ordered + Key + Copy>(plain: Cut<Node>, edge
   require plain.counts_add_up(edges)
   claim every edge in edges {
     plain.memberships.has(edge.0) and plain.memberships.has(edge.1)
-  } by {
-    prove degree(edges, edge.0) > 0 and degree(edges, edge.1) > 0
   }
 }
 
@@ -82,8 +76,6 @@ proof fn weights_keep_memberships<Node: Ordered + Key + Copy>(
   claim are_weighted_memberships_of(node, listed, plain.communities, edges, weights)
   claim listed.sum(each => each.weight) == weight_at(node, edges, edges, weights)
 
-  prove are_weighted_memberships_of(node, listed, plain.communities, edges, weights)
-
   memberships_cover_communities(node, listed, plain.communities, edges, weights)
   communities_cover_edges(plain.communities, edges, edge => weight_on(node, edge, edges, weights))
 }
@@ -125,7 +117,6 @@ proof fn communities_cover_edges<Node: Ordered + Key + Copy>(
   all = communities.flat_map(each => each.edges)
   edges_are_joined(communities, term)
   prove is_permutation(all, edges)
-  permutation_sum(all, edges, term)
 }
 
 proof fn edges_are_joined<Node: Ordered + Key + Copy>(
