@@ -21,4 +21,5 @@ These cover graphs with weights and without. Without them, every edge weighs 1.
 - With weights, similarity compares the far ends' profiles, a level's density counts each community by its weight, and a share is a part of the node's total weight. The order of communities, and the least size for bridges, go by numbers of edges.
 - A community's edges and nodes are in ascending order, and each edge has its smaller end first.
 - A graph is just its edges, so a node that has none doesn't appear. An empty graph has one level, with density 0 and no communities.
+- Two levels are equal if they report the same similarity, density and number of communities.
 - A hub may cost the square of its degree.

@@ -37,26 +37,74 @@ demo/main.stet is a longer example, which `stet run demo/main.stet` builds and r
 | `cut.memberships` | A Map from each node to its memberships, largest first. Each has the `community`'s position, the node's `edge_count` in it, and that count's `share` of the node's degree. |
 | `cut.bridges()` | The nodes that are in more than one community, in ascending order. A lone edge is a community too, so on a sparse graph try `bridges(min_edges: 2)`, which counts only communities of at least that size. |
 
-Edges have no direction or weight, and one that's listed twice counts once. `cluster` fails with `:self_loop(position)` if an edge joins a node to itself, and with `:too_many_edges` if the list has 2^31 or more.
+Edges have no direction, and for `cluster` one that's listed twice counts once. `cluster` fails with `:self_loop(position)` if an edge joins a node to itself, and with `:too_many_edges` if the list has 2^31 or more.
+
+## Weights
+If your edges come with counts, use `cluster_weighted`, so that a few faint edges don't blur the strong groups. Without its weights, this graph is one community.
+
+```stet
+import graphs/linkcommunities
+
+fn main() {
+  hierarchy = linkcommunities.cluster_weighted([
+    ("bank", "loan", 9), ("loan", "money", 9), ("money", "bank", 9),
+    ("bank", "river", 3), ("river", "shore", 3), ("shore", "bank", 3),
+    ("money", "river", 1), ("loan", "shore", 1),
+  ])
+
+  found = hierarchy.best_cut()
+  for community in found.communities {
+    Console.print("{community.nodes.join(" ")} weighs {community.weight}")
+  }
+
+  for each in found.memberships["bank"] {
+    Console.print("bank has weight {each.weight} in {each.community}, a share of {each.share}")
+  }
+}
+```
+```text
+bank loan money river shore weighs 8
+bank loan money weighs 27
+river shore weighs 3
+bank has weight 18 in 1, a share of 0.75
+bank has weight 6 in 0, a share of 0.25
+```
+A weight is a whole number from 1 to 1,000,000,000. **Scale fractional weights to whole numbers,** as by multiplying them all by a million and rounding. Only their ratios matter. An edge that's listed more than once, either way round, has the sum of its weights, and that may pass the limit.
+
+The result is a `WeightedHierarchy`, whose cuts are `WeightedCut`s. They have all of the calls above, and these as well:
+
+| With weights | What it gives | Without, where each edge weighs 1 |
+|-|-|-|
+| `hierarchy.weights` | The summed weight of each of `hierarchy.edges`, which has each edge once, in ascending order. | `hierarchy.weights()` |
+| `community.weight` | The sum of its edges' weights. | `community.weight()` |
+| `membership.weight` | The sum of the weights of the node's edges in that community. Its `share` is this divided by the total weight of the node's edges, and the largest comes first. | `membership.weight()` |
+
+The order of communities, and `min_edges`, still go by numbers of edges.
+
+`cluster_weighted` fails with `:too_many_edges` if the list has 2^31 or more entries. Otherwise it fails at the first bad one, with `:self_loop(position)` or `:weight_out_of_range(position)`. An entry that's both is a self-loop.
 
 ## The method
 - **Similarity.** Two edges that meet at a node have two far ends. Take each far end with its neighbors. The similarity is the size of those two sets' intersection, divided by the size of their union.
 - **Levels.** At a level, touching edges that are at least that similar are in one community. There's a level for each similarity at which something merges, so equal similarities merge together.
 - **Density.** A community of m edges and n nodes scores (m − n + 1) / ((n − 1)(n − 2) / 2), which is 0 for a tree and 1 for a clique. A lone edge scores 0. A level's density is the average of those scores, weighted by m.
+- **With weights.** A node's profile gives each neighbor the weight of the edge to it, the node itself the mean of those weights, and every other node 0. Far ends whose profiles are p and q have the similarity p·q / (p·p + q·q − p·q). A community's own density is as above, but a level's counts each community by its weight, and not by m.
 
 Similarities and densities are compared as exact fractions, and are only rounded to be reported.
 
 ## Speed
-Time grows with the sum of the squares of the degrees, so hubs are what cost. Memory grows only with the number of edges. These times are from bench/main.stet on one core, which peaked at 260 MB.
+Time grows with the sum of the squares of the degrees, so hubs are what cost. Memory grows only with the number of edges. These times are from bench/main.stet on one core, which peaked at 260 MB without weights and 380 MB with them.
 
 | Graph | Edges | Time |
 |-|-:|-:|
-| Overlapping groups of 3 to 30 nodes | 1,000,000 | 6 s |
-| Heavy-tailed degrees | 1,000,000 | 6 s |
-| One clique | 1,000,000 | 20 s |
-| One hub | 50,000 | 7 s |
+| Overlapping groups of 3 to 30 nodes | 1,000,000 | 3 s |
+| The same, with weights up to 1,000 | 1,000,000 | 8 s |
+| The same, with weights up to a billion | 1,000,000 | 9 s |
+| Heavy-tailed degrees | 1,000,000 | 3 s |
+| The same, with weights up to 1,000 | 1,000,000 | 9 s |
+| One clique | 1,000,000 | 7 s |
+| One hub | 50,000 | 4 s |
 
-Doubling a hub's edges takes four times as long, so one with 200,000 takes about 95 s. A sparse graph needs more memory, as its cut has more nodes and communities: a million edges that don't touch take about 530 MB.
+Doubling a hub's edges takes four times as long, so one with 200,000 takes over a minute. A sparse graph needs more memory, as its cut has more nodes and communities: a million edges that don't touch take about 530 MB, or 650 MB with weights. Weights cost most where many edges meet: a weighted hub of 20,000 edges takes 6 s, and a weighted clique of a million takes 46 s.
 
 ## What's proved
 These are proved for Int, Text and Str nodes, on graphs of any size, of the calls that return. src/definition.stet has the method in the words that the claims use, and src/proofs has the lemmas.
@@ -69,12 +117,21 @@ These are proved for Int, Text and Str nodes, on graphs of any size, of the call
 - **Order.** Communities with more edges come first, and equally large ones are in the order of their smallest edges. A community's edges and nodes are in ascending order. A node's largest share comes first, and equal ones are in the order of their communities.
 - **Input.** Reordering, flipping or repeating the edges gives the very same hierarchy. `cluster` refuses a list just when it has a self-loop or 2^31 or more edges. The reason that it gives is true, and a self-loop's position is that of the first.
 
+With weights, the points from Edges to Order are proved too, by the weighted similarity and density, and with shares that are parts of a node's total weight. So are these:
+- **Weights.** An edge's weight is the sum of those that you listed for it, and a community's is the sum of its edges'. A membership's is that of the node's edges in its community, and a node's memberships add up to the total weight of its edges.
+- **Input.** Reordering the entries, flipping them or splitting a weight among repeats gives the very same hierarchy. `cluster_weighted` refuses a list just when it's too long or has a bad entry, and gives the reason and the position that are described above.
+- **Scale.** At every threshold, the same edges are together if all the weights are multiplied by one number. If they're all equal, the same edges are together as without weights.
+
 The proofs assume the claims of Stet's own `big`, `graph` and standard libraries. They're about exact similarities and densities, so two levels may report the same float and still differ.
 
 ## What's only tested
-- That a level's `density` is the float nearest to its exact density. It's proved to be what one helper makes of the exact sum and the number of edges, but that helper's rounding is only tested.
+- That a level's `density` is the float nearest to its exact density. It's proved to be what one helper makes of the exact sum and the edges' total weight, but that helper's rounding is only tested. The same goes for a weighted similarity or share, where `big` may do the rounding.
+- That scaling the weights leaves the reported scores, the shares and the chosen level as they were, and that equal weights give the same ones as none. Only the groups are proved to be the same.
+- That `weights()` and `weight()` count 1 for each edge of a graph without weights.
 - That a call returns, and doesn't panic. Indexes and arithmetic that aren't proved safe are checked at run time, as is the position that you give `cut`.
 
 Everything that a caller can see is also compared at every level with a slow, plain version (tests/model.tests). That's done on every graph of five nodes, on random ones of up to 24, and on one of about 200 that has hubs and over 200 levels. test/hubs.stet compares the groups, similarities and densities of over 500 levels with a version that stores all of the graph's million or more touching pairs. Other tests have known answers, for the karate club and for a graph of 900,000 edges.
+
+Graphs with weights are compared in the same way with a plain version in exact fractions (tests/weighted_model.tests): every graph of four nodes whose weights are 1, 2 or a billion, random ones of up to 24 nodes, and one that has hubs and over 200 levels. test/large.stet has one of a million edges whose best cut is known.
 
 Other types of node use the same code, but aren't proved here. One test has records as nodes. The times and memory above were measured by hand.

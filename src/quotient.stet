@@ -1,4 +1,4 @@
-// An exact similarity of any size. With weights, its two parts can have over 200 bits each.
+// An exact similarity for a graph with weights, where its two parts can have over 200 bits each.
 import big { Integer }
 import ./definition { Score }
 import ./scoring { Scored }
