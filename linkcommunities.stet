@@ -13,6 +13,7 @@ import ./src/edges {
   is_first_loop, is_standard, is_standard_form, is_too_long, nodes_of, standardize,
 }
 import ./src/levels { Dendrogram, have_similarities, have_densities }
+import ./src/limit
 import ./src/memberships
 import ./src/network { Network }
 import ./src/proofs/linkage { are_falling, are_linkages, is_level_for }
@@ -36,6 +37,9 @@ pub type Membership = memberships.Membership
 
 // Why a list of edges was refused.
 pub type Problem = edges.Problem
+
+// A limit on a community's nodes was refused, because it was less than 2.
+pub type LimitTooSmall = limit.LimitTooSmall
 
 // The same for a graph whose edges have weights. Its communities and memberships have them too.
 pub type WeightedHierarchy<Node: Ordered + Key + Copy> = weighted_hierarchy.WeightedHierarchy<Node>
@@ -132,6 +136,12 @@ pub fn Hierarchy.best_cut(self) -> Cut<Node> {
   }
 
   @cut(@best_level())
+}
+
+// Returns the densest cut in which no community has more than `max_nodes` nodes. If several tie,
+// it's the one with the fewest communities. It fails if the limit is less than 2.
+pub fn Hierarchy.best_cut_within(self, max_nodes: Int) -> Cut<Node> fails LimitTooSmall {
+  @cut(@dendrogram.densest_within(max_nodes))
 }
 
 // Returns the communities at one of the positions in `levels()`.

@@ -6,6 +6,7 @@ import ./definition { Ratio, total_weight, weight_of }
 import ./density { DensitySum, Shape, density_parts }
 import ./edges { touches }
 import ./fraction { Fraction, is_greater }
+import ./limit { LimitTooSmall, min_limit }
 import ./links { strongest_links }
 import ./network { Network }
 import ./proofs/labels {
@@ -73,6 +74,10 @@ pub type Dendrogram {
   pub readonly levels: List<Level>,
   // The position of the densest level, and of the last one if several tie.
   pub readonly densest: Size,
+  // The same for each limit on a community's nodes, of the levels that are within it. It ends at
+  // the first limit that every level is within. The merging fills it in, since the levels' exact
+  // densities aren't kept, and their floats can't tell every two apart.
+  densest_by_limit: List<Size>,
   // An edge from each side of each merge, in order. Every merge leaves one community fewer.
   merges: List<(u32, u32)>,
   pub readonly edge_count: Size,
@@ -89,7 +94,7 @@ pub fn Dendrogram.of<R: Scorer>(network: Network) -> Dendrogram {
   claim are_linkages(result.stages, network.ends, network.weights, none)
 
   (edge_count, total) = (network.ends.size, network.total_weight())
-  var densest: Size = 0, highest_sum = Fraction.zero()
+  var densest: Size = 0, densest_by_limit = List<Size>(), highest_sum = Fraction.zero()
   alone = Level {
     similarity: none,
     community_count: edge_count,
@@ -137,6 +142,8 @@ pub fn Dendrogram.of<R: Scorer>(network: Network) -> Dendrogram {
       density_sum: proof_only(density_sum),
     }
 
+    // Communities only grow, so a limit that this level is the first to pass has its answer now.
+    densest_by_limit.grow_to(merger.most_nodes, densest)
     proof densest_is_kept_or_replaced(levels, densest, level)
     if not highest_sum.exceeds(density_sum) { (densest, highest_sum) = (levels.size, density_sum) }
     spec stage = Stage { labels: merger.labels(edge_count), threshold: link.similarity.score() }
@@ -146,7 +153,21 @@ pub fn Dendrogram.of<R: Scorer>(network: Network) -> Dendrogram {
     spec stages = stages + [stage]
   }
 
-  Dendrogram { levels, densest, merges: merger.merges, edge_count, stages: proof_only(stages) }
+  Dendrogram {
+    levels,
+    densest,
+    densest_by_limit,
+    merges: merger.merges,
+    edge_count,
+    stages: proof_only(stages),
+  }
+}
+
+// Returns the position of the densest level at which no community has more than `max_nodes` nodes,
+// and of the last one if several tie.
+pub fn Dendrogram.densest_within(self, max_nodes: Int) -> Size fails LimitTooSmall {
+  if max_nodes < min_limit { fail LimitTooSmall { max_nodes } }
+  if max_nodes < @densest_by_limit.size { @densest_by_limit[max_nodes] } else { @densest }
 }
 
 // Labels each edge with the first edge of its community at this level.
@@ -174,6 +195,8 @@ type Merger {
   groups: Map<Size, Group> = Map(),
   merges: List<(u32, u32)> = [],
   density_sum: DensitySum = DensitySum.new(),
+  // The most nodes that a community has. At first each is a lone edge.
+  most_nodes: Size = 2,
 }
 
 type Group { edge_count: Int, weight: Int, nodes: Set<u32> }
@@ -231,6 +254,7 @@ fn Merger.join_groups(
   proof union_is_the_group(larger, first, second, network, labels, a, b)
 
   @density_sum.add(larger.shape(), larger.weight)
+  @most_nodes = max(@most_nodes, larger.nodes.size)
   @groups[root] = larger
   proof joining_replaces_two_terms(network.ends, network.weights, labels, a, b)
   proof groups_follow_the_merge(old @groups, @groups, network, labels, a, b)

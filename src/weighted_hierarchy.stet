@@ -4,6 +4,7 @@ import ./cut { cut_by_labels, is_linked_at }
 import ./definition { Score, total_weight }
 import ./edges { is_standard, nodes_of }
 import ./levels { Dendrogram, Level, have_densities, have_similarities }
+import ./limit { LimitTooSmall }
 import ./network { Network }
 import ./profiles { Profiles }
 import ./proofs/linkage { are_falling, are_linkages, is_level_for }
@@ -78,6 +79,13 @@ pub fn WeightedHierarchy.best_cut(self) -> WeightedCut<Node> {
   }
 
   @cut(@best_level())
+}
+
+// Returns the densest cut in which no community has more than `max_nodes` nodes. If several tie,
+// it's the one with the fewest communities. It fails if the limit is less than 2.
+pub fn WeightedHierarchy.best_cut_within(self, max_nodes: Int) -> WeightedCut<Node>
+    fails LimitTooSmall {
+  @cut(@dendrogram.densest_within(max_nodes))
 }
 
 // Returns the communities at one of the positions in `levels()`.
