@@ -2,7 +2,7 @@
 import linkcommunities { Cut, Membership, cluster }
 import random
 import ./graphs { clique, hubs_and_groups, node_count, overlapping_groups }
-import ./model { Edge, edges_at, model_levels, nodes_in, partition_density }
+import ./model { Edge, best_by_limit, edges_at, model_levels, nodes_in, partition_density }
 
 test "every graph on five nodes agrees with the model" {
   set_time_limit(120s)
@@ -95,6 +95,9 @@ fn expect_agreement(edges: [Edge]) {
   best = densities.find_last_where(density => densities.all(other => density.is_at_least(other)))
   expect best == hierarchy.best_level()
   expect hierarchy.best_cut() == hierarchy.cut(hierarchy.best_level())
+  for (limit, level) in best_by_limit(model, densities) {
+    expect hierarchy.best_cut_within(limit) == hierarchy.cut(level)
+  }
 
   for at, level in model {
     found = hierarchy.cut(at)

@@ -2,8 +2,8 @@
 // every level, and tries the rules that compare two graphs.
 import linkcommunities { WeightedCut, WeightedMembership, cluster, cluster_weighted }
 import random
-import ./graphs { clique, hubs_and_groups, overlapping_groups }
-import ./model { Edge, edges_at, nodes_in, partition_density }
+import ./graphs { clique, hubs_and_groups, node_count, overlapping_groups }
+import ./model { Edge, best_by_limit, edges_at, nodes_in, partition_density }
 import ./weighted_model { Entry, ratio, summed_weights, weighted_density, weighted_levels }
 
 const billion = 1_000_000_000
@@ -100,6 +100,19 @@ test "equal weights give what no weights do" (seed: u32, weight: Weight) {
   }
 }
 
+test "a limit is kept, spares the best cut if it can, and gains by being raised" (seed: u32) {
+  hierarchy = cluster_weighted(with_weights(overlapping_groups(seed), 1, 9, seed))
+  usual = hierarchy.best_cut()
+  var density = 0.0
+  for limit in 2..=node_count {
+    found = hierarchy.best_cut_within(limit)
+    expect found.communities.all(each => each.nodes.size <= limit)
+    expect (found == usual) == usual.communities.all(each => each.nodes.size <= limit)
+    expect found.level.density >= density
+    density = found.level.density
+  }
+}
+
 fn with_weights(edges: [Edge], least: Int, most: Int, seed: u32) -> List<Entry> {
   var rng = random.new(seed)
   edges.map(((a, b)) => (a, b, least + rng.below(most - least + 1)))
@@ -119,6 +132,9 @@ fn expect_agreement(entries: [Entry]) {
   best = densities.find_last_where(density => densities.all(other => density.is_at_least(other)))
   expect best == hierarchy.best_level()
   expect hierarchy.best_cut() == hierarchy.cut(hierarchy.best_level())
+  for (limit, level) in best_by_limit(model, densities) {
+    expect hierarchy.best_cut_within(limit) == hierarchy.cut(level)
+  }
 
   for at, level in model {
     found = hierarchy.cut(at)

@@ -93,3 +93,22 @@ pub fn partition_density(groups: [List<Edge>]) -> Ratio {
 
   Ratio { top: top.mul_int(2), bottom: bottom.mul_int(groups.sum(group => group.size)) }
 }
+
+// Each limit from 2 to past the number of nodes, with the position of the level that it should
+// give. The merging stops at the first level that passes the limit, and a later one wins a tie.
+pub fn best_by_limit(levels: [ModelLevel], densities: [Ratio]) -> List<(Int, Size)> {
+  sizes = levels.map(level => level.groups.map(group => nodes_in(group).size))
+  node_count = nodes_in(levels[0].groups.flat_map(group => group)).size
+  var answers = List<(Int, Size)>()
+  for limit in 2..=node_count + 2 {
+    var best: Size = 0
+    for at, density in densities {
+      if sizes[at].any(size => size > limit) { break }
+      if density.is_at_least(densities[best]) { best = at }
+    }
+
+    answers.push((limit, best))
+  }
+
+  answers
+}
