@@ -3,6 +3,8 @@
 import linkcommunities { Level }
 import random
 
+const max_nodes = 20
+
 fn main() -> u8 {
   size = match Env.args() {
     [] => some(1_000_000)
@@ -31,6 +33,9 @@ fn time(shape: Str, edges: [(Int, Int)]) {
   clustered = Clock.monotonic()
   found = hierarchy.best_cut()
   report(shape, hierarchy.levels(), found.level, start, clustered)
+
+  asked = Clock.monotonic()
+  report_limit(hierarchy.best_cut_within(max_nodes).level, asked)
 }
 
 // Gives each edge a random weight from 1 to `max_weight`.
@@ -42,6 +47,9 @@ fn time_weighted(shape: Str, edges: [(Int, Int)], max_weight: Size) {
   clustered = Clock.monotonic()
   found = hierarchy.best_cut()
   report("{shape}, weights to {max_weight}", hierarchy.levels(), found.level, start, clustered)
+
+  asked = Clock.monotonic()
+  report_limit(hierarchy.best_cut_within(max_nodes).level, asked)
 }
 
 fn report(
@@ -56,6 +64,13 @@ fn report(
     "{shape}: {levels[0].community_count} edges, {levels.size} levels, {best.community_count} communities"
   )
   Console.print("  clustered in {(clustered - start).ms()} ms, cut in {(end - clustered).ms()} ms")
+}
+
+fn report_limit(best: Level, start: MonotonicTime) {
+  elapsed = Clock.monotonic() - start
+  Console.print(
+    "  within {max_nodes} nodes: {best.community_count} communities, cut in {elapsed.ms()} ms"
+  )
 }
 
 // Groups of 3 to 30 nodes, each with most of its possible edges.

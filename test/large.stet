@@ -22,13 +22,22 @@ fn ring(count: Size) -> List<(Int, Int)> {
 }
 
 fn ring_of_cliques(count: Size) {
-  found = cluster(ring(count)).best_cut()
+  hierarchy = cluster(ring(count))
+  found = hierarchy.best_cut()
   confirm(found.level.density == 1.0, "the ring's density is 1")
   confirm(found.communities.size == count, "each clique is a community")
   confirm(
     found.bridges() == List.filled_by(count, at => 9 * at),
     "the shared nodes are the bridges",
   )
+
+  // Before a clique is whole, it's a clique of its eight unshared nodes, a star from each shared
+  // node to those, and the edge between the shared nodes. They all form at one level.
+  confirm(hierarchy.best_cut_within(10) == found, "a limit of 10 keeps the cliques")
+  split = hierarchy.best_cut_within(9)
+  confirm(split.communities.size == 4 * count, "a limit of 9 splits each clique in four")
+  confirm(split.level.density == 28.0 / 45.0, "only the unshared nodes' edges add density")
+  confirm(hierarchy.best_cut_within(8).level.similarity is none, "a limit of 8 merges nothing")
 }
 
 // Each of the hub's edges touches all the others, which is 50 million pairs for 10,000 leaves.
@@ -56,6 +65,11 @@ fn weighted_ring(count: Size) {
     found.bridges() == List.filled_by(count, at => 9 * at),
     "the weighted ring's shared nodes are the bridges",
   )
+
+  confirm(hierarchy.best_cut_within(10) == found, "a limit of 10 keeps the weighted cliques")
+  split = hierarchy.best_cut_within(9)
+  confirm(split.communities.all(each => each.nodes.size <= 9), "a limit of 9 is kept")
+  confirm(split.communities.size < entries.size, "some edges merge within a limit of 9")
 }
 
 type Unexpected { expectation: Text }
