@@ -12,12 +12,14 @@ import ./src/definition { Score }
 import ./src/edges {
   is_first_loop, is_standard, is_standard_form, is_too_long, nodes_of, standardize,
 }
-import ./src/levels { Dendrogram, have_similarities, have_densities }
+import ./src/levels { Dendrogram, have_similarities, have_densities, have_most_nodes }
 import ./src/limit
 import ./src/memberships
 import ./src/network { Network }
 import ./src/proofs/linkage { are_falling, are_linkages, is_level_for }
-import ./src/proofs/numbering { numbering_keeps_linkages, numbering_keeps_densities }
+import ./src/proofs/numbering {
+  numbering_keeps_linkages, numbering_keeps_densities, numbering_keeps_most_nodes,
+}
 import ./src/similarity { Overlaps, Similarity }
 import ./src/weighted_cut
 import ./src/weighted_edges { is_reason, is_refused, is_summed_form, standardize_weighted }
@@ -58,6 +60,7 @@ pub type Hierarchy<Node: Ordered + Key + Copy> {
   claim are_linkages(@dendrogram.stages, @edges, [], none)
   claim have_similarities<Similarity>(@dendrogram.levels, @dendrogram.stages)
   claim have_densities(@dendrogram.levels, @dendrogram.stages, @edges, [])
+  claim have_most_nodes(@dendrogram.stages, @edges)
 
 // Clusters a graph, given as the pairs of nodes that its edges join. Edges have no direction, and
 // one that's listed more than once counts once. It fails if an edge joins a node to itself.
@@ -75,6 +78,7 @@ pub fn cluster<Node: Ordered + Key + Copy>(pairs: [(Node, Node)]) -> Hierarchy<N
   dendrogram = Dendrogram.of<Overlaps>(network)
   proof numbering_keeps_linkages(dendrogram.stages, network.ends, standard, nodes_of(standard), [])
   proof numbering_keeps_densities(dendrogram, network.ends, standard, nodes_of(standard), [])
+  proof numbering_keeps_most_nodes(dendrogram.stages, network.ends, standard, nodes_of(standard))
   Hierarchy { dendrogram, edges: standard }
 }
 
@@ -141,6 +145,33 @@ pub fn Hierarchy.best_cut(self) -> Cut<Node> {
 // Returns the densest cut in which no community has more than `max_nodes` nodes. If several tie,
 // it's the one with the fewest communities. It fails if the limit is less than 2.
 pub fn Hierarchy.best_cut_within(self, max_nodes: Int) -> Cut<Node> fails LimitTooSmall {
+  claim fails == (max_nodes < 2)
+  claim if succeeds { result.is_within(max_nodes) }
+  claim if succeeds {
+    @dendrogram.densest_within(max_nodes) returns level and identical(result, @cut(level))
+  }
+
+  claim if succeeds and @best_cut() returns usual and usual.is_within(max_nodes) {
+    identical(result, usual)
+  }
+
+  // The merging reaches this cut, as every earlier one is within the limit. No other cut that's
+  // within it is denser, and one that has fewer communities is less dense.
+  claim every level in 0..@levels().size {
+    if succeeds and @cut(level) returns other {
+      if other.is_within(max_nodes) {
+        not other.is_denser_than(result)
+          and (other.communities.size >= result.communities.size or result.is_denser_than(other))
+      } else {
+        other.communities.size < result.communities.size
+      }
+    }
+  } by {
+    if succeeds and @cut(level) returns other {
+      cuts_compare_as_levels_do(other, result, @edges.size)
+    }
+  }
+
   @cut(@dendrogram.densest_within(max_nodes))
 }
 
@@ -151,6 +182,11 @@ pub fn Hierarchy.cut(self, level: Size) -> Cut<Node> {
   claim result.partitions(@edges) and result.counts_add_up(@edges)
   claim result.matches_its_level(@edges.size)
   claim are_in_order(result.communities)
+  claim every max_nodes: Int {
+    if max_nodes >= 2 {
+      result.is_within(max_nodes) == (@dendrogram.stages[level].most_nodes <= max_nodes)
+    }
+  }
 
   // These are the communities for the level's own similarity, and for any that's between it and the
   // next level's. So the most similar edges merge first, ties merge together, and no level is

@@ -1,5 +1,5 @@
 // This file is only here for its proofs, and the package's users can't import it.
-import ./linkcommunities { Cut, WeightedHierarchy, cluster, cluster_weighted }
+import ./linkcommunities { Cut, Hierarchy, WeightedHierarchy, cluster, cluster_weighted }
 import ./src/communities { times_listed }
 import ./src/edges { is_standard_form, joins, standardize }
 import ./src/proofs/scaling {
@@ -114,6 +114,61 @@ pub proof fn scale_of_strs_is_ignored(graph: WeightedHierarchy<Str>, scaled: [In
   } by {
     equal_weights_link_as_none_do(edges, weights, weight)
   }
+}
+
+// Raising the limit never gives a less dense cut.
+pub fn raise_limit_of_numbers(graph: Hierarchy<Int>, low: Int, high: Int) -> ProofOnly<Bool> {
+  claim if 2 <= low <= high { succeeds and result }
+
+  (tight, loose) = (graph.best_cut_within(low), graph.best_cut_within(high))
+  proof_only(not tight.is_denser_than(loose))
+}
+
+pub fn raise_limit_of_texts(graph: Hierarchy<Text>, low: Int, high: Int) -> ProofOnly<Bool> {
+  claim if 2 <= low <= high { succeeds and result }
+
+  (tight, loose) = (graph.best_cut_within(low), graph.best_cut_within(high))
+  proof_only(not tight.is_denser_than(loose))
+}
+
+pub fn raise_limit_of_strs(graph: Hierarchy<Str>, low: Int, high: Int) -> ProofOnly<Bool> {
+  claim if 2 <= low <= high { succeeds and result }
+
+  (tight, loose) = (graph.best_cut_within(low), graph.best_cut_within(high))
+  proof_only(not tight.is_denser_than(loose))
+}
+
+pub fn raise_weighted_limit_of_numbers(
+  graph: WeightedHierarchy<Int>,
+  low: Int,
+  high: Int,
+) -> ProofOnly<Bool> {
+  claim if 2 <= low <= high { succeeds and result }
+
+  (tight, loose) = (graph.best_cut_within(low), graph.best_cut_within(high))
+  proof_only(not tight.is_denser_than(loose))
+}
+
+pub fn raise_weighted_limit_of_texts(
+  graph: WeightedHierarchy<Text>,
+  low: Int,
+  high: Int,
+) -> ProofOnly<Bool> {
+  claim if 2 <= low <= high { succeeds and result }
+
+  (tight, loose) = (graph.best_cut_within(low), graph.best_cut_within(high))
+  proof_only(not tight.is_denser_than(loose))
+}
+
+pub fn raise_weighted_limit_of_strs(
+  graph: WeightedHierarchy<Str>,
+  low: Int,
+  high: Int,
+) -> ProofOnly<Bool> {
+  claim if 2 <= low <= high { succeeds and result }
+
+  (tight, loose) = (graph.best_cut_within(low), graph.best_cut_within(high))
+  proof_only(not tight.is_denser_than(loose))
 }
 
 // From the caller's own list to any level: an edge that was listed is in exactly one community, and

@@ -6,6 +6,7 @@ import ./density { Shape, is_ratio_of_parts, parts_add_as_ratios_do, parts_are_t
 import ./edges { are_nodes_of, degree, is_standard, nodes_of }
 import ./proofs/labels { group_count, is_group, is_rooted, one_group_for_each_label, with_label }
 import ./proofs/parts { groups_have_the_total_parts, total_parts, parts_by_nodes, parts_of }
+import ./proofs/sizes { count_by_nodes, has_most_nodes, node_count }
 
 pub data Community<Node: Ordered + Key + Copy> {
   // In ascending order, each with its smaller end first.
@@ -148,6 +149,15 @@ spec fn comes_before<Node: Ordered + Exact>(a: [(Node, Node)], b: [(Node, Node)]
 
 spec fn starts_before<Node: Ordered + Exact>(a: [(Node, Node)], b: [(Node, Node)]) -> Bool {
   a.size > 0 and b.size > 0 and a[0] < b[0]
+}
+
+// Whether the largest community has this many nodes. It's 2 if there's none larger, or none at all.
+pub spec fn is_most_nodes<Node: Ordered + Key + Copy>(
+  communities: [Community<Node>],
+  most: Int,
+) -> Bool {
+  (every community in communities { community.nodes.size <= most })
+    and (most == 2 or any community in communities { community.nodes.size == most })
 }
 
 // Whether two edges are in the same community.

@@ -3,7 +3,7 @@ part proofs/cut
 
 import ./communities {
   Community, are_in_order, are_together, communities_follow_labels, densities_of, density_sum_of,
-  gather, times_listed, parts_add_up_to_the_formula,
+  gather, is_most_nodes, communities_have_the_most_nodes, times_listed, parts_add_up_to_the_formula,
 }
 import ./definition { Score, are_linked }
 import ./edges { degree, is_standard, touches }
@@ -15,6 +15,7 @@ import ./proofs/counting { counts_match, range_has_each_once }
 import ./proofs/labels { group_count, is_rooted }
 import ./proofs/linkage { is_linkage }
 import ./proofs/parts { parts_of, total_parts }
+import ./proofs/sizes { has_most_nodes }
 
 pub type Cut<Node: Ordered + Key + Copy> {
   pub readonly level: Level,
@@ -58,6 +59,14 @@ pub fn cut_by_labels<Node: Ordered + Key + Copy>(
         is_linked_at(result, threshold, edges, weights)
       }
     }
+  }
+
+  claim every most: Int {
+    if is_standard(edges) and is_rooted(labels) and has_most_nodes(edges, labels, most) {
+      is_most_nodes(result.communities, most)
+    }
+  } by {
+    communities_have_the_most_nodes(result.communities, edges, labels, most)
   }
 
   gathered = gather(edges, labels)
@@ -110,6 +119,11 @@ pub spec fn is_linked_at<Node: Ordered + Key + Copy>(
 pub spec fn Cut.matches_its_level(self, edge_count: Size) -> Bool {
   @level.community_count == @communities.size
     and @level.has_density(density_sum_of(@communities), edge_count)
+}
+
+// Whether no community has more than this many nodes.
+pub spec fn Cut.is_within(self, max_nodes: Int) -> Bool {
+  every community in @communities { community.nodes.size <= max_nodes }
 }
 
 // Compares two cuts of one graph by the formula, from nothing but their communities.

@@ -21,6 +21,9 @@ import ./proofs/parts {
   joined_group_has_both, joining_replaces_two_terms, lone_edges_add_nothing, other_groups_stay,
   total_parts, parts_by_nodes, parts_of,
 }
+import ./proofs/sizes {
+  count_by_nodes, has_most_nodes, joining_only_grows, lone_edges_have_two_nodes, node_count,
+}
 import ./scoring { Scored, Scorer }
 
 // One way to divide the edges into communities.
@@ -85,6 +88,7 @@ pub type Dendrogram {
   pub readonly stages: ProofOnly<List<Stage>>,
 }
   claim is_densest(@levels, @densest)
+  claim are_densest_by_limit(@levels, @stages, @densest_by_limit)
   claim are_recorded(@levels, @stages, @merges, @edge_count)
 
 pub fn Dendrogram.of<R: Scorer>(network: Network) -> Dendrogram {
@@ -92,6 +96,7 @@ pub fn Dendrogram.of<R: Scorer>(network: Network) -> Dendrogram {
   claim have_similarities<R.Similarity>(result.levels, result.stages)
   claim have_densities(result.levels, result.stages, network.ends, network.weights)
   claim are_linkages(result.stages, network.ends, network.weights, none)
+  claim have_most_nodes(result.stages, network.ends)
 
   (edge_count, total) = (network.ends.size, network.total_weight())
   var densest: Size = 0, densest_by_limit = List<Size>(), highest_sum = Fraction.zero()
@@ -103,8 +108,11 @@ pub fn Dendrogram.of<R: Scorer>(network: Network) -> Dendrogram {
   }
 
   var levels: List<Level> = [alone], merger = Merger {}
-  spec var stages: List<Stage> = [Stage { labels: labels_after([], edge_count), threshold: none }]
+  spec var stages: List<Stage> = [
+    Stage { labels: labels_after([], edge_count), threshold: none, most_nodes: 2 },
+  ]
   proof lone_edges_add_nothing(network.ends, network.weights, labels_after([], edge_count))
+  proof lone_edges_have_two_nodes(network.ends, labels_after([], edge_count))
 
   links = strongest_links<R>(network)
   for at, link in links {
@@ -118,6 +126,11 @@ pub fn Dendrogram.of<R: Scorer>(network: Network) -> Dendrogram {
     invariant are_linkages(stages, network.ends, network.weights, next_similarity(links, at))
       and have_similarities<R.Similarity>(levels, stages)
     invariant is_densest(levels, densest) and identical(highest_sum, levels[densest].density_sum)
+
+    // Each limit that a level has passed has its answer, and no later level will be within it.
+    invariant have_most_nodes(stages, network.ends)
+    invariant are_densest_by_limit(levels, stages, densest_by_limit)
+      and densest_by_limit.size <= merger.most_nodes
 
     merger.merge(network, link.first, link.second)
     proof one_more_link(links, at, edge_count)
@@ -142,11 +155,20 @@ pub fn Dendrogram.of<R: Scorer>(network: Network) -> Dendrogram {
       density_sum: proof_only(density_sum),
     }
 
+    spec stage = Stage {
+      labels: merger.labels(edge_count),
+      threshold: link.similarity.score(),
+      most_nodes: merger.most_nodes,
+    }
+
     // Communities only grow, so a limit that this level is the first to pass has its answer now.
+    spec answered = densest_by_limit
     densest_by_limit.grow_to(merger.most_nodes, densest)
+    proof passed_limits_are_answered(
+      levels, stages, level, stage, densest, answered, densest_by_limit,
+    )
     proof densest_is_kept_or_replaced(levels, densest, level)
     if not highest_sum.exceeds(density_sum) { (densest, highest_sum) = (levels.size, density_sum) }
-    spec stage = Stage { labels: merger.labels(edge_count), threshold: link.similarity.score() }
     proof new_level_is_recorded(levels, stages, level, stage, merger.merges, edge_count)
     proof stage_is_added(stages, stage, links, network, at)
     levels.push(level)
@@ -166,6 +188,9 @@ pub fn Dendrogram.of<R: Scorer>(network: Network) -> Dendrogram {
 // Returns the position of the densest level at which no community has more than `max_nodes` nodes,
 // and of the last one if several tie.
 pub fn Dendrogram.densest_within(self, max_nodes: Int) -> Size fails LimitTooSmall {
+  claim fails == (max_nodes < 2)
+  claim if succeeds { is_densest_within(@levels, @stages, max_nodes, result) }
+
   if max_nodes < min_limit { fail LimitTooSmall { max_nodes } }
   if max_nodes < @densest_by_limit.size { @densest_by_limit[max_nodes] } else { @densest }
 }
@@ -210,7 +235,7 @@ fn Merger.merge(edit self, network: Network, first: u32, second: u32) {
 
   proved require first < count and second < count and @is_in_step(count)
   proved require @has_sums(network)
-  claim @has_sums(network)
+  claim @has_sums(network) and @most_nodes >= old @most_nodes
   claim @is_in_step(count) and (old @merges).is_prefix_of(@merges)
   claim @labels(count) == joined(before, before[first], before[second])
 
@@ -237,9 +262,11 @@ fn Merger.join_groups(
   labels: ProofOnly<List<Int>>,
 ) {
   proved require are_summed(@groups, @density_sum, network, labels)
+  proved require has_most_nodes(network.ends, labels, @most_nodes)
   proved require is_root(labels, a) and is_root(labels, b) and a != b and root == min(a, b)
   claim are_summed(@groups, @density_sum, network, joined(labels, a, b))
-  claim identical(@sets, old @sets) and @merges == old @merges
+  claim has_most_nodes(network.ends, joined(labels, a, b), @most_nodes)
+  claim identical(@sets, old @sets) and @merges == old @merges and @most_nodes >= old @most_nodes
 
   var larger = @remove_group(network, a), smaller = @remove_group(network, b)
   spec (first, second) = (larger, smaller)
@@ -257,11 +284,12 @@ fn Merger.join_groups(
   @most_nodes = max(@most_nodes, larger.nodes.size)
   @groups[root] = larger
   proof joining_replaces_two_terms(network.ends, network.weights, labels, a, b)
+  proof joining_only_grows(network.ends, labels, a, b, old @most_nodes)
   proof groups_follow_the_merge(old @groups, @groups, network, labels, a, b)
 }
 
 fn Merger.remove_group(edit self, network: Network, root: Size) -> Group {
-  claim identical(@sets, old @sets) and @merges == old @merges
+  claim identical(@sets, old @sets) and @merges == old @merges and @most_nodes == old @most_nodes
   claim is_found_in(result, old @groups, network, root)
   claim every other: Size {
     other == root or identical(@groups.get(other), (old @groups).get(other))
@@ -284,6 +312,29 @@ spec fn is_densest(levels: [Level], best: Size) -> Bool {
   best < levels.size
     and (every level in levels { not level.is_denser_than(levels[best]) })
     and every later in best + 1..levels.size { levels[best].is_denser_than(levels[later]) }
+}
+
+// Whether the level at `best` and all before it are within the limit, no level that's within it is
+// denser, and every later one that is, is less dense.
+pub spec fn is_densest_within(levels: [Level], stages: [Stage], limit: Int, best: Int) -> Bool {
+  0 <= best < levels.size == stages.size and every at, level in levels {
+    if stages[at].most_nodes <= limit {
+      not level.is_denser_than(levels[best]) and (at <= best or levels[best].is_denser_than(level))
+    } else {
+      at > best
+    }
+  }
+}
+
+// Whether each limit has its answer in the list, unless every level is within it.
+spec fn are_densest_by_limit(levels: [Level], stages: [Stage], answers: [Size]) -> Bool {
+  (every limit in 2..answers.size { is_densest_within(levels, stages, limit, answers[limit]) })
+    and every stage in stages { stage.most_nodes <= max(2, answers.size) }
+}
+
+// Whether each stage knows the most nodes that one of its groups of these edges has.
+pub spec fn have_most_nodes<Node: Ordered + Exact>(stages: [Stage], edges: [(Node, Node)]) -> Bool {
+  every stage in stages { has_most_nodes(edges, stage.labels, stage.most_nodes) }
 }
 
 // Whether each level reports its stage's threshold, as a float.

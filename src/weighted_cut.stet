@@ -268,6 +268,11 @@ pub spec fn WeightedCut.matches_its_level(self, total: Int) -> Bool {
   @level.community_count == @communities.size and @level.has_density(sum_of(@densities()), total)
 }
 
+// Whether no community has more than this many nodes.
+pub spec fn WeightedCut.is_within(self, max_nodes: Int) -> Bool {
+  every community in @communities { community.nodes.size <= max_nodes }
+}
+
 // Compares two cuts of one graph by the formula, from nothing but their communities.
 pub spec fn WeightedCut.is_denser_than(self, other: WeightedCut<Node>) -> Bool {
   sum_of(@densities()).is_above(sum_of(other.densities()))

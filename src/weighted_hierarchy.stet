@@ -3,12 +3,14 @@ import ./communities { are_in_order }
 import ./cut { cut_by_labels, is_linked_at }
 import ./definition { Score, total_weight }
 import ./edges { is_standard, nodes_of }
-import ./levels { Dendrogram, Level, have_densities, have_similarities }
+import ./levels { Dendrogram, Level, have_densities, have_most_nodes, have_similarities }
 import ./limit { LimitTooSmall }
 import ./network { Network }
 import ./profiles { Profiles }
 import ./proofs/linkage { are_falling, are_linkages, is_level_for }
-import ./proofs/numbering { numbering_keeps_densities, numbering_keeps_linkages }
+import ./proofs/numbering {
+  numbering_keeps_densities, numbering_keeps_linkages, numbering_keeps_most_nodes,
+}
 import ./quotient { Quotient }
 import ./weighted_cut {
   WeightedCut, weigh, weighted_cut_matches_its_level, weighted_cuts_compare_as_levels_do,
@@ -25,6 +27,7 @@ pub type WeightedHierarchy<Node: Ordered + Key + Copy> {
   claim are_linkages(@dendrogram.stages, @edges, @weights, none)
   claim have_similarities<Quotient>(@dendrogram.levels, @dendrogram.stages)
   claim have_densities(@dendrogram.levels, @dendrogram.stages, @edges, @weights)
+  claim have_most_nodes(@dendrogram.stages, @edges)
 
 // The edges must be in standard form, and each must have a weight.
 pub fn hierarchy_of<Node: Ordered + Key + Copy>(
@@ -38,6 +41,7 @@ pub fn hierarchy_of<Node: Ordered + Key + Copy>(
   dendrogram = Dendrogram.of<Profiles>(network)
   proof numbering_keeps_linkages(dendrogram.stages, network.ends, edges, nodes_of(edges), weights)
   proof numbering_keeps_densities(dendrogram, network.ends, edges, nodes_of(edges), weights)
+  proof numbering_keeps_most_nodes(dendrogram.stages, network.ends, edges, nodes_of(edges))
   WeightedHierarchy { edges, weights, dendrogram }
 }
 
@@ -85,6 +89,33 @@ pub fn WeightedHierarchy.best_cut(self) -> WeightedCut<Node> {
 // it's the one with the fewest communities. It fails if the limit is less than 2.
 pub fn WeightedHierarchy.best_cut_within(self, max_nodes: Int) -> WeightedCut<Node>
     fails LimitTooSmall {
+  claim fails == (max_nodes < 2)
+  claim if succeeds { result.is_within(max_nodes) }
+  claim if succeeds {
+    @dendrogram.densest_within(max_nodes) returns level and identical(result, @cut(level))
+  }
+
+  claim if succeeds and @best_cut() returns usual and usual.is_within(max_nodes) {
+    identical(result, usual)
+  }
+
+  // The merging reaches this cut, as every earlier one is within the limit. No other cut that's
+  // within it is denser, and one that has fewer communities is less dense.
+  claim every level in 0..@levels().size {
+    if succeeds and @cut(level) returns other {
+      if other.is_within(max_nodes) {
+        not other.is_denser_than(result)
+          and (other.communities.size >= result.communities.size or result.is_denser_than(other))
+      } else {
+        other.communities.size < result.communities.size
+      }
+    }
+  } by {
+    if succeeds and @cut(level) returns other {
+      weighted_cuts_compare_as_levels_do(other, result, total_weight(@edges, @weights))
+    }
+  }
+
   @cut(@dendrogram.densest_within(max_nodes))
 }
 
@@ -95,6 +126,11 @@ pub fn WeightedHierarchy.cut(self, level: Size) -> WeightedCut<Node> {
   claim result.plain.partitions(@edges) and are_in_order(result.plain.communities)
   claim result.has_weights(@edges, @weights) and result.adds_up(@edges, @weights)
   claim result.matches_its_level(total_weight(@edges, @weights))
+  claim every max_nodes: Int {
+    if max_nodes >= 2 {
+      result.is_within(max_nodes) == (@dendrogram.stages[level].most_nodes <= max_nodes)
+    }
+  }
 
   // These are the communities for the level's own similarity, and for any that's between it and the
   // next level's.

@@ -53,6 +53,48 @@ pub proof fn communities_follow_labels<Node: Ordered + Key + Copy>(
   }
 }
 
+pub proof fn communities_have_the_most_nodes<Node: Ordered + Key + Copy>(
+  communities: [Community<Node>],
+  edges: [(Node, Node)],
+  labels: [Int],
+  most: Int,
+) {
+  require has_most_nodes(edges, labels, most), is_standard(edges), is_rooted(labels)
+  require every community in communities {
+    community.is_well_formed() and is_group(community.edges, edges, labels)
+  }
+
+  require every edge: (Node, Node) { times_listed(communities, edge) == edges.count_of(edge) }
+  claim is_most_nodes(communities, most)
+
+  prove every community in communities { community.nodes.size == node_count(community.edges) } by {
+    count_by_nodes(community.edges, community.nodes)
+  }
+
+  prove every label in 0..labels.size {
+    if node_count(with_label(edges, labels, label)) > 2 {
+      any community in communities { community.edges == with_label(edges, labels, label) }
+    }
+  } by {
+    if labels.find(label) is some(at) { group_is_a_community(communities, edges, labels, at) }
+  }
+}
+
+proof fn group_is_a_community<Node: Ordered + Key + Copy>(
+  communities: [Community<Node>],
+  edges: [(Node, Node)],
+  labels: [Int],
+  at: Int,
+) {
+  require labels.size == edges.size, is_standard(edges), 0 <= at < edges.size
+  require every community in communities { is_group(community.edges, edges, labels) }
+  require times_listed(communities, edges[at]) == edges.count_of(edges[at])
+  claim any community in communities { community.edges == with_label(edges, labels, labels[at]) }
+
+  count_of_positive(edges, edges[at])
+  prove any community in communities { community.edges.has(edges[at]) }
+}
+
 proof fn group_has_one_label<Node: Ordered + Exact>(
   group: [(Node, Node)],
   edges: [(Node, Node)],

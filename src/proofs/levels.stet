@@ -72,10 +72,29 @@ proof fn densest_is_kept_or_replaced(levels: [Level], best: Size, level: Level) 
   )
 }
 
+proof fn passed_limits_are_answered(
+  levels: [Level],
+  stages: [Stage],
+  level: Level,
+  stage: Stage,
+  densest: Size,
+  before: [Size],
+  answers: [Size],
+) {
+  require stages.size == levels.size, is_densest(levels, densest)
+  require are_densest_by_limit(levels, stages, before)
+  require before.size <= answers.size == stage.most_nodes, answers[..before.size] == before
+  require every limit in before.size..answers.size { answers[limit] == densest }
+  claim are_densest_by_limit(levels + [level], stages + [stage], answers)
+
+  prove every limit in 2..answers.size { is_densest_within(levels, stages, limit, answers[limit]) }
+}
+
 // Whether the groups and the running sum are those of the edges as they're labeled now.
 spec fn Merger.has_sums(self, network: Network) -> Bool {
   network.ends.size <= Size.max_items()
     and are_summed(@groups, @density_sum, network, @labels(network.ends.size))
+    and has_most_nodes(network.ends, @labels(network.ends.size), @most_nodes)
 }
 
 spec fn are_summed(
@@ -140,9 +159,11 @@ proof fn group_has_its_parts(group: Group, edges: [(u32, u32)], network: Network
   require group.is_of(edges, network)
   claim density_parts(group.weight, group.edge_count, group.nodes.size)
     == parts_of(edges, network.ends, network.weights)
+  claim group.nodes.size == node_count(edges)
 
   prove every edge in edges { touches(edges, edge.0) and touches(edges, edge.1) }
 
+  count_by_nodes(edges, group.nodes.keys())
   parts_by_nodes(edges, group.nodes.keys(), network.ends, network.weights)
 }
 
@@ -166,6 +187,7 @@ proof fn union_is_the_group(
 
   edges = with_label(network.ends, joined(labels, a, b), min(a, b))
   claim both.is_of(edges, network)
+    and both.nodes.size == node_count(edges)
     and density_parts(both.weight, both.edge_count, both.nodes.size)
       == parts_of(edges, network.ends, network.weights)
 

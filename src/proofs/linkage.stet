@@ -5,9 +5,9 @@ import ../network { Network }
 import ../scoring { Scored }
 import ./labels { joined, labels_after }
 
-// What a level stands for: a label for each edge, and its exact similarity, which is none at
-// level 0.
-pub spec data Stage { labels: List<Int>, threshold: Score? }
+// What a level stands for: a label for each edge, its exact similarity, which is none at level 0,
+// and the most nodes that one of its groups has.
+pub spec data Stage { labels: List<Int>, threshold: Score?, most_nodes: Int }
 
 spec fn Stage.meets(self, threshold: Score) -> Bool {
   @threshold is not some(own) or not is_above(threshold, own)

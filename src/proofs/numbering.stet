@@ -5,11 +5,12 @@ import ../definition {
   weight_of,
 }
 import ../edges { joins }
-import ../levels { Dendrogram, have_densities }
+import ../levels { Dendrogram, have_densities, have_most_nodes }
 import ../network { is_numbering }
 import ./labels { with_label }
 import ./linkage { Stage, are_linkages, is_linkage }
 import ./parts { total_parts, parts_of }
+import ./sizes { has_most_nodes, node_count }
 
 pub proof fn numbering_keeps_densities<Node: Ordered + Exact>(
   dendrogram: Dendrogram,
@@ -26,6 +27,20 @@ pub proof fn numbering_keeps_densities<Node: Ordered + Exact>(
     total_parts(edges, weights, stage.labels) == total_parts(ends, weights, stage.labels)
   } by {
     numbering_keeps_parts(ends, edges, nodes, weights, stage.labels)
+  }
+}
+
+pub proof fn numbering_keeps_most_nodes<Node: Ordered + Exact>(
+  stages: [Stage],
+  ends: [(u32, u32)],
+  edges: [(Node, Node)],
+  nodes: [Node],
+) {
+  require is_numbering(ends, edges, nodes), have_most_nodes(stages, ends)
+  claim have_most_nodes(stages, edges)
+
+  prove every stage in stages { has_most_nodes(edges, stage.labels, stage.most_nodes) } by {
+    groups_have_as_many_nodes(ends, edges, nodes, stage.labels, stage.most_nodes)
   }
 }
 
@@ -249,6 +264,24 @@ proof fn numbering_keeps_parts<Node: Ordered + Exact>(
       nodes,
       weights,
     )
+  }
+}
+
+proof fn groups_have_as_many_nodes<Node: Ordered + Exact>(
+  ends: [(u32, u32)],
+  edges: [(Node, Node)],
+  nodes: [Node],
+  labels: [Int],
+  most: Int,
+) {
+  require is_numbering(ends, edges, nodes), has_most_nodes(ends, labels, most)
+  claim has_most_nodes(edges, labels, most)
+
+  prove every label in 0..labels.size {
+    node_count(with_label(edges, labels, label)) == node_count(with_label(ends, labels, label))
+  } by {
+    groups_are_numbered(ends, edges, nodes, labels, label)
+    nodes_are_numbered(with_label(ends, labels, label), with_label(edges, labels, label), nodes)
   }
 }
 
