@@ -19,7 +19,7 @@ import ./proofs/linkage {
 import ./proofs/measure { edge_has_its_weight }
 import ./proofs/parts {
   joined_group_has_both, joining_replaces_two_terms, lone_edges_add_nothing, other_groups_stay,
-  total_parts, parts_by_nodes, parts_of,
+  total_parts, parts_of,
 }
 import ./proofs/sizes {
   count_by_nodes, has_most_nodes, joining_only_grows, lone_edges_have_two_nodes, node_count,

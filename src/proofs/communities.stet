@@ -92,6 +92,8 @@ proof fn group_is_a_community<Node: Ordered + Key + Copy>(
   claim any community in communities { community.edges == with_label(edges, labels, labels[at]) }
 
   count_of_positive(edges, edges[at])
+
+  // The community that has this edge is the one. Without this step, the proof takes a long search.
   prove any community in communities { community.edges.has(edges[at]) }
 }
 

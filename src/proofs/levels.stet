@@ -86,8 +86,6 @@ proof fn passed_limits_are_answered(
   require before.size <= answers.size == stage.most_nodes, answers[..before.size] == before
   require every limit in before.size..answers.size { answers[limit] == densest }
   claim are_densest_by_limit(levels + [level], stages + [stage], answers)
-
-  prove every limit in 2..answers.size { is_densest_within(levels, stages, limit, answers[limit]) }
 }
 
 // Whether the groups and the running sum are those of the edges as they're labeled now.
@@ -164,7 +162,6 @@ proof fn group_has_its_parts(group: Group, edges: [(u32, u32)], network: Network
   prove every edge in edges { touches(edges, edge.0) and touches(edges, edge.1) }
 
   count_by_nodes(edges, group.nodes.keys())
-  parts_by_nodes(edges, group.nodes.keys(), network.ends, network.weights)
 }
 
 proof fn union_is_the_group(

@@ -4,7 +4,7 @@ import ../definition { nodes_in }
 import ../edges { touches }
 import ./counting { counts_match }
 import ./labels { joined, with_label }
-import ./parts { joined_group_has_both, lone_edge_is_its_group, other_groups_stay }
+import ./parts { joined_group_has_both, other_groups_stay }
 
 pub spec fn node_count<Node: Ordered + Exact>(group: [(Node, Node)]) -> Int { nodes_in(group).size }
 
@@ -37,10 +37,6 @@ pub proof fn count_by_nodes<Node: Ordered + Exact>(group: [(Node, Node)], nodes:
 pub proof fn lone_edges_have_two_nodes(ends: [(u32, u32)], labels: [Int]) {
   require labels.size == ends.size, every at, label in labels { label == at }
   claim has_most_nodes(ends, labels, 2)
-
-  prove every label in 0..labels.size { node_count(with_label(ends, labels, label)) <= 2 } by {
-    lone_edge_is_its_group(ends, labels, label)
-  }
 }
 
 proof fn part_has_no_more_nodes(part: [(u32, u32)], group: [(u32, u32)]) {
