@@ -31,6 +31,7 @@ demo/main.stet is a longer example, which `stet run demo/main.stet` builds and r
 |-|-|
 | `cluster(pairs)` | The `Hierarchy` of a list of edges. A node can be a text, an integer or any other ordered key. |
 | `hierarchy.best_cut()` | The `Cut` at the densest level. If levels tie, it's the one with the fewest communities. |
+| `hierarchy.best_cut_within(max_nodes)` | The same, of the levels at which no community has more than that many nodes. |
 | `hierarchy.levels()` | Each level's `similarity`, `density` and `community_count`. At level 0 every edge is alone, and the similarity is none. At the last, each connected part of the graph is one community. |
 | `hierarchy.best_level()`, `hierarchy.cut(level)` | The densest level's position in that list, and the `Cut` at any position in it. |
 | `cut.level`, `cut.communities` | The level, and each community's `edges`, `nodes` and `density`. Those with the most edges come first. |
@@ -83,6 +84,32 @@ The order of communities, and `min_edges`, still go by numbers of edges.
 
 `cluster_weighted` fails with `:too_many_edges` if the list has 2^31 or more entries. Otherwise it fails at the first bad one, with `:self_loop(position)` or `:weight_out_of_range(position)`. An entry that's both is a self-loop.
 
+## Limiting a community's size
+On a noisy graph, the densest cut may be one community that holds nearly every node. If you know how large a real group can be, ask for the best cut within that many nodes. It works with weights or without.
+
+```stet
+import graphs/linkcommunities
+
+fn main() {
+  hierarchy = linkcommunities.cluster_weighted([
+    ("a", "b", 1), ("b", "c", 1), ("c", "a", 1), ("c", "d", 10),
+  ])
+
+  for max_nodes in [4, 3] {
+    found = hierarchy.best_cut_within(max_nodes)
+    groups = found.communities.map(community => community.nodes.join(" "))
+    Console.print("within {max_nodes}: {groups.join(", ")}")
+  }
+}
+```
+```text
+within 4: a b c d
+within 3: a b c, c d
+```
+The merging stops, for the whole graph, before the first level at which a community has more than `max_nodes` nodes. You get the densest cut up to there, and of those that tie, the one with the fewest communities. Equally similar merges are one level, so if any of them passes the limit, none is made: with a limit of 3, a clique of four nodes without weights stays six lone edges.
+
+A limit below 2 fails with `LimitTooSmall { max_nodes }`, even for an empty graph.
+
 ## The method
 - **Similarity.** Two edges that meet at a node have two far ends. Take each far end with its neighbors. The similarity is the size of those two sets' intersection, divided by the size of their union.
 - **Levels.** At a level, touching edges that are at least that similar are in one community. There's a level for each similarity at which something merges, so equal similarities merge together.
@@ -92,7 +119,7 @@ The order of communities, and `min_edges`, still go by numbers of edges.
 Similarities and densities are compared as exact fractions, and are only rounded to be reported.
 
 ## Speed
-Time grows with the sum of the squares of the degrees, so hubs are what cost. Memory grows only with the number of edges. These times are from bench/main.stet on one core, which peaked at 260 MB without weights and 380 MB with them.
+Time grows with the sum of the squares of the degrees, so hubs are what cost. Memory grows only with the number of edges. These times are from bench/main.stet on one core, where clustering and taking the best cut peaked at 260 MB without weights and 380 MB with them.
 
 | Graph | Edges | Time |
 |-|-:|-:|
@@ -105,6 +132,8 @@ Time grows with the sum of the squares of the degrees, so hubs are what cost. Me
 | One hub | 50,000 | 4 s |
 
 Doubling a hub's edges takes four times as long, so one with 200,000 takes over a minute. A sparse graph needs more memory, as its cut has more nodes and communities: a million edges that don't touch take about 530 MB, or 650 MB with weights. Weights cost most where many edges meet: a weighted hub of 20,000 edges takes 6 s, and a weighted clique of a million takes 46 s.
+
+`best_cut_within` looks its level up, so it costs what `cut` does for that level. With a limit of 20 on the graphs above, that's about 0.3 s without weights and 1 s with them. A cut that has more communities takes more time and memory, and the benchmark peaks at 510 MB when it takes this one too.
 
 ## What's proved
 These are proved for Int, Text and Str nodes, on graphs of any size, of the calls that return. src/definition.stet has the method in the words that the claims use, and src/proofs has the lemmas.
@@ -122,16 +151,23 @@ With weights, the points from Edges to Order are proved too, by the weighted sim
 - **Input.** Reordering the entries, flipping them or splitting a weight among repeats gives the very same hierarchy. `cluster_weighted` refuses a list just when it's too long or has a bad entry, and gives the reason and the position that are described above.
 - **Scale.** At every threshold, the same edges are together if all the weights are multiplied by one number. If they're all equal, the same edges are together as without weights.
 
+These are proved of `best_cut_within`, with weights and without:
+- **The limit.** It fails just when the limit is below 2. Otherwise it gives the cut at one of the hierarchy's levels, and no community has more nodes than the limit, there or at any earlier level.
+- **The choice.** No level that's within the limit is denser, and any such level that has fewer communities is less dense. If `best_cut` is within the limit, you get that very cut. Raising the limit never gives a less dense one.
+
 The proofs assume the claims of Stet's own `big`, `graph` and standard libraries. They're about exact similarities and densities, so two levels may report the same float and still differ.
 
 ## What's only tested
 - That a level's `density` is the float nearest to its exact density. It's proved to be what one helper makes of the exact sum and the edges' total weight, but that helper's rounding is only tested. The same goes for a weighted similarity or share, where `big` may do the rounding.
 - That scaling the weights leaves the reported scores, the shares and the chosen level as they were, and that equal weights give the same ones as none. Only the groups are proved to be the same.
+- That raising a limit never lowers the reported `density`, which is rounded, and that `LimitTooSmall` holds the limit that you gave.
 - That `weights()` and `weight()` count 1 for each edge of a graph without weights.
 - That a call returns, and doesn't panic. Indexes and arithmetic that aren't proved safe are checked at run time, as is the position that you give `cut`.
 
 Everything that a caller can see is also compared at every level with a slow, plain version (tests/model.tests). That's done on every graph of five nodes, on random ones of up to 24, and on one of about 200 that has hubs and over 200 levels. test/hubs.stet compares the groups, similarities and densities of over 500 levels with a version that stores all of the graph's million or more touching pairs. Other tests have known answers, for the karate club and for a graph of 900,000 edges.
 
 Graphs with weights are compared in the same way with a plain version in exact fractions (tests/weighted_model.tests): every graph of four nodes whose weights are 1, 2 or a billion, random ones of up to 24 nodes, and one that has hubs and over 200 levels. test/large.stet has one of a million edges whose best cut is known.
+
+Both plain versions also work out the cut for every limit, from 2 to past the number of nodes, on each graph that they're compared on. test/large.stet tries limits on its 900,000 edges and on its weighted million.
 
 Other types of node use the same code, but aren't proved here. One test has records as nodes. The times and memory above were measured by hand.
