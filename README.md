@@ -136,31 +136,33 @@ Doubling a hub's edges takes four times as long, so one with 200,000 takes over 
 `best_cut_within` looks its level up, so it costs what `cut` does for that level. With a limit of 20 on the graphs above, that's about 0.3 s without weights and 1 s with them. A cut that has more communities takes more time and memory, and the benchmark peaks at 510 MB when it takes this one too.
 
 ## What's proved
-These are proved for Int, Text and Str nodes, on graphs of any size, of the calls that return. src/definition.stet has the method in the words that the claims use, and src/proofs has the lemmas.
+These are proved for Int, Text and Str nodes, on graphs of any size. They say that an answer is right, and not that a call will finish without a panic. They're about exact similarities and densities, so two levels may report the same float and still differ.
 - **Edges.** At any level, each edge that you listed is in exactly one community, and no other edge is in any. No community is empty, and each lists just the nodes that its edges touch.
-- **Merging.** Take any threshold, and the last level whose similarity is at least that, or level 0 if there's none. Two edges are in one community there just when a chain of touching edges joins them, each at least that similar to the next. So the most similar edges merge first, ties merge together, and no level is missed. Each level has a lower similarity and fewer communities than the one before.
-- **Scores.** A level's `community_count` is the number of communities that `cut` gives for it, and its exact density is the formula's for those communities. Each community's own `density` is the formula's too.
-- **The chosen level.** By that formula, no level's communities are denser than those of `best_cut`, and any level that has fewer is less dense.
-- **Memberships.** A node has one for each community that it's in, and no other. Each counts the node's edges in that community, so none is zero, and they add up to its degree. A share is its count divided by that degree.
-- **Bridges.** They're just the nodes that are in more than one community of at least `min_edges` edges, in ascending order.
+- **Merging.** The most similar edges merge first, ties merge together, and no level is missed. Two edges are in one community just when a chain of touching edges joins them, each at least as similar to the next as the level's similarity. Each level has a lower similarity and fewer communities than the one before.
+- **Scores.** A level's `community_count` is the number of communities that `cut` gives for it, and each community's `density` is the formula's. A level's `density` is an average of those, and only the sum behind it is proved.
+- **The chosen level.** No level is denser than `best_cut`. Of those that tie with it, it has the fewest communities.
+- **Memberships.** A node has one membership for each community that it's in, and no other. Each counts the node's edges in that community, so none is zero, and they add up to its degree. A share is its count divided by that degree.
+- **Bridges.** The bridges are just the nodes that are in more than one community of at least `min_edges` edges, in ascending order.
 - **Order.** Communities with more edges come first, and equally large ones are in the order of their smallest edges. A community's edges and nodes are in ascending order. A node's largest share comes first, and equal ones are in the order of their communities.
 - **Input.** Reordering, flipping or repeating the edges gives the very same hierarchy. `cluster` refuses a list just when it has a self-loop or 2^31 or more edges. The reason that it gives is true, and a self-loop's position is that of the first.
 
-With weights, the points from Edges to Order are proved too, by the weighted similarity and density, and with shares that are parts of a node's total weight. So are these:
+All of those but Input are proved with weights too, using the weighted similarity, density and shares. So are these:
 - **Weights.** An edge's weight is the sum of those that you listed for it, and a community's is the sum of its edges'. A membership's is that of the node's edges in its community, and a node's memberships add up to the total weight of its edges.
 - **Input.** Reordering the entries, flipping them or splitting a weight among repeats gives the very same hierarchy. `cluster_weighted` refuses a list just when it's too long or has a bad entry, and gives the reason and the position that are described above.
-- **Scale.** At every threshold, the same edges are together if all the weights are multiplied by one number. If they're all equal, the same edges are together as without weights.
+- **Scale.** Multiplying all the weights by one number gives the same groups at every similarity. Weights that are all equal give the same groups as no weights.
 
 These are proved of `best_cut_within`, with weights and without:
 - **The limit.** It fails just when the limit is below 2. Otherwise it gives the cut at one of the hierarchy's levels, and no community has more nodes than the limit, there or at any earlier level.
-- **The choice.** No level that's within the limit is denser, and any such level that has fewer communities is less dense. If `best_cut` is within the limit, you get that very cut. Raising the limit never gives a less dense one.
+- **The choice.** Of the levels that are within the limit, you get the densest, and of those that tie, the one with the fewest communities. If `best_cut` is within the limit, you get that very cut. Raising the limit never gives a less dense one.
 
-The proofs assume the claims of Stet's own `big`, `graph` and standard libraries. They're about exact similarities and densities, so two levels may report the same float and still differ.
+The proofs assume the claims of Stet's own `big`, `graph` and standard libraries. src/definition.stet has the method in the words that the claims use, and src/proofs has the lemmas.
 
 ## What's only tested
-- That a level's `density` is the float nearest to its exact density. It's proved to be what one helper makes of the exact sum and the edges' total weight, but that helper's rounding is only tested. The same goes for a weighted similarity or share, where `big` may do the rounding.
+- The last step of a level's `density`, which divides the proved sum by the edges' total weight and rounds to the nearest float. Choosing a level doesn't use that step. So it's also only tested that raising a limit never lowers the reported `density`.
+- That a weighted similarity or share is rounded to the nearest float.
 - That scaling the weights leaves the reported scores, the shares and the chosen level as they were, and that equal weights give the same ones as none. Only the groups are proved to be the same.
-- That raising a limit never lowers the reported `density`, which is rounded, and that `LimitTooSmall` holds the limit that you gave.
+- That `bridges()` counts every community if you leave `min_edges` out.
+- That `LimitTooSmall` holds the limit that you gave.
 - That `weights()` and `weight()` count 1 for each edge of a graph without weights.
 - That a call returns, and doesn't panic. Indexes and arithmetic that aren't proved safe are checked at run time, as is the position that you give `cut`.
 
