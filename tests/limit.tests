@@ -118,3 +118,29 @@ test "an empty graph has no communities within a limit" {
   weighted = cluster_weighted(List<(Int, Int, Int)>()).best_cut_within(2)
   expect weighted.communities.is_empty() and weighted.level.density == 0.0
 }
+
+test "if every pair of nodes has an edge, the best cut is one community" {
+  strong = (clique([0, 1, 2]) + clique([3, 4, 5])).map(((a, b)) => (a, b, 9))
+  faint = [0, 1, 2].flat_map(a => [3, 4, 5].map(b => (a, b, 1)))
+  hierarchy = cluster_weighted(strong + faint)
+  expect hierarchy.levels().map(level => (level.community_count, level.similarity, level.density))
+    == [(15, none, 0.0), (3, 665.0 / 857.0, 32.0 / 35.0), (1, 185.0 / 1337.0, 1.0)]
+
+  found = hierarchy.best_cut()
+  expect found.communities.map(each => each.weight) == [63] and found.bridges().is_empty()
+  expect hierarchy.best_cut_within(6) == found
+  expect hierarchy.best_cut_within(each(3, 4, 5)).communities.size == 15
+  expect cluster_weighted(strong).best_cut().communities.map(each => (each.nodes, each.weight))
+    == [([0, 1, 2], 27), ([3, 4, 5], 27)]
+}
+
+test "one clique that's larger than the limit leaves every edge alone" {
+  triangle = clique([0, 1, 2]).map(((a, b)) => (a, b, 2))
+  hierarchy = cluster_weighted(triangle + clique([3, 4, 5, 6]).map(((a, b)) => (a, b, 7)))
+  expect hierarchy.best_cut_within(3).communities.size == 9
+
+  found = hierarchy.best_cut_within(4)
+  expect found.communities.map(each => (each.nodes, each.weight))
+    == [([3, 4, 5, 6], 42), ([0, 1, 2], 6)]
+  expect found.level.similarity == 1.0 and found.level.density == 1.0
+}

@@ -1,5 +1,5 @@
 // Small graphs with weights, whose answers the owner gave.
-import linkcommunities { WeightedMembership, cluster, cluster_weighted }
+import linkcommunities { WeightedCommunity, WeightedMembership, cluster, cluster_weighted }
 
 const billion = 1_000_000_000
 
@@ -101,6 +101,26 @@ test "similarities that round alike are different levels, and equal ones are one
   expect hierarchy.levels().map(level => level.similarity) == [none, 1.0 / 3.0, 1.0 / 3.0, 0.25]
   expect hierarchy.cut(1).communities[0].nodes == ["a", "b", "c"]
   expect hierarchy.cut(2).communities[1].nodes == ["d", "e", "f"]
+}
+
+test "doubled weights give equal levels, but not equal cuts" {
+  light = cluster_weighted([("a", "b", 1), ("b", "c", 3)])
+  heavy = cluster_weighted([("a", "b", 2), ("b", "c", 6)])
+  expect light.levels() == heavy.levels() and light.best_cut() != heavy.best_cut()
+  expect light.best_cut().communities.map(each => each.weight) == [4]
+  expect heavy.best_cut().communities.map(each => each.weight) == [8]
+}
+
+test "a single edge is one level and one community" {
+  hierarchy = cluster_weighted([("b", "a", 5)])
+  expect hierarchy.levels().map(level => (level.similarity, level.density)) == [(none, 0.0)]
+
+  found = hierarchy.best_cut()
+  expect found.communities
+    == [WeightedCommunity { edges: [("a", "b")], nodes: ["a", "b"], density: 0.0, weight: 5 }]
+  expect found.memberships[each("a", "b")]
+    == [WeightedMembership { community: 0, edge_count: 1, weight: 5, share: 1.0 }]
+  expect found.bridges().is_empty() and hierarchy.best_cut_within(2) == found
 }
 
 test "the first bad entry is refused" {
