@@ -20,7 +20,7 @@ import ./src/proofs/linkage { are_falling, are_linkages, is_level_for }
 import ./src/proofs/numbering {
   numbering_keeps_linkages, numbering_keeps_densities, numbering_keeps_most_nodes,
 }
-import ./src/similarity { Overlaps, Similarity }
+import ./src/unweighted_similarity { Overlaps, UnweightedSimilarity }
 import ./src/weighted_cut
 import ./src/weighted_edges { is_reason, is_refused, is_summed_form, standardize_weighted }
 import ./src/weighted_hierarchy { hierarchy_of }
@@ -58,7 +58,7 @@ pub type Hierarchy<Node: Ordered + Key + Copy> {
 }
   claim is_standard(@edges) and @dendrogram.edge_count == @edges.size
   claim are_linkages(@dendrogram.stages, @edges, [], none)
-  claim have_similarities<Similarity>(@dendrogram.levels, @dendrogram.stages)
+  claim have_similarities<UnweightedSimilarity>(@dendrogram.levels, @dendrogram.stages)
   claim have_densities(@dendrogram.levels, @dendrogram.stages, @edges, [])
   claim have_most_nodes(@dendrogram.stages, @edges)
 
@@ -104,7 +104,7 @@ pub fn Hierarchy.weights(self) -> List<Int> { List.filled(@edges.size, 1) }
 pub fn Hierarchy.levels(self) -> [Level] {
   claim result.size > 0 and result[0].community_count == @edges.size
   claim result.strictly_sorted((a, b) => a.community_count > b.community_count)
-  claim have_similarities<Similarity>(result, @dendrogram.stages)
+  claim have_similarities<UnweightedSimilarity>(result, @dendrogram.stages)
     and are_falling(@dendrogram.stages)
 
   @dendrogram.levels

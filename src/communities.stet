@@ -1,7 +1,7 @@
 // Gathers edges into communities.
 part proofs/communities
 
-import ./definition { Ratio, sum_of, weight_of, weighted_density }
+import ./definition { Ratio, sum_of, weight_of, density_times_weight }
 import ./density { Shape, is_ratio_of_parts, parts_add_as_ratios_do, parts_are_the_formula }
 import ./edges { are_nodes_of, degree, is_standard, nodes_of }
 import ./proofs/labels { group_count, is_group, is_rooted, one_group_for_each_label, with_label }
@@ -183,5 +183,5 @@ pub spec fn density_sum_of<Node: Ordered + Key + Copy>(communities: [Community<N
 }
 
 pub spec fn densities_of<Node: Ordered + Key + Copy>(communities: [Community<Node>]) -> [Ratio] {
-  communities.map(each => weighted_density(each.edges.size, each.edges.size, each.nodes.size))
+  communities.map(each => density_times_weight(each.edges.size, each.edges.size, each.nodes.size))
 }

@@ -225,7 +225,7 @@ pub spec fn sum_of(ratios: [Ratio]) -> Ratio {
 }
 
 // The density of a community of m edges and n nodes, times its weight.
-pub spec fn weighted_density(weight: Int, m: Int, n: Int) -> Ratio {
+pub spec fn density_times_weight(weight: Int, m: Int, n: Int) -> Ratio {
   if n <= 2 {
     Ratio { top: 0, bottom: 1 }
   } else {

@@ -6,7 +6,7 @@
 // each counted by its weight.
 part proofs/density
 
-import ./definition { Ratio, sum_of, weighted_density }
+import ./definition { Ratio, sum_of, density_times_weight }
 import ./fraction { Fraction, parts_add, whole, whole_is_divisible }
 
 pub data Shape { edge_count: Int, node_count: Int }

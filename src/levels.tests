@@ -1,5 +1,5 @@
 import ./profiles { Profiles }
-import ./similarity { Overlaps }
+import ./unweighted_similarity { Overlaps }
 import ./weighted_edges { standardize_weighted }
 
 fn dendrogram_of(edges: [(Int, Int)]) -> Dendrogram { Dendrogram.of<Overlaps>(Network.of(edges)) }

@@ -1,6 +1,6 @@
-import ./similarity { Overlaps, Similarity }
+import ./unweighted_similarity { Overlaps, UnweightedSimilarity }
 
-fn links_of(edges: [(Int, Int)]) -> List<Link<Similarity>> {
+fn links_of(edges: [(Int, Int)]) -> List<Link<UnweightedSimilarity>> {
   strongest_links<Overlaps>(Network.of(edges))
 }
 
@@ -18,8 +18,8 @@ test "a hub needs only one link for each further edge" {
 
 test "a spoke that's like two unlike ones replaces the branch between them" {
   (weak, fair, strong) = (tenths(1), tenths(5), tenths(9))
-  var tree = List<Branch<Similarity>>()
-  for row in [List<Similarity>(), [weak], [strong, fair]] {
+  var tree = List<Branch<UnweightedSimilarity>>()
+  for row in [List<UnweightedSimilarity>(), [weak], [strong, fair]] {
     var offers = copy row
     add_spoke(edit tree, edit offers)
   }
@@ -28,4 +28,4 @@ test "a spoke that's like two unlike ones replaces the branch between them" {
   expect tree[1] == Branch { parent: 2, similarity: fair }
 }
 
-fn tenths(shared: u32) -> Similarity { Similarity { shared, total: 10 } }
+fn tenths(shared: u32) -> UnweightedSimilarity { UnweightedSimilarity { shared, total: 10 } }

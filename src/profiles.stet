@@ -13,7 +13,7 @@ import ./edges { joins, touches }
 import ./network { Network, Spoke }
 import ./proofs/counting { sums_match }
 import ./proofs/measure { dot_by_paths, through }
-import ./quotient { Quotient, Small }
+import ./weighted_similarity { Small, WeightedSimilarity }
 import ./scoring { Scored, Scorer }
 
 // The strength is the total weight of a node's edges, and the square is its profile times itself.
@@ -40,7 +40,7 @@ data Overlap {
   direct: Int = 0,
 }
 
-// Works as `similarity.Overlaps` does, but adds up the weights of the paths that it would count.
+// Works as `Overlaps` does, but adds up the weights of the paths that it would count.
 pub type Profiles {
   profiles: List<Profile>,
   // The node that's being compared, and its overlap with each earlier one.
@@ -87,7 +87,7 @@ pub Profiles is Scorer {
     }
   }
 
-  fn similarity_to(self, earlier: u32) -> Quotient {
+  fn similarity_to(self, earlier: u32) -> WeightedSimilarity {
     (a, b, overlap) = (@profiles[@node], @profiles[earlier], @overlaps[earlier])
     prove every network: Network {
       if @is_for(network)
@@ -152,17 +152,17 @@ fn Profiles.add(edit self, other: u32, more: Overlap) {
 }
 
 // Both profiles are brought to one scale, which is the product of the degrees.
-fn large_similarity(a: Profile, b: Profile, overlap: Overlap) -> Quotient {
+fn large_similarity(a: Profile, b: Profile, overlap: Overlap) -> WeightedSimilarity {
   claim is_formula(result, a, b, overlap)
 
   (m, n) = (Int(a.degree), Int(b.degree))
   at_ends = Integer.from_i128(i128(a.strength) * n + i128(b.strength) * m).mul_int(overlap.direct)
   shared = Integer.from_i128(overlap.through).mul_int(m * n).add(at_ends).mul_int(m * n)
-  Quotient.of(shared, a.square.mul_int(n * n).add(b.square.mul_int(m * m)).sub(shared))
+  WeightedSimilarity.of(shared, a.square.mul_int(n * n).add(b.square.mul_int(m * m)).sub(shared))
 }
 
 // The same, but far quicker, or none if the numbers are too large for that.
-fn small_similarity(a: Profile, b: Profile, overlap: Overlap) -> Quotient? {
+fn small_similarity(a: Profile, b: Profile, overlap: Overlap) -> WeightedSimilarity? {
   claim if result is some(small) { is_formula(small, a, b, overlap) }
 
   (m, n) = (Int(a.degree), Int(b.degree))
@@ -173,5 +173,5 @@ fn small_similarity(a: Profile, b: Profile, overlap: Overlap) -> Quotient? {
   // As 2 p·q is at most p·p + q·q, the rest fits too.
   at_ends = (i128(a.strength) * n + i128(b.strength) * m) * overlap.direct
   shared = (overlap.through * (m * n) + at_ends) * (m * n)
-  Quotient.small(shared, squares - shared)
+  WeightedSimilarity.small(shared, squares - shared)
 }

@@ -1,4 +1,4 @@
-fn similarity(network: Network, node: u32, earlier: u32) -> Quotient {
+fn similarity(network: Network, node: u32, earlier: u32) -> WeightedSimilarity {
   var profiles = Profiles.new(network)
   for each in 0..=node { profiles.move_to(network, u32(each)) }
   profiles.similarity_to(earlier)

@@ -5,15 +5,15 @@ part proofs/weighted_cut
 import ./communities { Community, parts_add_up_to_the_formula, times_listed }
 import ./cut { Cut }
 import ./definition {
-  Ratio, sum_of, total_weight, weight_at, weight_between, weight_of, weight_on, weighted_density,
+  Ratio, sum_of, total_weight, weight_at, weight_between, weight_of, weight_on,
+  density_times_weight,
 }
 import ./edges { degree, is_standard, touches }
 import ./levels { Level }
 import ./memberships { Membership, are_memberships_of, is_count }
 import ./proofs/counting { range_has_each_once, sums_match }
 import ./proofs/parts { parts_of }
-import ./quotient { Quotient, is_rounding }
-import ./scoring { Scored }
+import ./rounding { is_rounding, nearest_float }
 
 pub data WeightedCommunity<Node: Ordered + Key + Copy> {
   // In ascending order, each with its smaller end first.
@@ -175,7 +175,7 @@ fn with_weights(counted: [Membership], weights: [Int]) -> List<WeightedMembershi
     community: counted[at].community,
     edge_count: counted[at].edge_count,
     weight: weights[at],
-    share: Quotient.small(weights[at], total).to_float(),
+    share: nearest_float(weights[at], total),
   })
 
   prove listed.sum(each => each.weight) == total
@@ -260,7 +260,7 @@ spec fn are_totals<Node: Ordered + Exact>(
 
 // Each community's density by the formula, times its weight.
 spec fn WeightedCut.densities(self) -> [Ratio] {
-  @communities.map(each => weighted_density(each.weight, each.edges.size, each.nodes.size))
+  @communities.map(each => density_times_weight(each.weight, each.edges.size, each.nodes.size))
 }
 
 // Whether the level's count and density are those of these very communities.

@@ -1,7 +1,7 @@
 import ./cut { cut_by_labels }
 import ./levels { Dendrogram }
 import ./network { Network }
-import ./similarity { Overlaps }
+import ./unweighted_similarity { Overlaps }
 
 // A star whose first two edges are one community, and whose others are alone.
 fn star(weights: [Int]) -> WeightedCut<Int> {

@@ -11,7 +11,7 @@ import ./proofs/linkage { are_falling, are_linkages, is_level_for }
 import ./proofs/numbering {
   numbering_keeps_densities, numbering_keeps_linkages, numbering_keeps_most_nodes,
 }
-import ./quotient { Quotient }
+import ./weighted_similarity { WeightedSimilarity }
 import ./weighted_cut {
   WeightedCut, weigh, weighted_cut_matches_its_level, weighted_cuts_compare_as_levels_do,
 }
@@ -25,7 +25,7 @@ pub type WeightedHierarchy<Node: Ordered + Key + Copy> {
 }
   claim is_standard(@edges) and @dendrogram.edge_count == @edges.size == @weights.size
   claim are_linkages(@dendrogram.stages, @edges, @weights, none)
-  claim have_similarities<Quotient>(@dendrogram.levels, @dendrogram.stages)
+  claim have_similarities<WeightedSimilarity>(@dendrogram.levels, @dendrogram.stages)
   claim have_densities(@dendrogram.levels, @dendrogram.stages, @edges, @weights)
   claim have_most_nodes(@dendrogram.stages, @edges)
 
@@ -50,7 +50,8 @@ pub fn hierarchy_of<Node: Ordered + Key + Copy>(
 pub fn WeightedHierarchy.levels(self) -> [Level] {
   claim result.size > 0 and result[0].community_count == @edges.size
   claim result.strictly_sorted((a, b) => a.community_count > b.community_count)
-  claim have_similarities<Quotient>(result, @dendrogram.stages) and are_falling(@dendrogram.stages)
+  claim have_similarities<WeightedSimilarity>(result, @dendrogram.stages)
+    and are_falling(@dendrogram.stages)
 
   @dendrogram.levels
 }

@@ -4,7 +4,7 @@ import linkcommunities { WeightedCut, WeightedMembership, cluster, cluster_weigh
 import random
 import ./graphs { clique, hubs_and_groups, node_count, overlapping_groups }
 import ./model { Edge, best_by_limit, edges_at, nodes_in, partition_density }
-import ./weighted_model { Entry, ratio, summed_weights, weighted_density, weighted_levels }
+import ./weighted_model { Entry, level_density, ratio, summed_weights, weighted_levels }
 
 const billion = 1_000_000_000
 
@@ -124,7 +124,7 @@ fn expect_agreement(entries: [Entry]) {
   expect hierarchy.weights == hierarchy.edges.map(edge => weights[edge])
 
   model = weighted_levels(weights)
-  densities = model.map(level => weighted_density(level.groups, weights))
+  densities = model.map(level => level_density(level.groups, weights))
   expect hierarchy.levels().map(level => level.similarity) == model.map(level => level.similarity)
   expect hierarchy.levels().map(level => level.density)
     == densities.map(each => each.nearest_float())

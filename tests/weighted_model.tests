@@ -71,7 +71,7 @@ fn dot(p: Map<Int, Ratio>, q: Map<Int, Ratio>) -> Ratio {
 }
 
 // The average of the groups' own densities, each counted by its weight.
-pub fn weighted_density(groups: [List<Edge>], weights: Map<Edge, Int>) -> Ratio {
+pub fn level_density(groups: [List<Edge>], weights: Map<Edge, Int>) -> Ratio {
   var sum = ratio(0, 1)
   for group in groups {
     (m, n) = (group.size, nodes_in(group).size)

@@ -10,8 +10,11 @@ pub proof fn parts_add_up_to_the_formula<Node: Ordered + Key + Copy>(
   require every community in communities { community.is_well_formed() }
   require densities.size == communities.size,
     every at, each in communities {
-      densities[at]
-        == weighted_density(weight_of(each.edges, edges, weights), each.edges.size, each.nodes.size)
+      densities[at] == density_times_weight(
+        weight_of(each.edges, edges, weights),
+        each.edges.size,
+        each.nodes.size,
+      )
     }
 
   claim is_ratio_of_parts(

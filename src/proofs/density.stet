@@ -4,7 +4,7 @@ part of density
 pub proof fn parts_are_the_formula(weight: Int, edge_count: Int, node_count: Int) {
   require 1 <= node_count <= 1 << 56
   claim is_ratio_of_parts(
-    weighted_density(weight, edge_count, node_count),
+    density_times_weight(weight, edge_count, node_count),
     density_parts(weight, edge_count, node_count),
   )
 

@@ -40,7 +40,7 @@ spec fn formula(a: Profile, b: Profile, overlap: Overlap) -> Ratio {
   Ratio { top: shared, bottom: a.square.value() * (n * n) + b.square.value() * (m * m) - shared }
 }
 
-spec fn is_formula(found: Quotient, a: Profile, b: Profile, overlap: Overlap) -> Bool {
+spec fn is_formula(found: WeightedSimilarity, a: Profile, b: Profile, overlap: Overlap) -> Bool {
   formula(a, b, overlap) == Ratio { top: found.score().top, bottom: found.score().bottom }
 }
 

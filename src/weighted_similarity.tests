@@ -1,33 +1,36 @@
-// The same value as top / bottom, with parts that are too large to be small.
-fn enlarged(top: Int, bottom: Int) -> Quotient {
+// The same value as top / bottom, with numbers that are too large to be small.
+fn enlarged(top: Int, bottom: Int) -> WeightedSimilarity {
   factor = Integer.from_int(3).pow(90)
-  Quotient.of(factor.mul_int(top), factor.mul_int(bottom))
+  WeightedSimilarity.of(factor.mul_int(top), factor.mul_int(bottom))
 }
 
-test "small and large quotients compare and round alike" (a: u8, b: u8, c: u8, d: u8) {
+test "small and large similarities compare and round alike" (a: u8, b: u8, c: u8, d: u8) {
   (top, bottom, other_top, other_bottom) = (Int(a), Int(b) + 1, Int(c), Int(d) + 1)
-  for first in [Quotient.small(top, bottom), enlarged(top, bottom)] {
+  for first in [WeightedSimilarity.small(top, bottom), enlarged(top, bottom)] {
     expect first.to_float() == F64(top) / F64(bottom)
     expect not first.exceeds(enlarged(top, bottom)) and not first.exceeds(:small(top, bottom))
-    for second in [Quotient.small(other_top, other_bottom), enlarged(other_top, other_bottom)] {
+    for second in [
+      WeightedSimilarity.small(other_top, other_bottom),
+      enlarged(other_top, other_bottom),
+    ] {
       expect first.exceeds(second) == (top * other_bottom > other_top * bottom)
     }
   }
 }
 
-test "quotients that round to the same float are still told apart" {
+test "similarities that round to the same float are still told apart" {
   most = Int.max_value()
-  for smaller in [Quotient.small(most - 2, most - 1), enlarged(most - 2, most - 1)] {
-    for larger in [Quotient.small(most - 1, most), enlarged(most - 1, most)] {
+  for smaller in [WeightedSimilarity.small(most - 2, most - 1), enlarged(most - 2, most - 1)] {
+    for larger in [WeightedSimilarity.small(most - 1, most), enlarged(most - 1, most)] {
       expect larger.to_float() == smaller.to_float()
       expect larger.exceeds(smaller) and not smaller.exceeds(larger)
     }
   }
 }
 
-test "a quotient is rounded once" {
+test "a similarity is rounded once" {
   (top, bottom) = ((1 << 53) + 1, 3 * ((1 << 53) + 1))
-  expect Quotient.small(top, bottom).to_float() == 1.0 / 3.0
+  expect WeightedSimilarity.small(top, bottom).to_float() == 1.0 / 3.0
   expect F64(top) / F64(bottom) != 1.0 / 3.0
 }
 

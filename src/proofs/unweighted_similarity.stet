@@ -1,5 +1,5 @@
-// Lemmas for the claims in similarity.stet.
-part of similarity
+// Lemmas for the claims in unweighted_similarity.stet.
+part of unweighted_similarity
 
 spec fn Overlaps.shared_with(self, other: u32) -> Int { @shared.get(other) else 0 }
 

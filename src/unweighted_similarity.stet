@@ -1,6 +1,6 @@
-// How alike two touching edges are: the share of their far ends' neighborhoods that's common to
-// both. A node's neighborhood is its neighbors and itself.
-part proofs/similarity
+// How alike two touching edges are in a graph without weights: the share of their far ends'
+// neighborhoods that's common to both. A node's neighborhood is its neighbors and itself.
+part proofs/unweighted_similarity
 
 import ./definition { Score, is_near, near_both, near_either, nodes_in }
 import ./edges { joins, touches }
@@ -9,12 +9,12 @@ import ./proofs/counting { counts_match }
 import ./scoring { Scored, Scorer }
 
 // This is the fraction shared / total. It isn't reduced, so compare with `exceeds` and not `==`.
-pub data Similarity { shared: u32, total: u32 } where total > 0
+pub data UnweightedSimilarity { shared: u32, total: u32 } where total > 0
 
-pub Similarity is Scored {
-  fn unrelated() -> Similarity { Similarity { shared: 0, total: 1 } }
+pub UnweightedSimilarity is Scored {
+  fn unrelated() -> UnweightedSimilarity { UnweightedSimilarity { shared: 0, total: 1 } }
 
-  fn exceeds(self, other: Similarity) -> Bool {
+  fn exceeds(self, other: UnweightedSimilarity) -> Bool {
     u64(@shared) * other.total > u64(other.shared) * @total
   }
 
@@ -78,7 +78,7 @@ pub Overlaps is Scorer {
     }
   }
 
-  fn similarity_to(self, earlier: u32) -> Similarity {
+  fn similarity_to(self, earlier: u32) -> UnweightedSimilarity {
     prove every network: Network {
       if @is_for(network) and touches(network.ends, @node) and touches(network.ends, earlier) {
         near_either(network.ends, @node, earlier) + near_both(network.ends, @node, earlier)
@@ -89,7 +89,7 @@ pub Overlaps is Scorer {
     }
 
     shared = @shared[earlier]
-    Similarity { shared, total: @sizes[@node] - shared + @sizes[earlier] }
+    UnweightedSimilarity { shared, total: @sizes[@node] - shared + @sizes[earlier] }
   }
 
   spec fn is_for(self, network: Network) -> Bool {
