@@ -10,7 +10,7 @@ import ./src/communities { are_in_order }
 import ./src/cut { cut_by_labels, cuts_compare_as_levels_do, is_linked_at }
 import ./src/definition { Score }
 import ./src/edges {
-  is_first_loop, is_standard, is_standard_form, is_too_long, nodes_of, standardize,
+  is_first_loop, is_standard, is_standard_form, is_too_long, no_weights, nodes_of, standardize,
 }
 import ./src/levels { Dendrogram, have_similarities, have_densities, have_most_nodes }
 import ./src/limit
@@ -57,9 +57,9 @@ pub type Hierarchy<Node: Ordered + Key + Copy> {
   dendrogram: Dendrogram,
 }
   claim is_standard(@edges) and @dendrogram.edge_count == @edges.size
-  claim are_linkages(@dendrogram.stages, @edges, [], none)
+  claim are_linkages(@dendrogram.stages, @edges, no_weights, none)
   claim have_similarities<UnweightedSimilarity>(@dendrogram.levels, @dendrogram.stages)
-  claim have_densities(@dendrogram.levels, @dendrogram.stages, @edges, [])
+  claim have_densities(@dendrogram.levels, @dendrogram.stages, @edges, no_weights)
   claim have_most_nodes(@dendrogram.stages, @edges)
 
 // Clusters a graph, given as the pairs of nodes that its edges join. Edges have no direction, and
@@ -76,8 +76,20 @@ pub fn cluster<Node: Ordered + Key + Copy>(pairs: [(Node, Node)]) -> Hierarchy<N
   standard = standardize(pairs)
   network = Network.of(standard)
   dendrogram = Dendrogram.of<Overlaps>(network)
-  proof numbering_keeps_linkages(dendrogram.stages, network.ends, standard, nodes_of(standard), [])
-  proof numbering_keeps_densities(dendrogram, network.ends, standard, nodes_of(standard), [])
+  proof numbering_keeps_linkages(
+    dendrogram.stages,
+    network.ends,
+    standard,
+    nodes_of(standard),
+    no_weights,
+  )
+  proof numbering_keeps_densities(
+    dendrogram,
+    network.ends,
+    standard,
+    nodes_of(standard),
+    no_weights,
+  )
   proof numbering_keeps_most_nodes(dendrogram.stages, network.ends, standard, nodes_of(standard))
   Hierarchy { dendrogram, edges: standard }
 }
@@ -193,7 +205,7 @@ pub fn Hierarchy.cut(self, level: Size) -> Cut<Node> {
   // missed.
   claim every threshold: Score {
     if is_level_for(@dendrogram.stages, level, threshold) {
-      is_linked_at(result, threshold, @edges, [])
+      is_linked_at(result, threshold, @edges, no_weights)
     }
   }
 

@@ -1,7 +1,7 @@
 // This file is only here for its proofs, and the package's users can't import it.
 import ./linkcommunities { Cut, Hierarchy, WeightedHierarchy, cluster, cluster_weighted }
 import ./src/communities { times_listed }
-import ./src/edges { is_standard_form, joins, standardize }
+import ./src/edges { is_standard_form, joins, no_weights, standardize }
 import ./src/proofs/scaling {
   are_all, are_scaled, equal_weights_link_as_none_do, link_alike, scaled_weights_link_alike,
 }
@@ -84,7 +84,7 @@ pub proof fn scale_of_numbers_is_ignored(
   }
 
   claim every weight: Int {
-    if are_all(weights, weight) { link_alike(edges, weights, []) }
+    if are_all(weights, weight) { link_alike(edges, weights, no_weights) }
   } by {
     equal_weights_link_as_none_do(edges, weights, weight)
   }
@@ -97,7 +97,7 @@ pub proof fn scale_of_texts_is_ignored(graph: WeightedHierarchy<Text>, scaled: [
   }
 
   claim every weight: Int {
-    if are_all(weights, weight) { link_alike(edges, weights, []) }
+    if are_all(weights, weight) { link_alike(edges, weights, no_weights) }
   } by {
     equal_weights_link_as_none_do(edges, weights, weight)
   }
@@ -110,7 +110,7 @@ pub proof fn scale_of_strs_is_ignored(graph: WeightedHierarchy<Str>, scaled: [In
   }
 
   claim every weight: Int {
-    if are_all(weights, weight) { link_alike(edges, weights, []) }
+    if are_all(weights, weight) { link_alike(edges, weights, no_weights) }
   } by {
     equal_weights_link_as_none_do(edges, weights, weight)
   }

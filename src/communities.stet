@@ -3,7 +3,7 @@ part proofs/communities
 
 import ./definition { Ratio, sum_of, weight_of, density_times_weight }
 import ./density { Shape, is_ratio_of_parts, parts_add_as_ratios_do, parts_are_the_formula }
-import ./edges { are_nodes_of, degree, is_standard, nodes_of }
+import ./edges { Weights, are_nodes_of, degree, is_standard, nodes_of }
 import ./proofs/labels { group_count, is_group, is_rooted, one_group_for_each_label, with_label }
 import ./proofs/parts { groups_have_the_total_parts, total_parts, parts_by_nodes, parts_of }
 import ./proofs/sizes { count_by_nodes, has_most_nodes, node_count }
@@ -45,7 +45,7 @@ pub fn gather<Node: Ordered + Key + Copy>(
   claim every community in result { is_group(community.edges, edges, labels) }
   claim if is_standard(edges) { are_in_order(result) }
   claim if is_rooted(labels) { result.size == group_count(labels) }
-  claim every weights: List<Int> {
+  claim every weights: List<Int>? {
     if is_rooted(labels) {
       result.sum(community => parts_of(community.edges, edges, weights))
         == total_parts(edges, weights, labels)
@@ -71,7 +71,7 @@ pub fn gather<Node: Ordered + Key + Copy>(
 
   proof if is_rooted(labels) {
     one_group_for_each_label(groups.keys(), labels)
-    prove every weights: List<Int> {
+    prove every weights: List<Int>? {
       groups.values().sum(group => parts_of(group, edges, weights))
         == total_parts(edges, weights, labels)
     } by {
@@ -107,7 +107,7 @@ fn communities_of<Node: Ordered + Key + Copy>(
   }
 
   claim every edges: List<(Node, Node)> {
-    every weights: List<Int> {
+    every weights: List<Int>? {
       result.sum(community => parts_of(community.edges, edges, weights))
         == groups.sum(group => parts_of(group, edges, weights))
     }

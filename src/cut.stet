@@ -6,7 +6,7 @@ import ./communities {
   gather, is_most_nodes, communities_have_the_most_nodes, times_listed, parts_add_up_to_the_formula,
 }
 import ./definition { Score, are_linked }
-import ./edges { degree, is_standard, touches }
+import ./edges { Weights, degree, is_standard, no_weights, touches }
 import ./levels { Level }
 import ./memberships {
   Membership, are_memberships_in, are_memberships_of, counted_edges, memberships_of,
@@ -41,19 +41,19 @@ pub fn cut_by_labels<Node: Ordered + Key + Copy>(
   claim if is_standard(edges) { are_in_order(result.communities) }
   claim if is_rooted(labels)
       and (old level).community_count == group_count(labels)
-      and (old level).has_parts(total_parts(edges, [], labels), edges.size) {
+      and (old level).has_parts(total_parts(edges, no_weights, labels), edges.size) {
     result.matches_its_level(edges.size)
   }
 
   claim if is_rooted(labels) { result.communities.size == group_count(labels) }
-  claim every weights: List<Int> {
+  claim every weights: List<Int>? {
     if is_rooted(labels) {
       result.communities.sum(each => parts_of(each.edges, edges, weights))
         == total_parts(edges, weights, labels)
     }
   }
 
-  claim every weights: List<Int> {
+  claim every weights: List<Int>? {
     every threshold: Score {
       if is_standard(edges) and is_linkage(labels, edges, weights, threshold) {
         is_linked_at(result, threshold, edges, weights)
@@ -71,7 +71,7 @@ pub fn cut_by_labels<Node: Ordered + Key + Copy>(
 
   gathered = gather(edges, labels)
   proof if is_standard(edges) { communities_follow_labels(gathered, edges, labels) }
-  proof parts_add_up_to_the_formula(gathered, densities_of(gathered), edges, [])
+  proof parts_add_up_to_the_formula(gathered, densities_of(gathered), edges, no_weights)
   Cut { level, memberships: memberships_of(gathered), communities: gathered }
 }
 
@@ -106,7 +106,7 @@ pub spec fn is_linked_at<Node: Ordered + Key + Copy>(
   found: Cut<Node>,
   threshold: Score,
   edges: [(Node, Node)],
-  weights: [Int],
+  weights: Weights,
 ) -> Bool {
   every i, first in edges {
     every j, second in edges {

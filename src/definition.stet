@@ -1,7 +1,6 @@
 // The method as README.md defines it, in words that claims can use. None of this is ever run, and
-// it shares nothing with the code that it describes. A list of weights has one for each edge, or is
-// empty for a graph that has none.
-import ./edges { joins, touches }
+// it shares nothing with the code that it describes.
+import ./edges { Weights, joins, touches }
 
 // The nodes that the edges touch, once each.
 pub spec fn nodes_in<Node: Ordered + Exact>(edges: [(Node, Node)]) -> [Node] {
@@ -15,29 +14,38 @@ pub spec fn nodes_in<Node: Ordered + Exact>(edges: [(Node, Node)]) -> [Node] {
   if with_a.has(b) { with_a } else { with_a + [b] }
 }
 
+// The weight of the edge at a position. Without weights, each edge weighs 1.
+pub spec fn weight_of_edge(weights: Weights, at: Int) -> Int {
+  if weights is some(listed) { listed.get(at) else 1 } else { 1 }
+}
+
+pub spec fn are_positive(weights: Weights) -> Bool {
+  weights is not some(listed) or every weight in listed { weight > 0 }
+}
+
 // The weight of the edge between two nodes, or 0 if there's no such edge.
 pub spec fn weight_between<Node: Ordered + Exact>(
   edges: [(Node, Node)],
-  weights: [Int],
+  weights: Weights,
   a: Node,
   b: Node,
 ) -> Int {
   opaque
 
   claim if not joins(edges, a, b) { result == 0 }
-  claim if joins(edges, a, b) and every weight in weights { weight > 0 } { result > 0 }
+  claim if joins(edges, a, b) and are_positive(weights) { result > 0 }
 
   at = edges.find_where(edge => edge == (a, b) or edge == (b, a)) else return 0
-  weights.get(at) else 1
+  weight_of_edge(weights, at)
 }
 
 // The weight of a group of the edges.
 pub spec fn weight_of<Node: Ordered + Exact>(
   group: [(Node, Node)],
   edges: [(Node, Node)],
-  weights: [Int],
+  weights: Weights,
 ) -> Int {
-  if weights.is_empty() { return group.size }
+  if weights is none { return group.size }
   group.sum(edge => weight_between(edges, weights, edge.0, edge.1))
 }
 
@@ -46,7 +54,7 @@ pub spec fn weight_at<Node: Ordered + Exact>(
   node: Node,
   group: [(Node, Node)],
   edges: [(Node, Node)],
-  weights: [Int],
+  weights: Weights,
 ) -> Int {
   group.sum(edge => weight_on(node, edge, edges, weights))
 }
@@ -55,13 +63,13 @@ pub spec fn weight_on<Node: Ordered + Exact>(
   node: Node,
   edge: (Node, Node),
   edges: [(Node, Node)],
-  weights: [Int],
+  weights: Weights,
 ) -> Int {
   if edge.0 == node or edge.1 == node { weight_between(edges, weights, edge.0, edge.1) } else { 0 }
 }
 
-pub spec fn total_weight<Node: Ordered + Exact>(edges: [(Node, Node)], weights: [Int]) -> Int {
-  if weights.is_empty() { edges.size } else { weights.sum() }
+pub spec fn total_weight<Node: Ordered + Exact>(edges: [(Node, Node)], weights: Weights) -> Int {
+  if weights is some(listed) { listed.sum() } else { edges.size }
 }
 
 // Whether `node` is in the neighborhood of `center`, which is its neighbors and itself.
@@ -89,7 +97,7 @@ pub spec fn neighbor_count<Node: Ordered + Exact>(edges: [(Node, Node)], center:
 // The total weight of the edges to a node's neighbors.
 pub spec fn strength<Node: Ordered + Exact>(
   edges: [(Node, Node)],
-  weights: [Int],
+  weights: Weights,
   center: Node,
 ) -> Int {
   nodes_in(edges).sum(node => weight_between(edges, weights, center, node))
@@ -98,7 +106,7 @@ pub spec fn strength<Node: Ordered + Exact>(
 // What the profile of `center` gives a node, times the number of neighbors so that it's whole.
 pub spec fn profile<Node: Ordered + Exact>(
   edges: [(Node, Node)],
-  weights: [Int],
+  weights: Weights,
   center: Node,
   node: Node,
 ) -> Int {
@@ -108,7 +116,7 @@ pub spec fn profile<Node: Ordered + Exact>(
 
 pub spec fn dot<Node: Ordered + Exact>(
   edges: [(Node, Node)],
-  weights: [Int],
+  weights: Weights,
   a: Node,
   b: Node,
 ) -> Int {
@@ -119,12 +127,12 @@ pub spec fn dot<Node: Ordered + Exact>(
 // The similarity of two touching edges whose far ends are a and b.
 pub spec fn similarity_of<Node: Ordered + Exact>(
   edges: [(Node, Node)],
-  weights: [Int],
+  weights: Weights,
   a: Node,
   b: Node,
 ) -> Ratio {
   opaque
-  if weights.is_empty() {
+  if weights is none {
     return Ratio { top: near_both(edges, a, b), bottom: near_either(edges, a, b) }
   }
 
@@ -154,14 +162,14 @@ pub spec data Score { top: Int, bottom: Int } where bottom > 0
 pub spec fn is_above(a: Score, b: Score) -> Bool { a.top * b.bottom > b.top * a.bottom }
 
 // Whether this is the similarity of two touching edges whose far ends are a and b.
-pub spec fn Score.is_between(self, ends: [(u32, u32)], weights: [Int], a: u32, b: u32) -> Bool {
+pub spec fn Score.is_between(self, ends: [(u32, u32)], weights: Weights, a: u32, b: u32) -> Bool {
   similarity_of(ends, weights, a, b) == Ratio { top: @top, bottom: @bottom }
 }
 
 // Whether two touching edges whose far ends are a and b are at least as similar as the threshold.
 pub spec fn are_alike<Node: Ordered + Exact>(
   edges: [(Node, Node)],
-  weights: [Int],
+  weights: Weights,
   a: Node,
   b: Node,
   threshold: Score,
@@ -174,7 +182,7 @@ pub spec fn are_alike<Node: Ordered + Exact>(
 pub spec fn keeps_similar_together<Node: Ordered + Exact>(
   labels: [Int],
   edges: [(Node, Node)],
-  weights: [Int],
+  weights: Weights,
   threshold: Score,
 ) -> Bool {
   opaque
@@ -197,7 +205,7 @@ pub spec data Grouping { labels: List<Int> }
 // together can put the two apart.
 pub spec fn are_linked<Node: Ordered + Exact>(
   edges: [(Node, Node)],
-  weights: [Int],
+  weights: Weights,
   i: Int,
   j: Int,
   threshold: Score,

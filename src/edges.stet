@@ -4,6 +4,11 @@
 // Edges and nodes are numbered in 32 bits, and there can be two nodes for each edge.
 pub const max_edges = (1 << 31) - 1
 
+// The weight of each of a graph's edges, in their order, or none for a graph without weights.
+pub type Weights = [Int]?
+
+pub const no_weights: Weights = none
+
 // A self_loop holds the position in the input of the first edge that joins a node to itself.
 pub type Problem = self_loop(Int) | too_many_edges
 

@@ -4,7 +4,7 @@ part proofs/levels
 import graph { UnionFind }
 import ./definition { Ratio, total_weight, weight_of }
 import ./density { DensitySum, Shape, density_parts }
-import ./edges { touches }
+import ./edges { Weights, touches }
 import ./fraction { Fraction, is_greater }
 import ./limit { LimitTooSmall, min_limit }
 import ./links { strongest_links }
@@ -353,7 +353,7 @@ pub spec fn have_densities<Node: Ordered + Exact>(
   levels: [Level],
   stages: [Stage],
   edges: [(Node, Node)],
-  weights: [Int],
+  weights: Weights,
 ) -> Bool {
   stages.size == levels.size and edges.size <= Size.max_items() and every at, stage in stages {
     stage.labels.size == edges.size

@@ -1,8 +1,8 @@
 // A graph whose nodes and edges are numbered, so that the clustering needn't know their names.
 part proofs/network
 
-import ./definition { total_weight }
-import ./edges { is_standard, nodes_of }
+import ./definition { are_positive, total_weight }
+import ./edges { Weights, is_standard, no_weights, nodes_of }
 
 // One of a node's edges, and the node at its far end.
 pub data Spoke { neighbor: u32, edge: u32 }
@@ -10,25 +10,26 @@ pub data Spoke { neighbor: u32, edge: u32 }
 pub type Network {
   // Each edge's two nodes.
   pub readonly ends: List<(u32, u32)>,
-  // Each edge's weight, or nothing if the graph has no weights.
-  pub readonly weights: List<Int>,
+  // Each edge's weight, or none if the graph has no weights.
+  pub readonly weights: List<Int>?,
   // Each node's edges, in ascending order of their far ends.
   pub readonly spokes: List<List<Spoke>>,
 }
   claim every (a, b) in @ends { a < b < @spokes.size }
-  claim is_standard(@ends) and (@weights.is_empty() or @weights.size == @ends.size)
-  claim every weight in @weights { weight > 0 }
+  claim is_standard(@ends) and (@weights is not some(listed) or listed.size == @ends.size)
+  claim are_positive(@weights)
   claim are_spokes_of(@spokes, @ends)
 
 // The edges must be in standard form. Each is numbered by its position, and each node by its rank.
 pub fn Network.of<Node: Ordered + Key + Copy>(
   edges: [(Node, Node)],
-  weights: [Int] = [],
+  weights: Weights = no_weights,
 ) -> Network {
   // On a pub function, a `proved require` would have every importer prove this package again.
   require every edge in edges { edge.0 < edge.1 }
   require every at in 1..edges.size { edges[at - 1] < edges[at] }
-  require weights.is_empty() or weights.size == edges.size, every weight in weights { weight > 0 }
+  require weights is not some(listed)
+    or (listed.size == edges.size and every weight in listed { weight > 0 })
   claim is_numbering(result.ends, edges, nodes_of(edges)) and result.weights == weights
 
   proof neighbors_in_order_are_standard(edges)
@@ -60,14 +61,14 @@ pub fn Network.of<Node: Ordered + Key + Copy>(
 }
 
 pub fn Network.weight(self, edge: Size) -> Int {
-  if @weights.is_empty() { 1 } else { @weights[edge] }
+  if @weights is some(listed) { listed[edge] } else { 1 }
 }
 
 // Fewer than 2^31 weights of at most a billion can't overflow.
 pub fn Network.total_weight(self) -> Int {
   claim result == total_weight(@ends, @weights)
 
-  if @weights.is_empty() { @ends.size } else { @weights.sum() }
+  if @weights is some(listed) { listed.sum() } else { @ends.size }
 }
 
 // Whether `ends` is `edges` with each node replaced by its position in `nodes`.

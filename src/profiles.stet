@@ -7,7 +7,7 @@ part proofs/profiles
 
 import big { Integer }
 import ./definition {
-  Ratio, dot, neighbor_count, nodes_in, similarity_of, strength, weight_between,
+  Ratio, dot, neighbor_count, nodes_in, similarity_of, strength, weight_between, weight_of_edge,
 }
 import ./edges { joins, touches }
 import ./network { Network, Spoke }
@@ -25,8 +25,9 @@ fn Profile.of(network: Network, node: u32) -> Profile {
   spokes = network.spokes[node]
   proof spokes_give_the_profile(network, node)
   proof if touches(network.ends, node) { dot_by_paths(network.ends, network.weights, node, node) }
-  (degree, total) = (u32(spokes.size), spokes.sum(spoke => network.weights[spoke.edge]))
-  squares = spokes.sum(spoke => i128(network.weights[spoke.edge]) * network.weights[spoke.edge])
+  (degree, total) = (u32(spokes.size), spokes.sum(spoke => network.weight(spoke.edge)))
+  squares = spokes.sum(spoke => i128(network.weight(spoke.edge)) * network.weight(spoke.edge))
+  prove squares == through(network.ends, network.weights, node, node)
   own = Integer.from_int(total).mul_int(total)
   square = Integer.from_i128(squares).mul_int(degree).mul_int(degree).add(own)
   Profile { degree, strength: total, square }
@@ -55,7 +56,7 @@ pub type Profiles {
 
 pub Profiles is Scorer {
   fn new(network: Network) -> Profiles {
-    if network.weights.size != network.ends.size { panic("each edge has a weight") }
+    if network.weights is none { panic("Profiles can't score edges that have no weights") }
     profiles = List.filled_by(network.spokes.size, node => Profile.of(network, u32(node)))
     Profiles { profiles, overlaps: List.filled(profiles.size, Overlap {}) }
   }
@@ -75,7 +76,7 @@ pub Profiles is Scorer {
         }
       }
 
-      weight = network.weights[spoke.edge]
+      weight = network.weight(spoke.edge)
       if spoke.neighbor < node { @add(spoke.neighbor, Overlap { direct: weight }) }
       @add_paths(network, spoke.neighbor, weight)
     }
@@ -105,7 +106,7 @@ pub Profiles is Scorer {
   }
 
   spec fn is_for(self, network: Network) -> Bool {
-    network.weights.size == network.ends.size and every node: u32 {
+    network.weights is not none and every node: u32 {
       if touches(network.ends, node) {
         node < @profiles.size and @profiles[node].is_of(network, node)
       }
@@ -137,7 +138,7 @@ inline fn Profiles.add_paths(edit self, network: Network, neighbor: u32, weight:
     }
 
     if onward.neighbor >= @node { break }
-    @add(onward.neighbor, Overlap { through: i128(weight) * network.weights[onward.edge] })
+    @add(onward.neighbor, Overlap { through: i128(weight) * network.weight(onward.edge) })
   }
 }
 

@@ -48,7 +48,7 @@ pub type Overlaps {
 
 pub Overlaps is Scorer {
   fn new(network: Network) -> Overlaps {
-    if not network.weights.is_empty() { panic("the edges have no weights") }
+    if network.weights is not none { panic("Overlaps can't score edges that have weights") }
     sizes = network.spokes.map(spokes => u32(spokes.size + 1))
     Overlaps { sizes, shared: List.filled(sizes.size, u32(0)) }
   }
@@ -93,7 +93,7 @@ pub Overlaps is Scorer {
   }
 
   spec fn is_for(self, network: Network) -> Bool {
-    network.weights.is_empty()
+    network.weights is none
       and @sizes.size == network.spokes.size
       and every node, size in @sizes { size == network.spokes[node].size + 1 }
   }

@@ -5,7 +5,7 @@ pub proof fn parts_add_up_to_the_formula<Node: Ordered + Key + Copy>(
   communities: [Community<Node>],
   densities: [Ratio],
   edges: [(Node, Node)],
-  weights: [Int],
+  weights: Weights,
 ) {
   require every community in communities { community.is_well_formed() }
   require densities.size == communities.size,

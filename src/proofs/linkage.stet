@@ -1,5 +1,6 @@
 // Why merging the links in order gives single linkage at every threshold. It's only for proofs.
 import ../definition { Grouping, Score, are_linked, is_above, keeps_similar_together }
+import ../edges { Weights }
 import ../links { Link, Trial, are_between, are_strongest_links }
 import ../network { Network }
 import ../scoring { Scored }
@@ -37,7 +38,7 @@ spec fn Stage.is_above(self, similarity: Score) -> Bool {
 pub spec fn is_linkage<Node: Ordered + Exact>(
   labels: [Int],
   edges: [(Node, Node)],
-  weights: [Int],
+  weights: Weights,
   threshold: Score,
 ) -> Bool {
   opaque
@@ -52,7 +53,7 @@ pub spec fn is_linkage<Node: Ordered + Exact>(
 pub spec fn are_linkages<Node: Ordered + Exact>(
   stages: [Stage],
   edges: [(Node, Node)],
-  weights: [Int],
+  weights: Weights,
   next: Score?,
 ) -> Bool {
   are_falling(stages)

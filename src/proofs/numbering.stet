@@ -4,7 +4,7 @@ import ../definition {
   near_either, neighbor_count, nodes_in, profile, similarity_of, strength, weight_between,
   weight_of,
 }
-import ../edges { joins }
+import ../edges { Weights, joins }
 import ../levels { Dendrogram, have_densities, have_most_nodes }
 import ../network { is_numbering }
 import ./labels { with_label }
@@ -17,7 +17,7 @@ pub proof fn numbering_keeps_densities<Node: Ordered + Exact>(
   ends: [(u32, u32)],
   edges: [(Node, Node)],
   nodes: [Node],
-  weights: [Int],
+  weights: Weights,
 ) {
   require is_numbering(ends, edges, nodes),
     have_densities(dendrogram.levels, dendrogram.stages, ends, weights)
@@ -49,7 +49,7 @@ pub proof fn numbering_keeps_linkages<Node: Ordered + Exact>(
   ends: [(u32, u32)],
   edges: [(Node, Node)],
   nodes: [Node],
-  weights: [Int],
+  weights: Weights,
 ) {
   require is_numbering(ends, edges, nodes), are_linkages(stages, ends, weights, none)
   claim are_linkages(stages, edges, weights, none)
@@ -70,7 +70,7 @@ proof fn numbering_keeps_linkage<Node: Ordered + Exact>(
   ends: [(u32, u32)],
   edges: [(Node, Node)],
   nodes: [Node],
-  weights: [Int],
+  weights: Weights,
   threshold: Score,
 ) {
   require is_numbering(ends, edges, nodes), is_linkage(labels, ends, weights, threshold)
@@ -86,7 +86,7 @@ proof fn numbering_keeps_linkage<Node: Ordered + Exact>(
 
 spec fn are_similar<Node: Ordered + Exact>(
   edges: [(Node, Node)],
-  weights: [Int],
+  weights: Weights,
   first: (Node, Node),
   second: (Node, Node),
   threshold: Score,
@@ -99,7 +99,7 @@ proof fn same_pairs_are_similar<Node: Ordered + Exact>(
   ends: [(u32, u32)],
   edges: [(Node, Node)],
   nodes: [Node],
-  weights: [Int],
+  weights: Weights,
   threshold: Score,
 ) {
   require is_numbering(ends, edges, nodes)
@@ -120,7 +120,7 @@ proof fn one_pair_is_as_similar<Node: Ordered + Exact>(
   ends: [(u32, u32)],
   edges: [(Node, Node)],
   nodes: [Node],
-  weights: [Int],
+  weights: Weights,
   i: Int,
   j: Int,
   threshold: Score,
@@ -138,7 +138,7 @@ proof fn overlaps_are_the_same<Node: Ordered + Exact>(
   ends: [(u32, u32)],
   edges: [(Node, Node)],
   nodes: [Node],
-  weights: [Int],
+  weights: Weights,
   a: u32,
   b: u32,
   x: Node,
@@ -170,7 +170,7 @@ proof fn profiles_are_the_same<Node: Ordered + Exact>(
   ends: [(u32, u32)],
   edges: [(Node, Node)],
   nodes: [Node],
-  weights: [Int],
+  weights: Weights,
   a: u32,
   x: Node,
 ) {
@@ -186,6 +186,7 @@ proof fn profiles_are_the_same<Node: Ordered + Exact>(
   prove every at, number in numbers {
     joins(edges, x, names[at]) == joins(ends, a, number)
       and weight_between(edges, weights, x, names[at]) == weight_between(ends, weights, a, number)
+      and (names[at] == x) == (number == a)
   } by {
     weights_are_the_same(ends, edges, nodes, weights, a, number)
   }
@@ -198,7 +199,7 @@ proof fn weights_are_the_same<Node: Ordered + Exact>(
   ends: [(u32, u32)],
   edges: [(Node, Node)],
   nodes: [Node],
-  weights: [Int],
+  weights: Weights,
   a: u32,
   b: u32,
 ) {
@@ -218,7 +219,7 @@ proof fn group_weighs_the_same<Node: Ordered + Exact>(
   ends: [(u32, u32)],
   edges: [(Node, Node)],
   nodes: [Node],
-  weights: [Int],
+  weights: Weights,
 ) {
   require is_numbering(ends, edges, nodes), is_numbering(numbered, group, nodes)
   claim weight_of(group, edges, weights) == weight_of(numbered, ends, weights)
@@ -244,7 +245,7 @@ proof fn numbering_keeps_parts<Node: Ordered + Exact>(
   ends: [(u32, u32)],
   edges: [(Node, Node)],
   nodes: [Node],
-  weights: [Int],
+  weights: Weights,
   labels: [Int],
 ) {
   require is_numbering(ends, edges, nodes), labels.size == edges.size

@@ -1,14 +1,14 @@
 // The density of a whole labeling, and how it changes when two groups join. It's only for proofs.
 import ../definition { nodes_in, weight_between, weight_of }
 import ../density { density_parts }
-import ../edges { touches }
+import ../edges { Weights, touches }
 import ./counting { counts_match, range_has_each_once, sums_match }
 import ./labels { is_rooted, joined, with_label }
 
 pub spec fn parts_of<Node: Ordered + Exact>(
   group: [(Node, Node)],
   edges: [(Node, Node)],
-  weights: [Int],
+  weights: Weights,
 ) -> Int {
   opaque
 
@@ -19,7 +19,7 @@ pub spec fn parts_of<Node: Ordered + Exact>(
 
 pub spec fn total_parts<Node: Ordered + Exact>(
   edges: [(Node, Node)],
-  weights: [Int],
+  weights: Weights,
   labels: [Int],
 ) -> Int {
   require labels.size == edges.size
@@ -33,7 +33,7 @@ pub proof fn parts_by_nodes<Node: Ordered + Exact>(
   group: [(Node, Node)],
   nodes: [Node],
   edges: [(Node, Node)],
-  weights: [Int],
+  weights: Weights,
 ) {
   require nodes.all_distinct(node => node), every node in nodes { touches(group, node) }
   require every edge in group { nodes.has(edge.0) and nodes.has(edge.1) }
@@ -49,7 +49,7 @@ pub proof fn lone_edge_is_its_group(ends: [(u32, u32)], labels: [Int], edge: Int
   claim with_label(ends, labels, edge) == [ends[edge]]
 }
 
-pub proof fn lone_edges_add_nothing(ends: [(u32, u32)], weights: [Int], labels: [Int]) {
+pub proof fn lone_edges_add_nothing(ends: [(u32, u32)], weights: Weights, labels: [Int]) {
   require labels.size == ends.size,
     every at, label in labels { label == at },
     every (a, b) in ends { a != b }
@@ -69,7 +69,7 @@ pub proof fn other_groups_stay(ends: [(u32, u32)], labels: [Int], a: Int, b: Int
 
 pub proof fn joined_group_has_both(
   ends: [(u32, u32)],
-  weights: [Int],
+  weights: Weights,
   labels: [Int],
   a: Int,
   b: Int,
@@ -112,7 +112,7 @@ proof fn joined_group_adds_up(
 
 pub proof fn joining_replaces_two_terms(
   ends: [(u32, u32)],
-  weights: [Int],
+  weights: Weights,
   labels: [Int],
   a: Int,
   b: Int,
@@ -159,7 +159,7 @@ pub proof fn joining_replaces_two_terms(
 pub proof fn groups_have_the_total_parts<Node: Ordered + Key + Copy>(
   groups: Map<Size, List<(Node, Node)>>,
   edges: [(Node, Node)],
-  weights: [Int],
+  weights: Weights,
   labels: [Int],
 ) {
   require labels.size == edges.size, is_rooted(labels), every label in labels { groups.has(label) }

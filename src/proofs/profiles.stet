@@ -2,7 +2,7 @@
 part of profiles
 
 spec fn weight_of_spoke(network: Network, spoke: Spoke) -> Int {
-  network.weights.get(spoke.edge) else 1
+  weight_of_edge(network.weights, spoke.edge)
 }
 
 spec fn between(network: Network, a: u32, b: u32) -> Int {
@@ -52,10 +52,7 @@ proof fn formula_is_the_similarity(
   q: Profile,
   overlap: Overlap,
 ) {
-  require touches(network.ends, a),
-    touches(network.ends, b),
-    a != b,
-    network.weights.size == network.ends.size
+  require touches(network.ends, a), touches(network.ends, b), a != b, network.weights is not none
   require p.is_of(network, a), q.is_of(network, b), overlap.is_of(network, a, b)
   claim formula(p, q, overlap) == similarity_of(network.ends, network.weights, a, b)
 

@@ -3,7 +3,7 @@ import ../definition {
   Grouping, Score, are_alike, are_linked, dot, far_ends, is_near, keeps_similar_together, near_both,
   near_either, neighbor_count, nodes_in, profile, similarity_of, strength, weight_between,
 }
-import ../edges { joins }
+import ../edges { Weights, joins, no_weights }
 
 pub spec fn are_scaled(scaled: [Int], weights: [Int], factor: Int) -> Bool {
   factor > 0
@@ -14,8 +14,8 @@ pub spec fn are_scaled(scaled: [Int], weights: [Int], factor: Int) -> Bool {
 // Whether two lists of weights link the same edges at every threshold.
 pub spec fn link_alike<Node: Ordered + Exact>(
   edges: [(Node, Node)],
-  first: [Int],
-  second: [Int],
+  first: Weights,
+  second: Weights,
 ) -> Bool {
   every threshold: Score {
     every i in 0..edges.size {
@@ -53,15 +53,15 @@ pub proof fn equal_weights_link_as_none_do<Node: Ordered + Exact>(
   weight: Int,
 ) {
   require are_all(weights, weight), weights.size == edges.size
-  claim link_alike(edges, weights, [])
+  claim link_alike(edges, weights, no_weights)
 
   prove every a in nodes_in(edges) {
-    every b in nodes_in(edges) { score_alike(edges, weights, [], a, b) }
+    every b in nodes_in(edges) { score_alike(edges, weights, no_weights, a, b) }
   } by {
     equal_weights_score_as_none_do(edges, weights, weight, a, b)
   }
 
-  same_scores_link_alike(edges, weights, [])
+  same_scores_link_alike(edges, weights, no_weights)
 }
 
 pub spec fn are_all(weights: [Int], weight: Int) -> Bool {
@@ -70,8 +70,8 @@ pub spec fn are_all(weights: [Int], weight: Int) -> Bool {
 
 spec fn score_alike<Node: Ordered + Exact>(
   edges: [(Node, Node)],
-  first: [Int],
-  second: [Int],
+  first: Weights,
+  second: Weights,
   a: Node,
   b: Node,
 ) -> Bool {
@@ -82,8 +82,8 @@ spec fn score_alike<Node: Ordered + Exact>(
 
 proof fn multiples_score_alike<Node: Ordered + Exact>(
   edges: [(Node, Node)],
-  first: [Int],
-  second: [Int],
+  first: Weights,
+  second: Weights,
   a: Node,
   b: Node,
   factor: Int,
@@ -97,8 +97,8 @@ proof fn multiples_score_alike<Node: Ordered + Exact>(
 
 proof fn same_scores_link_alike<Node: Ordered + Exact>(
   edges: [(Node, Node)],
-  first: [Int],
-  second: [Int],
+  first: Weights,
+  second: Weights,
 ) {
   require every a in nodes_in(edges) {
     every b in nodes_in(edges) { score_alike(edges, first, second, a, b) }
@@ -164,7 +164,7 @@ proof fn equal_weights_score_as_none_do<Node: Ordered + Exact>(
 ) {
   require are_all(weights, weight), weights.size == edges.size
   require nodes_in(edges).has(a), nodes_in(edges).has(b)
-  claim score_alike(edges, weights, [], a, b)
+  claim score_alike(edges, weights, no_weights, a, b)
 
   (m, n) = (neighbor_count(edges, a), neighbor_count(edges, b))
 
@@ -177,7 +177,7 @@ proof fn equal_weights_score_as_none_do<Node: Ordered + Exact>(
   dot_counts_shared_nodes(edges, weights, weight, a, b)
   dot_counts_shared_nodes(edges, weights, weight, a, a)
   dot_counts_shared_nodes(edges, weights, weight, b, b)
-  multiples_score_alike(edges, weights, [], a, b, (weight * m * n) * (weight * m * n))
+  multiples_score_alike(edges, weights, no_weights, a, b, (weight * m * n) * (weight * m * n))
 }
 
 proof fn node_has_a_neighbor<Node: Ordered + Exact>(edges: [(Node, Node)], node: Node) {

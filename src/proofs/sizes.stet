@@ -1,7 +1,7 @@
 // The most nodes that any of a labeling's groups has, and how that changes when two groups join.
 // It's only for proofs.
 import ../definition { nodes_in }
-import ../edges { touches }
+import ../edges { no_weights, touches }
 import ./counting { counts_match }
 import ./labels { joined, with_label }
 import ./parts { joined_group_has_both, other_groups_stay }
@@ -56,7 +56,7 @@ pub proof fn joining_only_grows(ends: [(u32, u32)], labels: [Int], a: Int, b: In
   both = with_label(ends, after, min(a, b))
   claim has_most_nodes(ends, after, max(most, node_count(both)))
 
-  joined_group_has_both(ends, [], labels, a, b)
+  joined_group_has_both(ends, no_weights, labels, a, b)
   part_has_no_more_nodes(with_label(ends, labels, a), both)
   part_has_no_more_nodes(with_label(ends, labels, b), both)
   prove with_label(ends, after, max(a, b)).size == 0
