@@ -130,7 +130,7 @@ pub fn Hierarchy.best_level(self) -> Size {
     @levels()[result].is_denser_than(@levels()[later])
   }
 
-  @dendrogram.densest
+  @dendrogram.densest()
 }
 
 // Returns the communities at the densest level.

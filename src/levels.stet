@@ -2,12 +2,13 @@
 part proofs/levels
 
 import graph { UnionFind }
-import ./definition { Ratio, total_weight, weight_of }
+import ./choices { Choices, is_densest, is_densest_within }
+import ./definition { Ratio, Score, total_weight, weight_of }
 import ./density { DensitySum, Shape, density_parts }
 import ./edges { Weights, touches }
 import ./fraction { Fraction, is_greater }
-import ./limit { LimitTooSmall, min_limit }
-import ./links { strongest_links }
+import ./limit { LimitTooSmall }
+import ./links { is_last_of_tie, strongest_links }
 import ./network { Network }
 import ./proofs/labels {
   group_count, is_rooted, joined, joining_leaves_one_fewer, labels_after, one_more_pair, with_label,
@@ -52,6 +53,8 @@ pub spec fn Level.is_denser_than(self, other: Level) -> Bool {
   is_greater(@density_sum, other.density_sum)
 }
 
+internal spec fn Level.has_sum(self, sum: Fraction) -> Bool { identical(@density_sum, sum) }
+
 // Whether its exact sum is this one, and its density is that divided by the total weight.
 internal spec fn Level.has_density(self, sum: Ratio, total: Int) -> Bool {
   sum.bottom > 0
@@ -75,20 +78,14 @@ pub spec fn Level.is_rounded(self, total: Int) -> Bool {
 pub type Dendrogram {
   // From the most communities to the fewest.
   pub readonly levels: List<Level>,
-  // The position of the densest level, and of the last one if several tie.
-  pub readonly densest: Size,
-  // The same for each limit on a community's nodes, of the levels that are within it. It ends at
-  // the first limit that every level is within. The merging fills it in, since the levels' exact
-  // densities aren't kept, and their floats can't tell every two apart.
-  densest_by_limit: List<Size>,
+  choices: Choices,
   // An edge from each side of each merge, in order. Every merge leaves one community fewer.
   merges: List<(u32, u32)>,
   pub readonly edge_count: Size,
   // Each level's groups and exact similarity, which claims need but the code doesn't keep.
   pub readonly stages: ProofOnly<List<Stage>>,
 }
-  claim is_densest(@levels, @densest)
-  claim are_densest_by_limit(@levels, @stages, @densest_by_limit)
+  claim @choices.are_for(@levels, @stages)
   claim are_recorded(@levels, @stages, @merges, @edge_count)
 
 pub fn Dendrogram.of<R: Scorer>(network: Network) -> Dendrogram {
@@ -98,101 +95,56 @@ pub fn Dendrogram.of<R: Scorer>(network: Network) -> Dendrogram {
   claim are_linkages(result.stages, network.ends, network.weights, none)
   claim have_most_nodes(result.stages, network.ends)
 
-  (edge_count, total) = (network.ends.size, network.total_weight())
-  var densest: Size = 0, densest_by_limit = List<Size>(), highest_sum = Fraction.zero()
-  alone = Level {
-    similarity: none,
-    community_count: edge_count,
-    density: 0.0,
-    density_sum: proof_only(highest_sum),
-  }
-
-  var levels: List<Level> = [alone], merger = Merger {}
-  spec var stages: List<Stage> = [
-    Stage { labels: labels_after([], edge_count), threshold: none, most_nodes: 2 },
-  ]
-  proof lone_edges_add_nothing(network.ends, network.weights, labels_after([], edge_count))
-  proof lone_edges_have_two_nodes(network.ends, labels_after([], edge_count))
-
+  edge_count = network.ends.size
   links = strongest_links<R>(network)
+  var merger = Merger {}, history = History.new(network)
   for at, link in links {
-    // The merger's sets, groups and running sum all describe the same communities.
+    // The merger's sets, groups and running sum all describe the links so far.
     invariant merger.is_in_step(edge_count) and merger.has_sums(network)
+    invariant merger.labels(edge_count) == labels_by(links[..at], edge_count)
 
     // The levels so far are right, for every threshold above this link's similarity.
-    invariant have_densities(levels, stages, network.ends, network.weights)
-    invariant levels.size > 0 and are_recorded(levels, stages, merger.merges, edge_count)
-    invariant merger.labels(edge_count) == labels_by(links[..at], edge_count)
-    invariant are_linkages(stages, network.ends, network.weights, next_similarity(links, at))
-      and have_similarities<R.Similarity>(levels, stages)
-    invariant is_densest(levels, densest) and identical(highest_sum, levels[densest].density_sum)
-
-    // Each limit that a level has passed has its answer, and no later level will be within it.
-    invariant have_most_nodes(stages, network.ends)
-    invariant are_densest_by_limit(levels, stages, densest_by_limit)
-      and densest_by_limit.size <= merger.most_nodes
+    invariant history.is_of(network, merger)
+    invariant have_similarities<R.Similarity>(history.levels, history.stages)
+    invariant are_linkages(
+      history.stages,
+      network.ends,
+      network.weights,
+      next_similarity(links, at),
+    )
 
     merger.merge(network, link.first, link.second)
     proof one_more_link(links, at, edge_count)
 
     // A level ends only after the last of the links that tie, and only if they changed something.
-    if links.get(at + 1) is some(next) and not link.similarity.exceeds(next.similarity) {
-      proof tie_goes_on(stages, links, network, at)
-      continue
+    if not is_last_of_tie(links, at) {
+      proof tie_goes_on(history.stages, links, network, at)
+    } else if merger.community_count(network) == history.last().community_count {
+      proof stage_goes_on(history.stages, links, network, at)
+    } else {
+      spec stage = merger.stage(edge_count, link.similarity.score())
+      proof stage_is_added(history.stages, stage, links, network, at)
+      history.record(edit merger, network, link.similarity)
     }
-
-    community_count = edge_count - merger.merges.size
-    if community_count == levels[levels.size - 1].community_count {
-      proof stage_goes_on(stages, links, network, at)
-      continue
-    }
-
-    density_sum = merger.density_sum.total()
-    level = Level {
-      similarity: link.similarity.to_float(),
-      community_count,
-      density: density_sum.divide_to_float(total),
-      density_sum: proof_only(density_sum),
-    }
-
-    spec stage = Stage {
-      labels: merger.labels(edge_count),
-      threshold: link.similarity.score(),
-      most_nodes: merger.most_nodes,
-    }
-
-    // Communities only grow, so a limit that this level is the first to pass has its answer now.
-    spec answered = densest_by_limit
-    densest_by_limit.grow_to(merger.most_nodes, densest)
-    proof passed_limits_are_answered(
-      levels, stages, level, stage, densest, answered, densest_by_limit,
-    )
-    proof densest_is_kept_or_replaced(levels, densest, level)
-    if not highest_sum.exceeds(density_sum) { (densest, highest_sum) = (levels.size, density_sum) }
-    proof new_level_is_recorded(levels, stages, level, stage, merger.merges, edge_count)
-    proof stage_is_added(stages, stage, links, network, at)
-    levels.push(level)
-    spec stages = stages + [stage]
   }
 
-  Dendrogram {
-    levels,
-    densest,
-    densest_by_limit,
-    merges: merger.merges,
-    edge_count,
-    stages: proof_only(stages),
-  }
+  History { levels, choices, stages, .. } = take history
+  Dendrogram { levels, choices, merges: merger.merges, edge_count, stages }
 }
 
-// Returns the position of the densest level at which no community has more than `max_nodes` nodes,
-// and of the last one if several tie.
+// Returns the position of the densest level, and of the last one if several tie.
+pub fn Dendrogram.densest(self) -> Size {
+  claim is_densest(@levels, result)
+
+  @choices.densest()
+}
+
+// The same, of the levels at which no community has more than `max_nodes` nodes.
 pub fn Dendrogram.densest_within(self, max_nodes: Int) -> Size fails LimitTooSmall {
   claim fails == (max_nodes < 2)
   claim if succeeds { is_densest_within(@levels, @stages, max_nodes, result) }
 
-  if max_nodes < min_limit { fail LimitTooSmall { max_nodes } }
-  if max_nodes < @densest_by_limit.size { @densest_by_limit[max_nodes] } else { @densest }
+  @choices.densest_within(max_nodes)
 }
 
 // Labels each edge with the first edge of its community at this level.
@@ -213,6 +165,65 @@ pub fn Dendrogram.labels(self, level: Size) -> List<Size> {
   sets.labels(@edge_count)
 }
 
+// The levels that the merging has made so far.
+type History {
+  levels: List<Level>,
+  choices: Choices = Choices.new(),
+  stages: ProofOnly<List<Stage>>,
+  total_weight: Int,
+}
+
+// It starts with level 0, where each edge is alone.
+fn History.new(network: Network) -> History {
+  spec labels = labels_after([], network.ends.size)
+  claim result.is_of(network, Merger {})
+  claim result.stages == [Stage { labels, threshold: none, most_nodes: 2 }]
+  claim result.levels[0].similarity is none
+
+  alone = Level {
+    similarity: none,
+    community_count: network.ends.size,
+    density: 0.0,
+    density_sum: proof_only(Fraction.zero()),
+  }
+
+  proof lone_edges_add_nothing(network.ends, network.weights, labels)
+  proof lone_edges_have_two_nodes(network.ends, labels)
+  History {
+    levels: [alone],
+    stages: proof_only([Stage { labels, threshold: none, most_nodes: 2 }]),
+    total_weight: network.total_weight(),
+  }
+}
+
+fn History.last(self) -> read Level { @levels[@levels.size - 1] }
+
+// Adds a level for the merger's communities, which have to be fewer than the last level's.
+fn History.record<S: Scored>(edit self, edit merger: Merger, network: Network, similarity: S) {
+  spec count = network.ends.size
+  spec stage = (old merger).stage(count, similarity.score())
+
+  proved require @is_of(network, merger) and have_similarities<S>(@levels, @stages)
+  proved require merger.is_in_step(count) and merger.has_sums(network)
+  proved require merger.community_count(network) != @last().community_count
+  claim @is_of(network, merger) and have_similarities<S>(@levels, @stages)
+  claim merger.is_in_step(count) and merger.has_sums(network) and merger.merges == old merger.merges
+  claim @stages == old @stages + [stage]
+
+  density_sum = merger.density_sum.total()
+  level = Level {
+    similarity: similarity.to_float(),
+    community_count: merger.community_count(network),
+    density: density_sum.divide_to_float(@total_weight),
+    density_sum: proof_only(density_sum),
+  }
+
+  proof new_level_is_recorded(@levels, @stages, level, stage, merger.merges, count)
+  @choices.consider(@levels.size, merger.most_nodes, density_sum)
+  @levels.push(level)
+  @stages = proof_only(@stages + [stage])
+}
+
 // The communities partway through the merging.
 type Merger {
   sets: UnionFind = UnionFind.new(),
@@ -227,6 +238,8 @@ type Merger {
 type Group { edge_count: Int, weight: Int, nodes: Set<u32> }
 
 fn Group.shape(self) -> Shape { Shape { edge_count: @edge_count, node_count: @nodes.size } }
+
+fn Merger.community_count(self, network: Network) -> Size { network.ends.size - @merges.size }
 
 // Merges the communities of two edges, unless they're already in the same one.
 fn Merger.merge(edit self, network: Network, first: u32, second: u32) {
@@ -305,31 +318,6 @@ fn Merger.remove_group(edit self, network: Network, root: Size) -> Group {
     else Group { edge_count: 1, weight: network.weight(root), nodes: Set.of([a, b]) }
   @density_sum.remove(group.shape(), group.weight)
   group
-}
-
-// Whether no level is denser than the one at `best`, and every later one is less dense.
-spec fn is_densest(levels: [Level], best: Size) -> Bool {
-  best < levels.size
-    and (every level in levels { not level.is_denser_than(levels[best]) })
-    and every later in best + 1..levels.size { levels[best].is_denser_than(levels[later]) }
-}
-
-// Whether the level at `best` and all before it are within the limit, no level that's within it is
-// denser, and every later one that is, is less dense.
-pub spec fn is_densest_within(levels: [Level], stages: [Stage], limit: Int, best: Int) -> Bool {
-  0 <= best < levels.size == stages.size and every at, level in levels {
-    if stages[at].most_nodes <= limit {
-      not level.is_denser_than(levels[best]) and (at <= best or levels[best].is_denser_than(level))
-    } else {
-      at > best
-    }
-  }
-}
-
-// Whether each limit has its answer in the list, unless every level is within it.
-spec fn are_densest_by_limit(levels: [Level], stages: [Stage], answers: [Size]) -> Bool {
-  (every limit in 2..answers.size { is_densest_within(levels, stages, limit, answers[limit]) })
-    and every stage in stages { stage.most_nodes <= max(2, answers.size) }
 }
 
 // Whether each stage knows the most nodes that one of its groups of these edges has.

@@ -49,6 +49,11 @@ pub fn strongest_links<R: Scorer>(network: Network) -> List<Link<R.Similarity>> 
   links
 }
 
+// Whether every later link is less similar, in a list that has the most similar first.
+pub fn is_last_of_tie<S: Scored>(links: [Link<S>], at: Size) -> Bool {
+  links.get(at + 1) is not some(next) or links[at].similarity.exceeds(next.similarity)
+}
+
 fn spanning_trees<R: Scorer>(network: Network) -> List<List<Branch<R.Similarity>>> {
   claim are_grown(result, network, network.spokes.size, [])
 

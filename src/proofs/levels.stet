@@ -64,28 +64,20 @@ proof fn new_level_is_recorded(
   claim are_recorded(levels + [level], stages + [stage], merges, edge_count)
 }
 
-proof fn densest_is_kept_or_replaced(levels: [Level], best: Size, level: Level) {
-  require is_densest(levels, best), levels.size <= Size.max_items()
-  claim is_densest(
-    levels + [level],
-    if levels[best].is_denser_than(level) { best } else { levels.size },
-  )
+// What the merger's communities would stand for, as a level of this similarity.
+spec fn Merger.stage(self, edge_count: Size, similarity: Score) -> Stage {
+  Stage { labels: @labels(edge_count), threshold: similarity, most_nodes: @most_nodes }
 }
 
-proof fn passed_limits_are_answered(
-  levels: [Level],
-  stages: [Stage],
-  level: Level,
-  stage: Stage,
-  densest: Size,
-  before: [Size],
-  answers: [Size],
-) {
-  require stages.size == levels.size, is_densest(levels, densest)
-  require are_densest_by_limit(levels, stages, before)
-  require before.size <= answers.size == stage.most_nodes, answers[..before.size] == before
-  require every limit in before.size..answers.size { answers[limit] == densest }
-  claim are_densest_by_limit(levels + [level], stages + [stage], answers)
+// Whether the levels are ones that the merger has passed through, with the right scores and
+// choices.
+spec fn History.is_of(self, network: Network, merger: Merger) -> Bool {
+  @total_weight == total_weight(network.ends, network.weights)
+    and are_recorded(@levels, @stages, merger.merges, network.ends.size)
+    and have_densities(@levels, @stages, network.ends, network.weights)
+    and have_most_nodes(@stages, network.ends)
+    and @choices.are_for(@levels, @stages)
+    and @stages[@stages.size - 1].most_nodes <= merger.most_nodes
 }
 
 // Whether the groups and the running sum are those of the edges as they're labeled now.
