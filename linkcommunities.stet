@@ -7,7 +7,8 @@
 pub module
 
 import ./src/communities { are_in_order }
-import ./src/cut { cut_by_labels, cuts_compare_as_levels_do, is_linked_at }
+import ./src/cut { cut_by_labels, view_of }
+import ./src/cut_view { cuts_compare_as_levels_do }
 import ./src/definition { Score }
 import ./src/edges {
   is_first_loop, is_standard, is_standard_form, is_too_long, no_weights, nodes_of, standardize,
@@ -21,7 +22,6 @@ import ./src/proofs/numbering {
   numbering_keeps_linkages, numbering_keeps_densities, numbering_keeps_most_nodes,
 }
 import ./src/unweighted_similarity { Overlaps, UnweightedSimilarity }
-import ./src/weighted_cut
 import ./src/weighted_edges { is_reason, is_refused, is_summed_form, standardize_weighted }
 import ./src/weighted_hierarchy { hierarchy_of }
 
@@ -45,9 +45,9 @@ pub type LimitTooSmall = limit.LimitTooSmall
 
 // The same for a graph whose edges have weights. Its communities and memberships have them too.
 pub type WeightedHierarchy<Node: Ordered + Key + Copy> = weighted_hierarchy.WeightedHierarchy<Node>
-pub type WeightedCut<Node: Ordered + Key + Copy> = weighted_cut.WeightedCut<Node>
-pub type WeightedCommunity<Node: Ordered + Key + Copy> = weighted_cut.WeightedCommunity<Node>
-pub type WeightedMembership = weighted_cut.WeightedMembership
+pub type WeightedCut<Node: Ordered + Key + Copy> = cut.WeightedCut<Node>
+pub type WeightedCommunity<Node: Ordered + Key + Copy> = communities.WeightedCommunity<Node>
+pub type WeightedMembership = memberships.WeightedMembership
 pub type WeightedProblem = weighted_edges.WeightedProblem
 
 // Every level at which a graph's edges can be divided into communities.
@@ -148,7 +148,9 @@ pub fn Hierarchy.best_cut(self) -> Cut<Node> {
         and (other.communities.size >= result.communities.size or result.is_denser_than(other))
     }
   } by {
-    if @cut(level) returns other { cuts_compare_as_levels_do(other, result, @edges.size) }
+    if @cut(level) returns other {
+      cuts_compare_as_levels_do(view_of(other), view_of(result), @edges.size)
+    }
   }
 
   @cut(@best_level())
@@ -180,7 +182,7 @@ pub fn Hierarchy.best_cut_within(self, max_nodes: Int) -> Cut<Node> fails LimitT
     }
   } by {
     if succeeds and @cut(level) returns other {
-      cuts_compare_as_levels_do(other, result, @edges.size)
+      cuts_compare_as_levels_do(view_of(other), view_of(result), @edges.size)
     }
   }
 
@@ -205,7 +207,7 @@ pub fn Hierarchy.cut(self, level: Size) -> Cut<Node> {
   // missed.
   claim every threshold: Score {
     if is_level_for(@dendrogram.stages, level, threshold) {
-      is_linked_at(result, threshold, @edges, no_weights)
+      view_of(result).is_linked_at(threshold, @edges, no_weights)
     }
   }
 

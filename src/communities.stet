@@ -3,7 +3,7 @@ part proofs/communities
 
 import ./definition { Ratio, sum_of, weight_of, density_times_weight }
 import ./density { Shape, is_ratio_of_parts, parts_add_as_ratios_do, parts_are_the_formula }
-import ./edges { Weights, are_nodes_of, degree, is_standard, nodes_of }
+import ./edges { Weights, are_nodes_of, is_standard, nodes_of, touches }
 import ./proofs/labels { group_count, is_group, is_rooted, one_group_for_each_label, with_label }
 import ./proofs/parts { groups_have_the_total_parts, total_parts, parts_by_nodes, parts_of }
 import ./proofs/sizes { count_by_nodes, has_most_nodes, node_count }
@@ -19,6 +19,40 @@ pub data Community<Node: Ordered + Key + Copy> {
 
 // In a graph without weights, each edge weighs 1.
 pub fn Community.weight(self) -> Int { @edges.size }
+
+// The same with weights. It's a type of its own, since a new field in Community would break the
+// callers that build one or take it apart.
+pub data WeightedCommunity<Node: Ordered + Key + Copy> {
+  // In ascending order, each with its smaller end first.
+  edges: List<(Node, Node)>,
+  // The nodes that those edges touch, in ascending order.
+  nodes: List<Node>,
+  // From 0 for a tree or a lone edge, to 1 for a clique, whatever the weights are.
+  density: F64,
+  // The sum of its edges' weights.
+  weight: Int,
+}
+
+pub fn with_weights<Node: Ordered + Key + Copy>(
+  take communities: List<Community<Node>>,
+  weights: [Int],
+) -> List<WeightedCommunity<Node>> {
+  require weights.size == communities.size
+  claim identical(without_weights(result), old communities)
+  claim result.map(each => each.weight) == weights
+
+  var weighted = List<WeightedCommunity<Node>>()
+  weighted.reserve(weights.size)
+  for at, community in take communities {
+    invariant identical(without_weights(weighted), (old communities)[..at])
+    invariant weighted.map(each => each.weight) == weights[..at]
+
+    Community { edges, nodes, density } = take community
+    weighted.push(WeightedCommunity { edges, nodes, density, weight: weights[at] })
+  }
+
+  weighted
+}
 
 fn Community.of(take edges: List<(Node, Node)>) -> Community<Node> {
   claim identical(result.edges, old edges) and are_nodes_of(result.nodes, result.edges)
@@ -36,21 +70,7 @@ pub fn gather<Node: Ordered + Key + Copy>(
   labels: [Size],
 ) -> List<Community<Node>> {
   require labels.size == edges.size
-  claim every edge: (Node, Node) { times_listed(result, edge) == edges.count_of(edge) }
-  claim every node: Node {
-    result.sum(community => degree(community.edges, node)) == degree(edges, node)
-  }
-
-  claim every community in result { community.is_well_formed() }
-  claim every community in result { is_group(community.edges, edges, labels) }
-  claim if is_standard(edges) { are_in_order(result) }
-  claim if is_rooted(labels) { result.size == group_count(labels) }
-  claim every weights: List<Int>? {
-    if is_rooted(labels) {
-      result.sum(community => parts_of(community.edges, edges, weights))
-        == total_parts(edges, weights, labels)
-    }
-  }
+  claim are_gathered(result, edges, labels)
 
   var groups = Map<Size, List<(Node, Node)>>()
   for at, edge in edges {
@@ -58,10 +78,6 @@ pub fn gather<Node: Ordered + Key + Copy>(
     invariant every label, group in groups { group == with_label(edges[..at], labels[..at], label) }
     invariant every each: (Node, Node) {
       groups.values().sum(group => group.count_of(each)) == edges[..at].count_of(each)
-    }
-
-    invariant every node: Node {
-      groups.values().sum(group => degree(group, node)) == degree(edges[..at], node)
     }
 
     invariant if is_standard(edges) { are_gathered_in_order(groups.values(), edges[..at]) }
@@ -95,31 +111,58 @@ pub fn gather<Node: Ordered + Key + Copy>(
 }
 
 fn communities_of<Node: Ordered + Key + Copy>(
-  groups: [List<(Node, Node)>],
+  take groups: List<List<(Node, Node)>>,
 ) -> List<Community<Node>> {
   claim every edge: (Node, Node) {
-    times_listed(result, edge) == groups.sum(group => group.count_of(edge))
-  }
-
-  claim every node: Node {
-    result.sum(community => degree(community.edges, node))
-      == groups.sum(group => degree(group, node))
+    times_listed(result, edge) == (old groups).sum(group => group.count_of(edge))
   }
 
   claim every edges: List<(Node, Node)> {
     every weights: List<Int>? {
       result.sum(community => parts_of(community.edges, edges, weights))
-        == groups.sum(group => parts_of(group, edges, weights))
+        == (old groups).sum(group => parts_of(group, edges, weights))
     }
   }
 
-  claim result.size == groups.size
+  claim result.size == old groups.size
   claim every at, community in result {
-    identical(community.edges, groups[at])
-      and if groups[at].size > 0 { community.is_well_formed() } else { true }
+    identical(community.edges, (old groups)[at])
+      and (community.edges.size == 0 or community.is_well_formed())
   }
 
-  groups.map(group => Community<Node>.of(group))
+  var communities = List<Community<Node>>()
+  communities.reserve(groups.size)
+  for at, group in take groups {
+    invariant communities.size == at and every done, community in communities {
+      identical(community.edges, (old groups)[done])
+        and (community.edges.size == 0 or community.is_well_formed())
+    }
+
+    communities.push(Community<Node>.of(group))
+  }
+
+  communities
+}
+
+// Whether there's a community of the edges that have each label, and no other.
+pub spec fn are_gathered<Node: Ordered + Key + Copy>(
+  communities: [Community<Node>],
+  edges: [(Node, Node)],
+  labels: [Int],
+) -> Bool {
+  labels.size == edges.size
+    and (every edge: (Node, Node) { times_listed(communities, edge) == edges.count_of(edge) })
+    and (every each in communities {
+      each.is_well_formed() and is_group(each.edges, edges, labels)
+    })
+    and (not is_standard(edges) or are_in_order(communities))
+    and (not is_rooted(labels) or communities.size == group_count(labels))
+    and every weights: List<Int>? {
+      if is_rooted(labels) {
+        communities.sum(each => parts_of(each.edges, edges, weights))
+          == total_parts(edges, weights, labels)
+      }
+    }
 }
 
 // Whether it has some edges, lists just the nodes that they touch, and reports their density.
@@ -177,11 +220,17 @@ pub spec fn times_listed<Node: Ordered + Key + Copy>(
   communities.sum(community => community.edges.count_of(edge))
 }
 
-// The communities' density by the formula, before it's divided by the number of edges.
-pub spec fn density_sum_of<Node: Ordered + Key + Copy>(communities: [Community<Node>]) -> Ratio {
-  sum_of(densities_of(communities))
+// How many communities of at least `min_edges` edges have an edge that ends at the node.
+pub spec fn communities_with<Node: Ordered + Key + Copy>(
+  communities: [Community<Node>],
+  node: Node,
+  min_edges: Int,
+) -> Int {
+  communities.count(each => each.edges.size >= min_edges and touches(each.edges, node))
 }
 
-pub spec fn densities_of<Node: Ordered + Key + Copy>(communities: [Community<Node>]) -> [Ratio] {
-  communities.map(each => density_times_weight(each.edges.size, each.edges.size, each.nodes.size))
+pub spec fn without_weights<Node: Ordered + Key + Copy>(
+  communities: [WeightedCommunity<Node>],
+) -> [Community<Node>] {
+  communities.map(each => Community { edges: each.edges, nodes: each.nodes, density: each.density })
 }

@@ -1,21 +1,18 @@
 // The communities at one level of the hierarchy, and each node's part in them.
-part proofs/cut
-
+//
+// There's a record for each kind of graph, and not one generic record, since a caller couldn't take
+// that apart by the name of an alias. What's claimed of both is in cut_view.stet.
 import ./communities {
-  Community, are_in_order, are_together, communities_follow_labels, densities_of, density_sum_of,
-  gather, is_most_nodes, communities_have_the_most_nodes, times_listed, parts_add_up_to_the_formula,
+  Community, WeightedCommunity, communities_have_listed_edges, communities_with, gather,
+  with_weights, without_weights,
 }
-import ./definition { Score, are_linked }
-import ./edges { Weights, degree, is_standard, no_weights, touches }
+import ./cut_view { CutView, are_consistent, view_follows_labels }
+import ./edges { no_weights }
 import ./levels { Level }
 import ./memberships {
-  Membership, are_memberships_in, are_memberships_of, counted_edges, memberships_of,
+  Membership, WeightedMembership, bridges_follow_memberships, memberships_of, shares_keep_tallies,
+  tallies_by_node,
 }
-import ./proofs/counting { counts_match, range_has_each_once }
-import ./proofs/labels { group_count, is_rooted }
-import ./proofs/linkage { is_linkage }
-import ./proofs/parts { parts_of, total_parts }
-import ./proofs/sizes { has_most_nodes }
 
 pub type Cut<Node: Ordered + Key + Copy> {
   pub readonly level: Level,
@@ -24,10 +21,18 @@ pub type Cut<Node: Ordered + Key + Copy> {
   // Every node, in ascending order, with the communities that it's in. Its largest share is first.
   pub readonly memberships: Map<Node, List<Membership>>,
 }
-  claim every community in @communities { community.is_well_formed() }
-  claim are_memberships_in(@memberships, @communities)
+  claim are_consistent(@communities, @memberships)
+
+// The same, but its communities and memberships have weights.
+pub type WeightedCut<Node: Ordered + Key + Copy> {
+  pub readonly level: Level,
+  pub readonly communities: List<WeightedCommunity<Node>>,
+  pub readonly memberships: Map<Node, List<WeightedMembership>>,
+}
+  claim are_consistent(without_weights(@communities), @memberships)
 
 Cut is Equal
+WeightedCut is Equal
 
 // Each edge has a label, which is the same for all the edges of a community.
 pub fn cut_by_labels<Node: Ordered + Key + Copy>(
@@ -36,107 +41,156 @@ pub fn cut_by_labels<Node: Ordered + Key + Copy>(
   labels: [Size],
 ) -> Cut<Node> {
   require labels.size == edges.size
-  claim identical(result.level, old level)
-  claim result.partitions(edges) and result.counts_add_up(edges)
-  claim if is_standard(edges) { are_in_order(result.communities) }
-  claim if is_rooted(labels)
-      and (old level).community_count == group_count(labels)
-      and (old level).has_parts(total_parts(edges, no_weights, labels), edges.size) {
-    result.matches_its_level(edges.size)
-  }
-
-  claim if is_rooted(labels) { result.communities.size == group_count(labels) }
-  claim every weights: List<Int>? {
-    if is_rooted(labels) {
-      result.communities.sum(each => parts_of(each.edges, edges, weights))
-        == total_parts(edges, weights, labels)
-    }
-  }
-
-  claim every weights: List<Int>? {
-    every threshold: Score {
-      if is_standard(edges) and is_linkage(labels, edges, weights, threshold) {
-        is_linked_at(result, threshold, edges, weights)
-      }
-    }
-  }
-
-  claim every most: Int {
-    if is_standard(edges) and is_rooted(labels) and has_most_nodes(edges, labels, most) {
-      is_most_nodes(result.communities, most)
-    }
-  } by {
-    communities_have_the_most_nodes(result.communities, edges, labels, most)
-  }
+  claim identical(result.level, old level) and view_of(result).follows(labels, edges, no_weights)
 
   gathered = gather(edges, labels)
-  proof if is_standard(edges) { communities_follow_labels(gathered, edges, labels) }
-  proof parts_add_up_to_the_formula(gathered, densities_of(gathered), edges, no_weights)
-  Cut { level, memberships: memberships_of(gathered), communities: gathered }
+  proof communities_have_listed_edges(gathered, edges)
+  (tallies, totals) = tallies_by_node(gathered, edges, no_weights)
+  spec tallied = tallies
+  memberships = memberships_of<Node, Membership>(tallies)
+  proof shares_keep_tallies(memberships, tallied, totals, gathered, edges, no_weights)
+  found = Cut { level, communities: gathered, memberships }
+  proof view_follows_labels(view_of(found), labels, edges, no_weights)
+  found
+}
+
+pub fn weighted_cut_by_labels<Node: Ordered + Key + Copy>(
+  take level: Level,
+  edges: [(Node, Node)],
+  weights: [Int],
+  labels: [Size],
+) -> WeightedCut<Node> {
+  require labels.size == edges.size
+  claim identical(result.level, old level)
+    and weighted_view_of(result).follows(labels, edges, weights)
+
+  gathered = gather(edges, labels)
+  proof communities_have_listed_edges(gathered, edges)
+  (tallies, totals) = tallies_by_node(gathered, edges, weights)
+  spec tallied = tallies
+  memberships = memberships_of<Node, WeightedMembership>(tallies)
+  proof shares_keep_tallies(memberships, tallied, totals, gathered, edges, weights)
+  found = WeightedCut { level, communities: with_weights(gathered, totals), memberships }
+  proof view_follows_labels(weighted_view_of(found), labels, edges, weights)
+  found
+}
+
+pub spec fn view_of<Node: Ordered + Key + Copy>(found: Cut<Node>) -> CutView<Node, Membership> {
+  CutView {
+    level: found.level,
+    communities: found.communities,
+    weights: found.communities.map(each => each.edges.size),
+    memberships: found.memberships,
+  }
+}
+
+pub spec fn weighted_view_of<Node: Ordered + Key + Copy>(
+  found: WeightedCut<Node>,
+) -> CutView<Node, WeightedMembership> {
+  CutView {
+    level: found.level,
+    communities: without_weights(found.communities),
+    weights: found.communities.map(each => each.weight),
+    memberships: found.memberships,
+  }
 }
 
 // Returns the nodes that are in more than one community, in ascending order. Only communities that
 // have at least `min_edges` edges count, so 2 leaves out the edges that are alone.
 pub fn Cut.bridges(self, min_edges: Int = 1) -> List<Node> {
-  claim every node: Node { result.has(node) == (@communities_with(node, min_edges) > 1) }
-  claim result.strictly_sorted((a, b) => a < b)
+  claim are_bridges(result, @communities, min_edges) by {
+    bridges_follow_memberships(@memberships, @communities, min_edges)
+  }
+
+  bridges_of(@memberships, each => @communities[each.community].edges.size >= min_edges)
+}
+
+// The same. It's still the number of a community's edges that counts, whatever they weigh.
+pub fn WeightedCut.bridges(self, min_edges: Int = 1) -> List<Node> {
+  spec plain = without_weights(@communities)
+  claim are_bridges(result, plain, min_edges) by {
+    bridges_follow_memberships(@memberships, plain, min_edges)
+  }
+
+  bridges_of(@memberships, each => @communities[each.community].edges.size >= min_edges)
+}
+
+fn bridges_of<Node: Ordered + Key + Copy, M: Plain>(
+  memberships: Map<Node, List<M>>,
+  is_counted: fn(M) -> Bool,
+) -> List<Node> {
+  claim every node: Node {
+    result.has(node) == (memberships.get(node) is some(listed) and listed.count(is_counted) > 1)
+  }
+
+  claim if memberships.keys().strictly_sorted((a, b) => a < b) {
+    result.strictly_sorted((a, b) => a < b)
+  }
 
   var bridges = List<Node>()
-  for node, memberships in @memberships {
-    spec done = @memberships.size - _rest.size()
+  for node, listed in memberships {
+    spec done = memberships.size - _rest.size()
 
     invariant bridges
-      == @memberships.keys()[..done].filter(each => @communities_with(each, min_edges) > 1)
+      == memberships.keys()[..done].filter(each => memberships[each].count(is_counted) > 1)
 
-    counted = memberships.count(each => @communities[each.community].edges.size >= min_edges)
-    proof memberships_count_communities(node, memberships, @communities, min_edges)
-    if counted > 1 { bridges.push(node) }
+    if listed.count(is_counted) > 1 { bridges.push(node) }
   }
 
   bridges
 }
 
-// How many communities of at least `min_edges` edges have an edge that ends at the node.
-pub spec fn Cut.communities_with(self, node: Node, min_edges: Int) -> Int {
-  @communities.count(each => each.edges.size >= min_edges and touches(each.edges, node))
-}
-
-// Whether two edges are in the same community just when they're linked at this threshold.
-pub spec fn is_linked_at<Node: Ordered + Key + Copy>(
-  found: Cut<Node>,
-  threshold: Score,
-  edges: [(Node, Node)],
-  weights: Weights,
+// Whether these are just the nodes that are in more than one large enough community, in ascending
+// order.
+spec fn are_bridges<Node: Ordered + Key + Copy>(
+  nodes: [Node],
+  communities: [Community<Node>],
+  min_edges: Int,
 ) -> Bool {
-  every i, first in edges {
-    every j, second in edges {
-      are_together(found.communities, first, second) == are_linked(edges, weights, i, j, threshold)
-    }
+  nodes.strictly_sorted((a, b) => a < b) and every node: Node {
+    nodes.has(node) == (communities_with(communities, node, min_edges) > 1)
   }
 }
 
-// Whether the level's count and density are those of these very communities.
-pub spec fn Cut.matches_its_level(self, edge_count: Size) -> Bool {
-  @level.community_count == @communities.size
-    and @level.has_density(density_sum_of(@communities), edge_count)
+// An importer's own claims may use the words below. Stet only lets it find those that are declared
+// on the cut's own type, so each passes the question on to the one definition.
+
+pub spec fn Cut.communities_with(self, node: Node, min_edges: Int) -> Int {
+  communities_with(@communities, node, min_edges)
 }
 
-// Whether no community has more than this many nodes.
-pub spec fn Cut.is_within(self, max_nodes: Int) -> Bool {
-  every community in @communities { community.nodes.size <= max_nodes }
-}
+pub spec fn Cut.partitions(self, edges: [(Node, Node)]) -> Bool { view_of(self).partitions(edges) }
 
-// Compares two cuts of one graph by the formula, from nothing but their communities.
-pub spec fn Cut.is_denser_than(self, other: Cut<Node>) -> Bool {
-  density_sum_of(@communities).is_above(density_sum_of(other.communities))
-}
-
-// Whether the communities together hold exactly these edges, each as often as it's listed.
-pub spec fn Cut.partitions(self, edges: [(Node, Node)]) -> Bool {
-  every edge: (Node, Node) { times_listed(@communities, edge) == edges.count_of(edge) }
-}
-
-// Whether each node's membership counts add up to its degree among these edges.
 pub spec fn Cut.counts_add_up(self, edges: [(Node, Node)]) -> Bool {
-  every node: Node { counted_edges(@memberships, node) == degree(edges, node) }
+  view_of(self).counts_add_up(edges)
+}
+
+pub spec fn Cut.matches_its_level(self, edge_count: Size) -> Bool {
+  view_of(self).matches_its_level(edge_count)
+}
+
+pub spec fn Cut.is_within(self, max_nodes: Int) -> Bool { view_of(self).is_within(max_nodes) }
+
+pub spec fn Cut.is_denser_than(self, other: Cut<Node>) -> Bool {
+  view_of(self).is_denser_than(view_of(other))
+}
+
+pub spec fn WeightedCut.has_weights(self, edges: [(Node, Node)], weights: [Int]) -> Bool {
+  weighted_view_of(self).has_weights(edges, weights)
+}
+
+pub spec fn WeightedCut.adds_up(self, edges: [(Node, Node)], weights: [Int]) -> Bool {
+  weighted_view_of(self).adds_up(edges, weights)
+}
+
+pub spec fn WeightedCut.matches_its_level(self, total: Int) -> Bool {
+  weighted_view_of(self).matches_its_level(total)
+}
+
+pub spec fn WeightedCut.is_within(self, max_nodes: Int) -> Bool {
+  weighted_view_of(self).is_within(max_nodes)
+}
+
+pub spec fn WeightedCut.is_denser_than(self, other: WeightedCut<Node>) -> Bool {
+  weighted_view_of(self).is_denser_than(weighted_view_of(other))
 }

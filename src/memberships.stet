@@ -1,8 +1,11 @@
 // Works out how each node's edges are divided among the communities.
 part proofs/memberships
 
-import ./communities { Community }
-import ./edges { degree, touches }
+import ./communities { Community, communities_cover_edges, communities_with, times_listed }
+import ./definition { weight_at, weight_between, weight_of }
+import ./edges { Weights, degree, is_standard, touches }
+import ./proofs/counting { counts_match, range_has_each_once, sums_match }
+import ./rounding { is_rounding, nearest_float }
 
 // A node's part in one community.
 pub data Membership {
@@ -17,138 +20,198 @@ pub data Membership {
 // In a graph without weights, each edge weighs 1.
 pub fn Membership.weight(self) -> Int { @edge_count }
 
-// Returns the memberships of each node, in ascending order of the nodes. A node's largest share
-// comes first, and equal ones are in the order of their communities.
-pub fn memberships_of<Node: Ordered + Key + Copy>(
-  communities: [Community<Node>],
-) -> Map<Node, List<Membership>> {
-  claim every node: Node {
-    counted_edges(result, node) == communities.sum(community => degree(community.edges, node))
+// The same with weights. It's a type of its own, since a new field in Membership would break the
+// callers that build one or take it apart.
+pub data WeightedMembership {
+  // The community's position in the cut's list.
+  community: Size,
+  // How many of the node's edges are in it, and the sum of their weights.
+  edge_count: Int,
+  weight: Int,
+  // That weight divided by the total weight of the node's edges.
+  share: F64,
+}
+
+// A membership of either kind, before it has its share. There can be millions, so it's kept small.
+internal data Tally { community: u32, edge_count: u32, weight: Int }
+
+pub trait AnyMembership: Plain {
+  // The total is the weight of all of the node's edges.
+  internal of(tally: Tally, total: Int) -> Self
+  internal weight(self) -> Int
+
+  internal spec community(self) -> Size
+  internal spec edge_count(self) -> Int
+  internal spec is_share_of(self, total: Int) -> Bool
+
+  // Whether `of` would lose nothing of this tally.
+  internal spec can_hold(tally: Tally) -> Bool
+}
+
+pub Membership is AnyMembership {
+  fn of(tally: Tally, total: Int) -> Membership {
+    Tally { community, edge_count, .. } = tally
+    Membership { community, edge_count, share: F64(edge_count) / F64(total) }
   }
 
-  claim are_memberships_in(result, communities)
+  fn weight(self) -> Int { @edge_count }
 
-  counts = counts_by_node(communities)
-  var memberships = Map<Node, List<Membership>>()
-  nodes = counts.keys().sorted()
+  spec fn community(self) -> Size { @community }
+  spec fn edge_count(self) -> Int { @edge_count }
+  spec fn can_hold(tally: Tally) -> Bool { tally.weight == tally.edge_count }
+
+  spec fn is_share_of(self, total: Int) -> Bool {
+    Int.min_value() <= total <= Int.max_value() and identical(@share, F64(@edge_count) / F64(total))
+  }
+}
+
+pub WeightedMembership is AnyMembership {
+  fn of(tally: Tally, total: Int) -> WeightedMembership {
+    Tally { community, edge_count, weight } = tally
+    WeightedMembership { community, edge_count, weight, share: nearest_float(weight, total) }
+  }
+
+  fn weight(self) -> Int { @weight }
+
+  spec fn community(self) -> Size { @community }
+  spec fn edge_count(self) -> Int { @edge_count }
+  spec fn can_hold(_: Tally) -> Bool { true }
+  spec fn is_share_of(self, total: Int) -> Bool { is_rounding(@share, @weight, total) }
+}
+
+// Returns the memberships of each node, in ascending order of the nodes. A node's largest share
+// comes first, and equal ones are in the order of their communities.
+//
+// It takes the tallies, since Stet assumes that a function with a bound such as AnyMembership
+// borrows from all that it's lent.
+internal fn memberships_of<Node: Ordered + Key + Copy, M: AnyMembership>(
+  take tallies: Map<Node, List<Tally>>,
+) -> Map<Node, List<M>> {
+  proved require every _, listed in tallies {
+    every tally in listed { M.can_hold(tally) }
+  }
+
+  claim are_shares_of(result, old tallies)
+
+  var memberships = Map<Node, List<M>>()
+  memberships.reserve(tallies.size)
+  nodes = tallies.keys().sorted()
   for at, node in nodes {
-    invariant every each: Node {
-      counted_edges(memberships, each)
-        == if nodes[..at].has(each) { total_count(counts, each) } else { 0 }
-    }
-
     invariant memberships.keys() == nodes[..at]
-    invariant every each, listed in memberships { are_memberships_of(each, listed, communities) }
+    invariant every each, listed in memberships {
+      tallies.has(each) and has_shares_of(listed, tallies[each])
+    }
 
     prove not nodes[..at].has(node)
     prove not memberships.has(node)
-    prove are_counts_of(node, counts[node], communities) and counts[node].size > 0
-    listed = with_shares(counts[node])
-    proof shares_keep_counts(node, counts[node], listed, communities)
-    memberships[node] = listed
+    memberships[node] = with_shares<M>(tallies[node])
   }
 
   memberships
 }
 
-data Count { community: Size, edge_count: Int }
-
-fn counts_by_node<Node: Ordered + Key + Copy>(
+// Returns each node's tallies. It also returns each community's weight, so that an edge's weight is
+// only searched for once.
+internal fn tallies_by_node<Node: Ordered + Key + Copy>(
   communities: [Community<Node>],
-) -> Map<Node, List<Count>> {
-  claim every node: Node {
-    total_count(result, node) == communities.sum(community => degree(community.edges, node))
-  }
+  edges: [(Node, Node)],
+  weights: Weights,
+) -> (Map<Node, List<Tally>>, List<Int>) {
+  from communities
 
-  claim are_counts_in(result, communities)
+  claim are_tallied(result.0, result.1, communities, edges, weights)
 
-  var counts = Map<Node, List<Count>>()
+  var tallies = Map<Node, List<Tally>>(), community_weights = List<Int>()
+  community_weights.reserve(communities.size)
   for number, community in communities {
-    invariant are_counts_in(counts, communities[..number])
+    invariant are_tallied(tallies, community_weights, communities[..number], edges, weights)
 
-    add_counts(edit counts, number, degrees(community.edges))
+    community_weights.push(
+      tally_community(edit tallies, u32(number), community.edges, edges, weights)
+    )
   }
 
-  counts
+  (tallies, community_weights)
 }
 
-fn add_counts<Node: Ordered + Key + Copy>(
-  edit counts: Map<Node, List<Count>>,
-  community: Size,
-  edge_counts: Map<Node, Int>,
-) {
-  from edge_counts
+// Gives a tally for the next community to each node that it touches, and returns its weight.
+fn tally_community<Node: Ordered + Key + Copy>(
+  edit tallies: Map<Node, List<Tally>>,
+  community: u32,
+  group: [(Node, Node)],
+  edges: [(Node, Node)],
+  weights: Weights,
+) -> Int {
+  from group
 
-  claim every node: Node {
-    total_count(counts, node) == total_count(old counts, node) + (edge_counts.get(node) else 0)
+  proved require every node: Node {
+    every tally in tallies_of(tallies, node) { tally.community < community }
   }
 
   claim every node: Node {
-    counts.has(node) == ((old counts).has(node) or edge_counts.has(node))
+    has_gained(tallies, old tallies, node, community, group, edges, weights)
   }
 
-  claim every node: Node {
-    counts_of(counts, node)
-      == counts_of(old counts, node) + one_count(community, edge_counts.get(node))
+  claim if can_weigh(group, edges) { result == weight_of(group, edges, weights) }
+
+  var total = 0
+  for at, edge in group {
+    invariant every node: Node {
+      has_gained(tallies, old tallies, node, community, group[..at], edges, weights)
+    }
+
+    invariant if can_weigh(group, edges) { total == weight_of(group[..at], edges, weights) }
+
+    weight = find_weight(edge, edges, weights)
+    add_edge(edit tallies.get_or_insert(edge.0, []), community, weight)
+    add_edge(edit tallies.get_or_insert(edge.1, []), community, weight)
+    total += weight
   }
 
-  for node, edge_count in edge_counts {
-    invariant every each: Node {
-      counts.has(each)
-        == ((old counts).has(each) or (edge_counts.has(each) and not _rest.has(each)))
-    }
+  total
+}
 
-    invariant every each: Node {
-      counts_of(counts, each)
-        == counts_of(old counts, each)
-          + one_count(community, if _rest.has(each) { none } else { edge_counts.get(each) })
-    }
-
-    invariant every each: Node {
-      total_count(counts, each)
-        == total_count(old counts, each)
-          + if _rest.has(each) { 0 } else { edge_counts.get(each) else 0 }
-    }
-
-    counts.get_or_insert(node, []).push(Count { community, edge_count })
+// The communities come in order, so if a node has a tally for this one, that's its last.
+inline fn add_edge(edit tallies: List<Tally>, community: u32, weight: Int) {
+  if edit tallies.last() is some(last) and last.community == community {
+    last.edge_count += 1
+    last.weight += weight
+  } else {
+    tallies.push(Tally { community, edge_count: 1, weight })
   }
 }
 
-fn degrees<Node: Ordered + Key + Copy>(edges: [(Node, Node)]) -> Map<Node, Int> {
-  claim every node: Node { (result.get(node) else 0) == degree(edges, node) }
-  claim every node: Node { result.has(node) == touches(edges, node) }
-  claim every _, count in result { count > 0 }
-
-  var counts = Map<Node, Int>()
-  for (a, b) in edges {
-    counts.increment(a)
-    counts.increment(b)
+fn find_weight<Node: Ordered + Key + Copy>(
+  edge: (Node, Node),
+  edges: [(Node, Node)],
+  weights: Weights,
+) -> Int {
+  claim if weights is none { result == 1 }
+  claim if is_standard(edges) and edges.has(edge) {
+    result == weight_between(edges, weights, edge.0, edge.1)
   }
 
-  counts
+  listed = weights else return 1
+  listed[edges.partition_point(each => each < edge)]
 }
 
-fn with_shares(counts: [Count]) -> List<Membership> {
-  proved require every count in counts { count.edge_count > 0 }
-  claim result.sum(membership => membership.edge_count) == counts.sum(count => count.edge_count)
-  claim has_same_counts(result, counts) and has_shares(result)
-  claim if are_by_community(counts) { has_ties_in_order(result) }
+fn with_shares<M: AnyMembership>(tallies: [Tally]) -> List<M> {
+  proved require every tally in tallies { M.can_hold(tally) }
+  claim has_shares_of(result, tallies)
 
-  total = F64(counts.sum(count => count.edge_count))
-  var memberships = counts.map(count => Membership {
-    community: count.community,
-    edge_count: count.edge_count,
-    share: F64(count.edge_count) / total,
-  })
-
-  memberships.sort_by_int(membership => -membership.edge_count)
+  total = tallies.sum(tally => tally.weight)
+  var memberships = tallies.map(tally => M.of(tally, total))
+  prove every at, each in memberships { has_tally(each, tallies[at]) and each.is_share_of(total) }
+  prove memberships.sum(each => each.weight()) == total
+  memberships.sort_by_int(each => -each.weight())
+  prove memberships.sum(each => each.weight()) == total
   memberships
 }
 
 // Whether just the nodes of these communities are listed, in ascending order, and each has the
 // right memberships.
-pub spec fn are_memberships_in<Node: Ordered + Key + Copy>(
-  memberships: Map<Node, List<Membership>>,
+pub spec fn are_memberships_in<Node: Ordered + Key + Copy, M: AnyMembership>(
+  memberships: Map<Node, List<M>>,
   communities: [Community<Node>],
 ) -> Bool {
   memberships.keys().strictly_sorted((a, b) => a < b)
@@ -162,25 +225,27 @@ pub spec fn are_memberships_in<Node: Ordered + Key + Copy>(
 
 // Whether a node has one membership for each community that it's in, and no other, and each counts
 // the node's edges in that community.
-pub spec fn are_memberships_of<Node: Ordered + Key + Copy>(
+pub spec fn are_memberships_of<Node: Ordered + Key + Copy, M: AnyMembership>(
   node: Node,
-  listed: [Membership],
+  listed: [M],
   communities: [Community<Node>],
 ) -> Bool {
   listed.size > 0
-    and listed.all_distinct(each => each.community)
+    and listed.all_distinct(each => each.community())
     and has_shares(listed)
     and has_ties_in_order(listed)
-    and (every each in listed { is_count(node, each.community, each.edge_count, communities) })
+    and (every each in listed {
+      is_count(node, each.community(), each.edge_count(), communities)
+    })
     and every number, community in communities {
       if touches(community.edges, node) {
-        any each in listed { each.community == number }
+        any each in listed { each.community() == number }
       }
     }
 }
 
 // Whether a node has this many edges in the community that has this number, and at least one.
-pub spec fn is_count<Node: Ordered + Key + Copy>(
+spec fn is_count<Node: Ordered + Key + Copy>(
   node: Node,
   number: Size,
   edge_count: Int,
@@ -192,27 +257,41 @@ pub spec fn is_count<Node: Ordered + Key + Copy>(
     and edge_count > 0
 }
 
-// Whether each share is its count divided by the counts' total, and the largest comes first.
-pub spec fn has_shares(listed: [Membership]) -> Bool {
-  total = listed.sum(each => each.edge_count)
-  (every at in 1..listed.size { listed[at - 1].edge_count >= listed[at].edge_count })
-    and Int.min_value() <= total <= Int.max_value()
-    and every each in listed { identical(each.share, F64(each.edge_count) / F64(total)) }
+// Whether each share is its weight divided by the weights' total, and the largest comes first.
+spec fn has_shares<M: AnyMembership>(listed: [M]) -> Bool {
+  total = listed.sum(each => each.weight())
+  (every j in 0..listed.size {
+    every i in 0..j { listed[i].weight() >= listed[j].weight() }
+  }) and every each in listed { each.is_share_of(total) }
 }
 
 // Whether equal shares are in the order of their communities.
-pub spec fn has_ties_in_order(listed: [Membership]) -> Bool {
+spec fn has_ties_in_order<M: AnyMembership>(listed: [M]) -> Bool {
   every j in 0..listed.size {
     every i in 0..j {
-      listed[i].edge_count != listed[j].edge_count or listed[i].community < listed[j].community
+      listed[i].weight() != listed[j].weight() or listed[i].community() < listed[j].community()
     }
   }
 }
 
+// Whether each of a node's memberships has the weight of the node's edges in its community.
+pub spec fn have_weights<Node: Ordered + Key + Copy, M: AnyMembership>(
+  node: Node,
+  listed: [M],
+  communities: [Community<Node>],
+  edges: [(Node, Node)],
+  weights: Weights,
+) -> Bool {
+  every each in listed {
+    communities.get(each.community()) is some(home)
+      and each.weight() == weight_at(node, home.edges, edges, weights)
+  }
+}
+
 // The sum of a node's membership counts, or 0 if it isn't listed.
-pub spec fn counted_edges<Node: Ordered + Key + Copy>(
-  memberships: Map<Node, List<Membership>>,
+pub spec fn counted_edges<Node: Ordered + Key + Copy, M: AnyMembership>(
+  memberships: Map<Node, List<M>>,
   node: Node,
 ) -> Int {
-  if memberships.get(node) is some(listed) { listed.sum(each => each.edge_count) } else { 0 }
+  if memberships.get(node) is some(listed) { listed.sum(each => each.edge_count()) } else { 0 }
 }

@@ -1,6 +1,7 @@
 // The hierarchy of a graph whose edges have weights. It has the same calls as one without them.
 import ./communities { are_in_order }
-import ./cut { cut_by_labels, is_linked_at }
+import ./cut { WeightedCut, weighted_cut_by_labels, weighted_view_of }
+import ./cut_view { cuts_compare_as_levels_do }
 import ./definition { Score, total_weight }
 import ./edges { is_standard, nodes_of }
 import ./levels { Dendrogram, Level, have_densities, have_most_nodes, have_similarities }
@@ -12,9 +13,6 @@ import ./proofs/numbering {
   numbering_keeps_densities, numbering_keeps_linkages, numbering_keeps_most_nodes,
 }
 import ./weighted_similarity { WeightedSimilarity }
-import ./weighted_cut {
-  WeightedCut, weigh, weighted_cut_matches_its_level, weighted_cuts_compare_as_levels_do,
-}
 
 pub type WeightedHierarchy<Node: Ordered + Key + Copy> {
   // Each edge once, with its smaller end first, in ascending order.
@@ -79,7 +77,11 @@ pub fn WeightedHierarchy.best_cut(self) -> WeightedCut<Node> {
     }
   } by {
     if @cut(level) returns other {
-      weighted_cuts_compare_as_levels_do(other, result, total_weight(@edges, @weights))
+      cuts_compare_as_levels_do(
+        weighted_view_of(other),
+        weighted_view_of(result),
+        total_weight(@edges, @weights),
+      )
     }
   }
 
@@ -113,7 +115,11 @@ pub fn WeightedHierarchy.best_cut_within(self, max_nodes: Int) -> WeightedCut<No
     }
   } by {
     if succeeds and @cut(level) returns other {
-      weighted_cuts_compare_as_levels_do(other, result, total_weight(@edges, @weights))
+      cuts_compare_as_levels_do(
+        weighted_view_of(other),
+        weighted_view_of(result),
+        total_weight(@edges, @weights),
+      )
     }
   }
 
@@ -124,7 +130,8 @@ pub fn WeightedHierarchy.best_cut_within(self, max_nodes: Int) -> WeightedCut<No
 pub fn WeightedHierarchy.cut(self, level: Size) -> WeightedCut<Node> {
   require level < @levels().size
   claim identical(result.level, @levels()[level])
-  claim result.plain.partitions(@edges) and are_in_order(result.plain.communities)
+  claim weighted_view_of(result).partitions(@edges)
+    and are_in_order(weighted_view_of(result).communities)
   claim result.has_weights(@edges, @weights) and result.adds_up(@edges, @weights)
   claim result.matches_its_level(total_weight(@edges, @weights))
   claim every max_nodes: Int {
@@ -137,12 +144,9 @@ pub fn WeightedHierarchy.cut(self, level: Size) -> WeightedCut<Node> {
   // next level's.
   claim every threshold: Score {
     if is_level_for(@dendrogram.stages, level, threshold) {
-      is_linked_at(result.plain, threshold, @edges, @weights)
+      weighted_view_of(result).is_linked_at(threshold, @edges, @weights)
     }
   }
 
-  plain = cut_by_labels(@levels()[level], @edges, @dendrogram.labels(level))
-  found = weigh(plain, @edges, @weights)
-  proof weighted_cut_matches_its_level(found, @edges, @weights)
-  found
+  weighted_cut_by_labels(@levels()[level], @edges, @weights, @dendrogram.labels(level))
 }

@@ -143,3 +143,40 @@ proof fn sorting_keeps_ties_in_order<Node: Ordered + Exact>(
     every i in 0..j { comes_before(sorted[i], sorted[j]) }
   }
 }
+
+pub proof fn communities_have_listed_edges<Node: Ordered + Key + Copy>(
+  communities: [Community<Node>],
+  edges: [(Node, Node)],
+) {
+  require every edge: (Node, Node) { times_listed(communities, edge) == edges.count_of(edge) }
+  claim every community in communities {
+    every edge in community.edges { edges.has(edge) }
+  }
+}
+
+// Any sum over the edges can be taken a community at a time.
+pub proof fn communities_cover_edges<Node: Ordered + Key + Copy>(
+  communities: [Community<Node>],
+  edges: [(Node, Node)],
+  term: fn((Node, Node)) -> Int,
+) {
+  require every edge: (Node, Node) { times_listed(communities, edge) == edges.count_of(edge) }
+  claim communities.sum(each => each.edges.sum(term)) == edges.sum(term)
+
+  all = communities.flat_map(each => each.edges)
+  edges_are_joined(communities, term)
+  prove is_permutation(all, edges)
+}
+
+proof fn edges_are_joined<Node: Ordered + Key + Copy>(
+  communities: [Community<Node>],
+  term: fn((Node, Node)) -> Int,
+) {
+  decreases communities.size
+
+  all = communities.flat_map(each => each.edges)
+  claim all.sum(term) == communities.sum(each => each.edges.sum(term))
+  claim every edge: (Node, Node) { all.count_of(edge) == times_listed(communities, edge) }
+
+  if communities.size > 0 { edges_are_joined(communities[..communities.size - 1], term) }
+}

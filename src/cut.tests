@@ -1,4 +1,3 @@
-import ./cut { cut_by_labels }
 import ./levels { Dendrogram }
 import ./network { Network }
 import ./unweighted_similarity { Overlaps }
@@ -7,7 +6,7 @@ import ./unweighted_similarity { Overlaps }
 fn star(weights: [Int]) -> WeightedCut<Int> {
   edges = [(0, 1), (0, 2), (0, 3), (0, 4)]
   level = Dendrogram.of<Overlaps>(Network.of(edges)).levels[0]
-  weigh(cut_by_labels(level, edges, [0, 0, 2, 3]), edges, weights)
+  weighted_cut_by_labels(level, edges, weights, [0, 0, 2, 3])
 }
 
 test "communities go by their edges, and memberships by their weights" {
