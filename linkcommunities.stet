@@ -6,24 +6,18 @@
 
 pub module
 
-import ./src/communities { are_in_order }
-import ./src/cut { cut_by_labels, view_of }
-import ./src/cut_view { cuts_compare_as_levels_do }
-import ./src/definition { Score }
-import ./src/edges {
-  is_first_loop, is_standard, is_standard_form, is_too_long, no_weights, nodes_of, standardize,
-}
-import ./src/levels { Dendrogram, have_similarities, have_densities, have_most_nodes }
+import ./src/choices { is_densest }
+import ./src/clustering { Clustering, dendrogram_of }
+import ./src/communities
+import ./src/cut { cut_by_labels, view_of, weighted_cut_by_labels, weighted_view_of }
+import ./src/edges { is_first_loop, is_standard_form, is_too_long, no_weights, standardize }
+import ./src/levels { Dendrogram }
 import ./src/limit
 import ./src/memberships
-import ./src/network { Network }
-import ./src/proofs/linkage { are_falling, are_linkages, is_level_for }
-import ./src/proofs/numbering {
-  numbering_keeps_linkages, numbering_keeps_densities, numbering_keeps_most_nodes,
-}
+import ./src/profiles { Profiles }
 import ./src/unweighted_similarity { Overlaps, UnweightedSimilarity }
 import ./src/weighted_edges { is_reason, is_refused, is_summed_form, standardize_weighted }
-import ./src/weighted_hierarchy { hierarchy_of }
+import ./src/weighted_similarity { WeightedSimilarity }
 
 // One way to divide the edges, with its similarity, density and number of communities.
 pub type Level = levels.Level
@@ -44,7 +38,6 @@ pub type Problem = edges.Problem
 pub type LimitTooSmall = limit.LimitTooSmall
 
 // The same for a graph whose edges have weights. Its communities and memberships have them too.
-pub type WeightedHierarchy<Node: Ordered + Key + Copy> = weighted_hierarchy.WeightedHierarchy<Node>
 pub type WeightedCut<Node: Ordered + Key + Copy> = cut.WeightedCut<Node>
 pub type WeightedCommunity<Node: Ordered + Key + Copy> = communities.WeightedCommunity<Node>
 pub type WeightedMembership = memberships.WeightedMembership
@@ -56,11 +49,26 @@ pub type Hierarchy<Node: Ordered + Key + Copy> {
   pub readonly edges: List<(Node, Node)>,
   dendrogram: Dendrogram,
 }
-  claim is_standard(@edges) and @dendrogram.edge_count == @edges.size
-  claim are_linkages(@dendrogram.stages, @edges, no_weights, none)
-  claim have_similarities<UnweightedSimilarity>(@dendrogram.levels, @dendrogram.stages)
-  claim have_densities(@dendrogram.levels, @dendrogram.stages, @edges, no_weights)
-  claim have_most_nodes(@dendrogram.stages, @edges)
+  claim @view().is_right()
+
+// The same for a graph with weights. They change how alike two edges are, how much a community
+// counts in a level's density, and the nodes' shares.
+pub type WeightedHierarchy<Node: Ordered + Key + Copy> {
+  // Each edge once, with its smaller end first, in ascending order.
+  pub readonly edges: List<(Node, Node)>,
+  // The sum of the weights that were listed for each of those edges, in the same order.
+  pub readonly weights: List<Int>,
+  dendrogram: Dendrogram,
+}
+  claim @view().is_right()
+
+spec fn Hierarchy.view(self) -> Clustering<Node, UnweightedSimilarity> {
+  Clustering { edges: @edges, weights: no_weights, dendrogram: @dendrogram }
+}
+
+spec fn WeightedHierarchy.view(self) -> Clustering<Node, WeightedSimilarity> {
+  Clustering { edges: @edges, weights: @weights, dendrogram: @dendrogram }
+}
 
 // Clusters a graph, given as the pairs of nodes that its edges join. Edges have no direction, and
 // one that's listed more than once counts once. It fails if an edge joins a node to itself.
@@ -74,24 +82,7 @@ pub fn cluster<Node: Ordered + Key + Copy>(pairs: [(Node, Node)]) -> Hierarchy<N
   claim if succeeds { is_standard_form(result.edges, pairs) }
 
   standard = standardize(pairs)
-  network = Network.of(standard)
-  dendrogram = Dendrogram.of<Overlaps>(network)
-  proof numbering_keeps_linkages(
-    dendrogram.stages,
-    network.ends,
-    standard,
-    nodes_of(standard),
-    no_weights,
-  )
-  proof numbering_keeps_densities(
-    dendrogram,
-    network.ends,
-    standard,
-    nodes_of(standard),
-    no_weights,
-  )
-  proof numbering_keeps_most_nodes(dendrogram.stages, network.ends, standard, nodes_of(standard))
-  Hierarchy { dendrogram, edges: standard }
+  Hierarchy { dendrogram: dendrogram_of<Node, Overlaps>(standard, no_weights), edges: standard }
 }
 
 // Clusters a graph whose edges each have a weight, from 1 to 1,000,000,000. An edge that's listed
@@ -105,53 +96,60 @@ pub fn cluster_weighted<Node: Ordered + Key + Copy>(
   claim if succeeds { is_summed_form(result.edges, result.weights, entries) }
 
   (standard, weights) = standardize_weighted(entries)
-  hierarchy_of(standard, weights)
+  dendrogram = dendrogram_of<Node, Profiles>(standard, weights)
+  WeightedHierarchy { edges: standard, weights, dendrogram }
 }
 
 // Returns the weight of each of `edges`, which is 1 however often it was listed.
 pub fn Hierarchy.weights(self) -> List<Int> { List.filled(@edges.size, 1) }
 
+// Each call below is declared for both hierarchies, with the same line of code. Its rules are
+// written once, in src/clustering.stet. Any way to share the declarations would break importers:
+// - One generic type can't have both the `weights` field and the `weights()` method.
+// - A trait's methods aren't found unless the caller imports the trait.
+// - A function that's generic in the kind of cut would make a Cut<Str> borrow its hierarchy.
+
 // At level 0 each edge is alone, and at the last there's a community for each connected part of the
 // graph. There's a level between them for each similarity at which some communities merge.
 pub fn Hierarchy.levels(self) -> [Level] {
-  claim result.size > 0 and result[0].community_count == @edges.size
-  claim result.strictly_sorted((a, b) => a.community_count > b.community_count)
-  claim have_similarities<UnweightedSimilarity>(result, @dendrogram.stages)
-    and are_falling(@dendrogram.stages)
+  claim @view().has_levels(result)
+
+  @dendrogram.levels
+}
+
+// The same as `Hierarchy.levels`, with weights.
+pub fn WeightedHierarchy.levels(self) -> [Level] {
+  claim @view().has_levels(result)
 
   @dendrogram.levels
 }
 
 // Returns the position of the densest level. If several tie, it's the one with fewest communities.
 pub fn Hierarchy.best_level(self) -> Size {
-  claim result < @levels().size
-  claim every level in @levels() { not level.is_denser_than(@levels()[result]) }
-  claim every later in result + 1..@levels().size {
-    @levels()[result].is_denser_than(@levels()[later])
-  }
+  claim is_densest(@levels(), result)
+
+  @dendrogram.densest()
+}
+
+// The same as `Hierarchy.best_level`, with weights.
+pub fn WeightedHierarchy.best_level(self) -> Size {
+  claim is_densest(@levels(), result)
 
   @dendrogram.densest()
 }
 
 // Returns the communities at the densest level.
 pub fn Hierarchy.best_cut(self) -> Cut<Node> {
-  claim identical(result.level, @levels()[@best_level()])
   claim identical(result, @cut(@best_level()))
-  claim every level in @levels() { not level.is_denser_than(result.level) }
-  claim result.partitions(@edges) and result.counts_add_up(@edges)
-  claim result.matches_its_level(@edges.size)
+  claim @view().has_best_cut(view_of(result))
 
-  // No other cut is denser, and one that has fewer communities is less dense.
-  claim every level in 0..@levels().size {
-    if @cut(level) returns other {
-      not other.is_denser_than(result)
-        and (other.communities.size >= result.communities.size or result.is_denser_than(other))
-    }
-  } by {
-    if @cut(level) returns other {
-      cuts_compare_as_levels_do(view_of(other), view_of(result), @edges.size)
-    }
-  }
+  @cut(@best_level())
+}
+
+// The same as `Hierarchy.best_cut`, with weights.
+pub fn WeightedHierarchy.best_cut(self) -> WeightedCut<Node> {
+  claim identical(result, @cut(@best_level()))
+  claim @view().has_best_cut(weighted_view_of(result))
 
   @cut(@best_level())
 }
@@ -160,7 +158,6 @@ pub fn Hierarchy.best_cut(self) -> Cut<Node> {
 // it's the one with the fewest communities. It fails if the limit is less than 2.
 pub fn Hierarchy.best_cut_within(self, max_nodes: Int) -> Cut<Node> fails LimitTooSmall {
   claim fails == (max_nodes < 2)
-  claim if succeeds { result.is_within(max_nodes) }
   claim if succeeds {
     @dendrogram.densest_within(max_nodes) returns level and identical(result, @cut(level))
   }
@@ -169,21 +166,25 @@ pub fn Hierarchy.best_cut_within(self, max_nodes: Int) -> Cut<Node> fails LimitT
     identical(result, usual)
   }
 
-  // The merging reaches this cut, as every earlier one is within the limit. No other cut that's
-  // within it is denser, and one that has fewer communities is less dense.
-  claim every level in 0..@levels().size {
-    if succeeds and @cut(level) returns other {
-      if other.is_within(max_nodes) {
-        not other.is_denser_than(result)
-          and (other.communities.size >= result.communities.size or result.is_denser_than(other))
-      } else {
-        other.communities.size < result.communities.size
-      }
-    }
-  } by {
-    if succeeds and @cut(level) returns other {
-      cuts_compare_as_levels_do(view_of(other), view_of(result), @edges.size)
-    }
+  claim if succeeds { @view().has_best_cut_within(view_of(result), max_nodes) }
+
+  @cut(@dendrogram.densest_within(max_nodes))
+}
+
+// The same as `Hierarchy.best_cut_within`, with weights.
+pub fn WeightedHierarchy.best_cut_within(self, max_nodes: Int) -> WeightedCut<Node>
+    fails LimitTooSmall {
+  claim fails == (max_nodes < 2)
+  claim if succeeds {
+    @dendrogram.densest_within(max_nodes) returns level and identical(result, @cut(level))
+  }
+
+  claim if succeeds and @best_cut() returns usual and usual.is_within(max_nodes) {
+    identical(result, usual)
+  }
+
+  claim if succeeds {
+    @view().has_best_cut_within(weighted_view_of(result), max_nodes)
   }
 
   @cut(@dendrogram.densest_within(max_nodes))
@@ -192,24 +193,15 @@ pub fn Hierarchy.best_cut_within(self, max_nodes: Int) -> Cut<Node> fails LimitT
 // Returns the communities at one of the positions in `levels()`.
 pub fn Hierarchy.cut(self, level: Size) -> Cut<Node> {
   require level < @levels().size
-  claim identical(result.level, @levels()[level])
-  claim result.partitions(@edges) and result.counts_add_up(@edges)
-  claim result.matches_its_level(@edges.size)
-  claim are_in_order(result.communities)
-  claim every max_nodes: Int {
-    if max_nodes >= 2 {
-      result.is_within(max_nodes) == (@dendrogram.stages[level].most_nodes <= max_nodes)
-    }
-  }
-
-  // These are the communities for the level's own similarity, and for any that's between it and the
-  // next level's. So the most similar edges merge first, ties merge together, and no level is
-  // missed.
-  claim every threshold: Score {
-    if is_level_for(@dendrogram.stages, level, threshold) {
-      view_of(result).is_linked_at(threshold, @edges, no_weights)
-    }
-  }
+  claim @view().has_cut(view_of(result), level)
 
   cut_by_labels(@levels()[level], @edges, @dendrogram.labels(level))
+}
+
+// The same as `Hierarchy.cut`, with weights.
+pub fn WeightedHierarchy.cut(self, level: Size) -> WeightedCut<Node> {
+  require level < @levels().size
+  claim @view().has_cut(weighted_view_of(result), level)
+
+  weighted_cut_by_labels(@levels()[level], @edges, @weights, @dendrogram.labels(level))
 }

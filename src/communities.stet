@@ -71,6 +71,12 @@ pub fn gather<Node: Ordered + Key + Copy>(
 ) -> List<Community<Node>> {
   require labels.size == edges.size
   claim are_gathered(result, edges, labels)
+  claim every weights: List<Int>? {
+    if is_rooted(labels) {
+      result.sum(community => parts_of(community.edges, edges, weights))
+        == total_parts(edges, weights, labels)
+    }
+  }
 
   var groups = Map<Size, List<(Node, Node)>>()
   for at, edge in edges {
@@ -157,12 +163,6 @@ pub spec fn are_gathered<Node: Ordered + Key + Copy>(
     })
     and (not is_standard(edges) or are_in_order(communities))
     and (not is_rooted(labels) or communities.size == group_count(labels))
-    and every weights: List<Int>? {
-      if is_rooted(labels) {
-        communities.sum(each => parts_of(each.edges, edges, weights))
-          == total_parts(edges, weights, labels)
-      }
-    }
 }
 
 // Whether it has some edges, lists just the nodes that they touch, and reports their density.

@@ -10,6 +10,7 @@ import ./definition {
   Ratio, Score, are_linked, density_times_weight, sum_of, total_weight, weight_at, weight_of,
   weight_on,
 }
+import ./density { is_ratio_of_parts }
 import ./edges { Weights, degree, is_standard }
 import ./levels { Level }
 import ./memberships {
@@ -17,7 +18,7 @@ import ./memberships {
 }
 import ./proofs/labels { group_count, is_rooted }
 import ./proofs/linkage { is_linkage }
-import ./proofs/parts { total_parts }
+import ./proofs/parts { parts_of, total_parts }
 import ./proofs/sizes { has_most_nodes }
 
 pub spec data CutView<Node: Ordered + Key + Copy, M: AnyMembership> {

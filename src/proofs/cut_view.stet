@@ -29,6 +29,9 @@ pub proof fn view_follows_labels<Node: Ordered + Key + Copy, M: AnyMembership>(
   weights: Weights,
 ) {
   require are_gathered(found.communities, edges, labels)
+  require not is_rooted(labels)
+    or found.communities.sum(each => parts_of(each.edges, edges, weights))
+      == total_parts(edges, weights, labels)
   require are_memberships_in(found.memberships, found.communities)
   require not is_standard(edges) or found.has_weights(edges, weights)
   claim found.follows(labels, edges, weights)
@@ -36,7 +39,7 @@ pub proof fn view_follows_labels<Node: Ordered + Key + Copy, M: AnyMembership>(
   if is_standard(edges) and is_rooted(labels) {
     memberships_add_up(found, edges, weights)
     communities_follow_labels(found.communities, edges, labels)
-    parts_add_up_to_the_formula(found.communities, found.densities(), edges, weights)
+    communities_have_the_density(found, edges, weights)
     prove every most: Int {
       if has_most_nodes(edges, labels, most) { is_most_nodes(found.communities, most) }
     } by {
@@ -52,6 +55,30 @@ pub proof fn cuts_compare_as_levels_do<Node: Ordered + Key + Copy, M: AnyMembers
 ) {
   require a.matches_its_level(total), b.matches_its_level(total)
   claim a.is_denser_than(b) == a.level.is_denser_than(b.level)
+}
+
+proof fn communities_have_the_density<Node: Ordered + Key + Copy, M: AnyMembership>(
+  found: CutView<Node, M>,
+  edges: [(Node, Node)],
+  weights: Weights,
+) {
+  require every each in found.communities { each.is_well_formed() }
+  require found.has_weights(edges, weights)
+
+  parts = found.communities.sum(each => parts_of(each.edges, edges, weights))
+  total = total_weight(edges, weights)
+  claim if found.level.has_parts(parts, total) {
+    found.level.has_density(sum_of(found.densities()), total)
+  }
+
+  parts_add_up_to_the_formula(found.communities, found.densities(), edges, weights)
+  parts_give_the_density(found.level, sum_of(found.densities()), parts, total)
+}
+
+// It's a lemma of its own so that its proof has only the arithmetic to deal with.
+proof fn parts_give_the_density(level: Level, sum: Ratio, parts: Int, total: Int) {
+  require is_ratio_of_parts(sum, parts)
+  claim if level.has_parts(parts, total) { level.has_density(sum, total) }
 }
 
 proof fn memberships_add_up<Node: Ordered + Key + Copy, M: AnyMembership>(
