@@ -1,4 +1,9 @@
-// This file is only here for its proofs, and the package's users can't import it.
+// The rules that compare calls, or that run from a caller's list to a cut. This file is only here
+// for its proofs, and the package's users can't import it.
+//
+// Stet proves a generic function only for the types that something calls it with. So each rule is
+// written once, `use_every_rule` calls them all, and these three say which nodes they're proved
+// for.
 import ./linkcommunities { Cut, Hierarchy, WeightedHierarchy, cluster, cluster_weighted }
 import ./src/communities { times_listed }
 import ./src/edges { is_standard_form, joins, no_weights, standardize }
@@ -7,27 +12,27 @@ import ./src/proofs/scaling {
 }
 import ./src/weighted_edges { is_summed_form, listed_weight, pairs_of, standardize_weighted }
 
+pub fn for_numbers(entries: [(Int, Int, Int)]) { use_every_rule(entries) }
+pub fn for_texts(entries: [(Text, Text, Int)]) { use_every_rule(entries) }
+pub fn for_strs(entries: [(Str, Str, Int)]) { use_every_rule(entries) }
+
+// The arguments here don't matter, as each rule is proved for all that it could be given.
+fn use_every_rule<Node: Ordered + Key + Copy>(entries: [(Node, Node, Int)]) {
+  pairs = entries.map(((a, b, _)) => (a, b))
+  (plain, weighted) = (cluster(pairs), cluster_weighted(entries))
+  proof order_is_ignored(pairs, pairs)
+  proof splitting_is_ignored(entries, entries)
+  proof scale_is_ignored(weighted, weighted.weights, 1)
+  _ = raise_limit(plain, weighted, 2, 3)
+  _ = cut_of(pairs, 0)
+
+  // These have their claims in the package.
+  _ = (plain.best_cut().bridges(), weighted.best_cut().bridges())
+}
+
 // Two lists of the same edges give the very same hierarchy, however they're ordered, flipped or
 // repeated.
-pub proof fn order_of_numbers_is_ignored(a: [(Int, Int)], b: [(Int, Int)]) {
-  require have_same_edges(a, b)
-  claim if cluster(a) returns first and cluster(b) returns second { identical(first, second) }
-
-  if standardize(a) returns first and standardize(b) returns second {
-    standard_form_is_unique(first, a, second, b)
-  }
-}
-
-pub proof fn order_of_texts_is_ignored(a: [(Text, Text)], b: [(Text, Text)]) {
-  require have_same_edges(a, b)
-  claim if cluster(a) returns first and cluster(b) returns second { identical(first, second) }
-
-  if standardize(a) returns first and standardize(b) returns second {
-    standard_form_is_unique(first, a, second, b)
-  }
-}
-
-pub proof fn order_of_strs_is_ignored(a: [(Str, Str)], b: [(Str, Str)]) {
+pub proof fn order_is_ignored<Node: Ordered + Key + Copy>(a: [(Node, Node)], b: [(Node, Node)]) {
   require have_same_edges(a, b)
   claim if cluster(a) returns first and cluster(b) returns second { identical(first, second) }
 
@@ -38,29 +43,10 @@ pub proof fn order_of_strs_is_ignored(a: [(Str, Str)], b: [(Str, Str)]) {
 
 // Two weighted lists give the very same hierarchy if each edge's weights add up to the same,
 // however they're ordered, flipped or split.
-pub proof fn splitting_of_numbers_is_ignored(a: [(Int, Int, Int)], b: [(Int, Int, Int)]) {
-  require have_same_sums(a, b)
-  claim if cluster_weighted(a) returns first and cluster_weighted(b) returns second {
-    identical(first, second)
-  }
-
-  if standardize_weighted(a) returns first and standardize_weighted(b) returns second {
-    summed_form_is_unique(first.0, first.1, a, second.0, second.1, b)
-  }
-}
-
-pub proof fn splitting_of_texts_is_ignored(a: [(Text, Text, Int)], b: [(Text, Text, Int)]) {
-  require have_same_sums(a, b)
-  claim if cluster_weighted(a) returns first and cluster_weighted(b) returns second {
-    identical(first, second)
-  }
-
-  if standardize_weighted(a) returns first and standardize_weighted(b) returns second {
-    summed_form_is_unique(first.0, first.1, a, second.0, second.1, b)
-  }
-}
-
-pub proof fn splitting_of_strs_is_ignored(a: [(Str, Str, Int)], b: [(Str, Str, Int)]) {
+pub proof fn splitting_is_ignored<Node: Ordered + Key + Copy>(
+  a: [(Node, Node, Int)],
+  b: [(Node, Node, Int)],
+) {
   require have_same_sums(a, b)
   claim if cluster_weighted(a) returns first and cluster_weighted(b) returns second {
     identical(first, second)
@@ -73,8 +59,8 @@ pub proof fn splitting_of_strs_is_ignored(a: [(Str, Str, Int)], b: [(Str, Str, I
 
 // Multiplying every weight by one number links the same edges at every threshold, and equal weights
 // link the same edges as none do.
-pub proof fn scale_of_numbers_is_ignored(
-  graph: WeightedHierarchy<Int>,
+pub proof fn scale_is_ignored<Node: Ordered + Key + Copy>(
+  graph: WeightedHierarchy<Node>,
   scaled: [Int],
   factor: Int,
 ) {
@@ -90,111 +76,23 @@ pub proof fn scale_of_numbers_is_ignored(
   }
 }
 
-pub proof fn scale_of_texts_is_ignored(graph: WeightedHierarchy<Text>, scaled: [Int], factor: Int) {
-  (edges, weights) = (graph.edges, graph.weights)
-  claim if are_scaled(scaled, weights, factor) { link_alike(edges, scaled, weights) } by {
-    scaled_weights_link_alike(edges, scaled, weights, factor)
-  }
-
-  claim every weight: Int {
-    if are_all(weights, weight) { link_alike(edges, weights, no_weights) }
-  } by {
-    equal_weights_link_as_none_do(edges, weights, weight)
-  }
-}
-
-pub proof fn scale_of_strs_is_ignored(graph: WeightedHierarchy<Str>, scaled: [Int], factor: Int) {
-  (edges, weights) = (graph.edges, graph.weights)
-  claim if are_scaled(scaled, weights, factor) { link_alike(edges, scaled, weights) } by {
-    scaled_weights_link_alike(edges, scaled, weights, factor)
-  }
-
-  claim every weight: Int {
-    if are_all(weights, weight) { link_alike(edges, weights, no_weights) }
-  } by {
-    equal_weights_link_as_none_do(edges, weights, weight)
-  }
-}
-
-// Raising the limit never gives a less dense cut.
-pub fn raise_limit_of_numbers(graph: Hierarchy<Int>, low: Int, high: Int) -> ProofOnly<Bool> {
-  claim if 2 <= low <= high { succeeds and result }
-
-  (tight, loose) = (graph.best_cut_within(low), graph.best_cut_within(high))
-  proof_only(not tight.is_denser_than(loose))
-}
-
-pub fn raise_limit_of_texts(graph: Hierarchy<Text>, low: Int, high: Int) -> ProofOnly<Bool> {
-  claim if 2 <= low <= high { succeeds and result }
-
-  (tight, loose) = (graph.best_cut_within(low), graph.best_cut_within(high))
-  proof_only(not tight.is_denser_than(loose))
-}
-
-pub fn raise_limit_of_strs(graph: Hierarchy<Str>, low: Int, high: Int) -> ProofOnly<Bool> {
-  claim if 2 <= low <= high { succeeds and result }
-
-  (tight, loose) = (graph.best_cut_within(low), graph.best_cut_within(high))
-  proof_only(not tight.is_denser_than(loose))
-}
-
-pub fn raise_weighted_limit_of_numbers(
-  graph: WeightedHierarchy<Int>,
+// Raising the limit never gives a less dense cut, with weights or without.
+pub fn raise_limit<Node: Ordered + Key + Copy>(
+  plain: Hierarchy<Node>,
+  weighted: WeightedHierarchy<Node>,
   low: Int,
   high: Int,
 ) -> ProofOnly<Bool> {
   claim if 2 <= low <= high { succeeds and result }
 
-  (tight, loose) = (graph.best_cut_within(low), graph.best_cut_within(high))
-  proof_only(not tight.is_denser_than(loose))
-}
-
-pub fn raise_weighted_limit_of_texts(
-  graph: WeightedHierarchy<Text>,
-  low: Int,
-  high: Int,
-) -> ProofOnly<Bool> {
-  claim if 2 <= low <= high { succeeds and result }
-
-  (tight, loose) = (graph.best_cut_within(low), graph.best_cut_within(high))
-  proof_only(not tight.is_denser_than(loose))
-}
-
-pub fn raise_weighted_limit_of_strs(
-  graph: WeightedHierarchy<Str>,
-  low: Int,
-  high: Int,
-) -> ProofOnly<Bool> {
-  claim if 2 <= low <= high { succeeds and result }
-
-  (tight, loose) = (graph.best_cut_within(low), graph.best_cut_within(high))
-  proof_only(not tight.is_denser_than(loose))
+  (tight, loose) = (plain.best_cut_within(low), plain.best_cut_within(high))
+  (weighted_tight, weighted_loose) = (weighted.best_cut_within(low), weighted.best_cut_within(high))
+  proof_only(not tight.is_denser_than(loose) and not weighted_tight.is_denser_than(weighted_loose))
 }
 
 // From the caller's own list to any level: an edge that was listed is in exactly one community, and
 // one that wasn't is in none.
-pub fn cut_numbers(pairs: [(Int, Int)], level: Size) -> Cut<Int> {
-  claim succeeds == (cluster(pairs) succeeds)
-  claim if succeeds { has_each_edge_once(result, pairs) }
-
-  cut_of(pairs, level)
-}
-
-pub fn cut_texts(pairs: [(Text, Text)], level: Size) -> Cut<Text> {
-  claim succeeds == (cluster(pairs) succeeds)
-  claim if succeeds { has_each_edge_once(result, pairs) }
-
-  cut_of(pairs, level)
-}
-
-pub fn cut_strs(pairs: [(Str, Str)], level: Size) -> Cut<Str> {
-  claim succeeds == (cluster(pairs) succeeds)
-  claim if succeeds { has_each_edge_once(result, pairs) }
-
-  cut_of(pairs, level)
-}
-
-fn cut_of<Node: Ordered + Key + Copy>(pairs: [(Node, Node)], level: Size) -> Cut<Node> {
+pub fn cut_of<Node: Ordered + Key + Copy>(pairs: [(Node, Node)], level: Size) -> Cut<Node> {
   claim succeeds == (cluster(pairs) succeeds)
   claim if succeeds { has_each_edge_once(result, pairs) }
 
@@ -202,25 +100,6 @@ fn cut_of<Node: Ordered + Key + Copy>(pairs: [(Node, Node)], level: Size) -> Cut
   found = hierarchy.cut(level)
   proof standard_form_has_each_edge_once(hierarchy.edges, pairs)
   found
-}
-
-// A generic function is proved only for the types that something calls it with.
-pub fn bridges_of_numbers(pairs: [(Int, Int)]) -> List<Int> { cluster(pairs).best_cut().bridges() }
-
-pub fn bridges_of_texts(pairs: [(Text, Text)]) -> List<Text> { cluster(pairs).best_cut().bridges() }
-
-pub fn bridges_of_strs(pairs: [(Str, Str)]) -> List<Str> { cluster(pairs).best_cut().bridges() }
-
-pub fn weighted_bridges_of_numbers(entries: [(Int, Int, Int)]) -> List<Int> {
-  cluster_weighted(entries).best_cut().bridges()
-}
-
-pub fn weighted_bridges_of_texts(entries: [(Text, Text, Int)]) -> List<Text> {
-  cluster_weighted(entries).best_cut().bridges()
-}
-
-pub fn weighted_bridges_of_strs(entries: [(Str, Str, Int)]) -> List<Str> {
-  cluster_weighted(entries).best_cut().bridges()
 }
 
 pub spec fn has_each_edge_once<Node: Ordered + Key + Copy>(

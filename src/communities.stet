@@ -5,7 +5,7 @@ import ./definition { Ratio, sum_of, weight_of, density_times_weight }
 import ./density { Shape, is_ratio_of_parts, parts_add_as_ratios_do, parts_are_the_formula }
 import ./edges { Weights, are_nodes_of, is_standard, nodes_of, touches }
 import ./proofs/labels { group_count, is_group, is_rooted, one_group_for_each_label, with_label }
-import ./proofs/parts { groups_have_the_total_parts, total_parts, parts_by_nodes, parts_of }
+import ./proofs/parts { groups_have_the_total_parts, total_parts, parts_of }
 import ./proofs/sizes { count_by_nodes, has_most_nodes, node_count }
 
 pub data Community<Node: Ordered + Key + Copy> {

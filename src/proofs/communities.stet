@@ -25,7 +25,7 @@ pub proof fn parts_add_up_to_the_formula<Node: Ordered + Key + Copy>(
   prove every at, each in communities {
     is_ratio_of_parts(densities[at], parts_of(each.edges, edges, weights))
   } by {
-    parts_by_nodes(each.edges, each.nodes, edges, weights)
+    count_by_nodes(each.edges, each.nodes)
     parts_are_the_formula(weight_of(each.edges, edges, weights), each.edges.size, each.nodes.size)
   }
 

@@ -2,7 +2,7 @@
 import ../definition { nodes_in, weight_between, weight_of }
 import ../density { density_parts }
 import ../edges { Weights, touches }
-import ./counting { counts_match, range_has_each_once, sums_match }
+import ./counting { range_has_each_once, sums_match }
 import ./labels { is_rooted, joined, with_label }
 
 pub spec fn parts_of<Node: Ordered + Exact>(
@@ -26,21 +26,6 @@ pub spec fn total_parts<Node: Ordered + Exact>(
 
   range_list(0, labels.size)
     .sum(label => parts_of(with_label(edges, labels, label), edges, weights))
-}
-
-// Any list of a group's nodes gives its parts, if it has each of them once.
-pub proof fn parts_by_nodes<Node: Ordered + Exact>(
-  group: [(Node, Node)],
-  nodes: [Node],
-  edges: [(Node, Node)],
-  weights: Weights,
-) {
-  require nodes.all_distinct(node => node), every node in nodes { touches(group, node) }
-  require every edge in group { nodes.has(edge.0) and nodes.has(edge.1) }
-  claim parts_of(group, edges, weights)
-    == density_parts(weight_of(group, edges, weights), group.size, nodes.size)
-
-  counts_match(nodes, _ => true, nodes_in(group), _ => true, node => node)
 }
 
 pub proof fn lone_edge_is_its_group(ends: [(u32, u32)], labels: [Int], edge: Int) {
