@@ -2,12 +2,13 @@
 // that scores and stores every pair of touching edges, and so needs no spanning trees.
 import linkcommunities { Cut, cluster }
 import random
+import ./confirm { confirm }
 
 type Edge = (Int, Int)
 data Pair { first: Size, second: Size, shared: Int, total: Int }
 
 fn main() {
-  hierarchy = cluster(hubs_and_groups())
+  hierarchy = cluster(groups_with_three_hubs())
   (edges, levels) = (hierarchy.edges, hierarchy.levels())
   pairs = touching_pairs(edges)
   confirm(levels.size > 500 and pairs.size > 1_000_000, "the graph has hubs and many levels")
@@ -83,7 +84,7 @@ fn is_stronger(a: Pair, b: Pair) -> Bool { a.shared * b.total > b.shared * a.tot
 
 // Overlapping groups among 2,000 nodes, where a node with a lower number is in more of them. The
 // first, middle and last nodes are also joined to about half of the others.
-fn hubs_and_groups() -> List<Edge> {
+fn groups_with_three_hubs() -> List<Edge> {
   var rng = random.new(1), edges = List<Edge>()
   for _ in 0..1000 {
     members = Set.of(List.filled_by(2 + rng.below(10), _ => rng.below(1 + rng.below(2000)))).keys()
@@ -101,14 +102,4 @@ fn hubs_and_groups() -> List<Edge> {
   }
 
   edges
-}
-
-type Unexpected { expectation: Text }
-
-Unexpected is Shown {
-  fn text(self) -> Text { "expected that {@expectation}" }
-}
-
-fn confirm(holds: Bool, expectation: Str) {
-  if not holds { fail Unexpected { expectation } }
 }

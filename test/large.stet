@@ -1,6 +1,7 @@
 // Runs large graphs whose answers are known through the built package.
 import linkcommunities { cluster, cluster_weighted }
 import random
+import ./confirm { confirm }
 
 fn main() {
   ring_of_cliques(20_000)
@@ -70,14 +71,4 @@ fn weighted_ring(count: Size) {
   split = hierarchy.best_cut_within(9)
   confirm(split.communities.all(each => each.nodes.size <= 9), "a limit of 9 is kept")
   confirm(split.communities.size < entries.size, "some edges merge within a limit of 9")
-}
-
-type Unexpected { expectation: Text }
-
-Unexpected is Shown {
-  fn text(self) -> Text { "expected that {@expectation}" }
-}
-
-fn confirm(holds: Bool, expectation: Str) {
-  if not holds { fail Unexpected { expectation } }
 }

@@ -1,8 +1,9 @@
 // Compares everything that a caller can see with the plain version, at every level.
-import linkcommunities { Cut, Membership, cluster }
+import linkcommunities { Cut, Membership, WeightedCommunity, WeightedMembership, cluster }
 import random
+import ./agreement { Expected, Seen, min_edge_counts }
 import ./graphs { clique, hubs_and_groups, node_count, overlapping_groups }
-import ./model { Edge, best_by_limit, edges_at, model_levels, nodes_in, partition_density }
+import ./model { Edge, edges_at, model_levels, partition_density }
 
 test "every graph on five nodes agrees with the model" {
   set_time_limit(120s)
@@ -13,7 +14,7 @@ test "every graph on five nodes agrees with the model" {
       if (chosen >> at) & 1 == 1 { edges.push(edge) }
     }
 
-    expect_agreement(edges)
+    try_graph(edges)
   }
 }
 
@@ -21,12 +22,12 @@ test "every graph on five nodes agrees with the model" {
 type Node = Int where -4 <= it <= 7
 
 test "any edges agree with the model" (pairs: List<(Node, Node)>) {
-  expect_agreement(pairs.filter(((a, b)) => a != b).map(((a, b)) => (Int(a), Int(b))))
+  try_graph(pairs.filter(((a, b)) => a != b).map(((a, b)) => (Int(a), Int(b))))
 }
 
 test "overlapping groups agree with the model" (seed: u32) {
   set_time_limit(120s)
-  expect_agreement(overlapping_groups(seed))
+  try_graph(overlapping_groups(seed))
 }
 
 // A hub's spanning tree is deep and is rebuilt many times, which a small graph never shows.
@@ -35,7 +36,7 @@ test "a graph with hubs and hundreds of levels agrees with the model" {
   edges = hubs_and_groups(1)
   hierarchy = cluster(edges)
   expect hierarchy.levels().size >= 200 and edges_at(0, hierarchy.edges).size >= 100
-  expect_agreement(edges)
+  try_graph(edges)
 }
 
 test "shuffling, flipping and repeating edges changes nothing" (seed: u32) {
@@ -84,58 +85,39 @@ test "records as nodes give the same answer as numbers in the same order" (seed:
   expect of_papers.bridges() == of_numbers.bridges().map(node => papers[node])
 }
 
-fn expect_agreement(edges: [Edge]) {
-  hierarchy = cluster(edges)
-  model = model_levels(edges)
-  densities = model.map(level => partition_density(level.groups))
-  expect hierarchy.levels().map(level => level.similarity) == model.map(level => level.similarity)
-  expect hierarchy.levels().map(level => level.density)
-    == densities.map(each => each.nearest_float())
-
-  best = densities.find_last_where(density => densities.all(other => density.is_at_least(other)))
-  expect best == hierarchy.best_level()
-  expect hierarchy.best_cut() == hierarchy.cut(hierarchy.best_level())
-  for (limit, level) in best_by_limit(model, densities) {
-    expect hierarchy.best_cut_within(limit) == hierarchy.cut(level)
+fn try_graph(edges: [Edge]) {
+  (hierarchy, levels) = (cluster(edges), model_levels(edges))
+  expected = Expected {
+    weights: Map.of(levels[0].groups, lone => (lone[0], 1)),
+    densities: levels.map(level => partition_density(level.groups)),
+    levels,
   }
 
-  for at, level in model {
-    found = hierarchy.cut(at)
-    groups = level.groups.sorted_by(group => -group.size)
-    expect found.level == hierarchy.levels()[at] and found.level.community_count == groups.size
-    expect_communities(found, groups)
-    expect_memberships(found, groups)
-  }
+  expected.expect_agreement(
+    hierarchy.levels(),
+    hierarchy.best_level(),
+    hierarchy.best_cut(),
+    limit => hierarchy.best_cut_within(limit),
+    level => hierarchy.cut(level),
+    see,
+  )
 }
 
-fn expect_communities(found: Cut<Int>, groups: [List<Edge>]) {
-  expect found.communities.map(community => community.edges) == groups
-  for community in found.communities {
-    expect community.nodes == nodes_in(community.edges)
-    expect community.density == partition_density([community.edges]).nearest_float()
-  }
+fn see(found: Cut<Int>) -> Seen {
+  communities = found.communities.map(each => WeightedCommunity {
+    edges: each.edges,
+    nodes: each.nodes,
+    density: each.density,
+    weight: each.weight(),
+  })
+
+  memberships =
+    Map.of(found.memberships.keys(), node => (node, found.memberships[node].map(weighed)))
+  bridges = min_edge_counts.map(min_edges => found.bridges(min_edges))
+  Seen { level: found.level, communities, memberships, bridges }
 }
 
-fn expect_memberships(found: Cut<Int>, groups: [List<Edge>]) {
-  edges = groups.flat_map(group => group)
-  nodes = nodes_in(edges)
-  expect found.memberships.keys() == nodes
-  for node in nodes {
-    degree = edges_at(node, edges).size
-    var expected = List<Membership>()
-    for community, group in groups {
-      edge_count = group.count(((a, b)) => a == node or b == node)
-      share = F64(edge_count) / F64(degree)
-      if edge_count > 0 { expected.push(Membership { community, edge_count, share }) }
-    }
-
-    expect found.memberships[node] == expected.sorted_by(membership => -membership.share)
-    expect found.memberships[node].sum(membership => membership.edge_count) == degree
-  }
-
-  for min_edges in 1..=3 {
-    counted = groups.filter(group => group.size >= min_edges).map(group => nodes_in(group))
-    expect found.bridges(min_edges)
-      == nodes.filter(node => counted.count(each => each.has(node)) > 1)
-  }
+fn weighed(membership: Membership) -> WeightedMembership {
+  Membership { community, edge_count, share } = membership
+  WeightedMembership { community, edge_count, weight: membership.weight(), share }
 }

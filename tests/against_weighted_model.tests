@@ -2,9 +2,10 @@
 // every level, and tries the rules that compare two graphs.
 import linkcommunities { WeightedCut, WeightedMembership, cluster, cluster_weighted }
 import random
-import ./graphs { clique, hubs_and_groups, node_count, overlapping_groups }
-import ./model { Edge, best_by_limit, edges_at, nodes_in, partition_density }
-import ./weighted_model { Entry, level_density, ratio, summed_weights, weighted_levels }
+import ./agreement { Expected, Seen, min_edge_counts }
+import ./graphs { clique, hubs_and_groups, overlapping_groups, with_weights }
+import ./model { edges_at }
+import ./weighted_model { Entry, level_density, summed_weights, weighted_levels }
 
 const billion = 1_000_000_000
 
@@ -17,7 +18,7 @@ test "every graph on four nodes, with weights of 1, 2 and a billion, agrees with
       if weight > 0 { entries.push((a, b, weight)) }
     }
 
-    expect_agreement(entries)
+    try_graph(entries)
   }
 }
 
@@ -27,14 +28,14 @@ type Weight = Int where 1 <= it <= billion
 test "any entries agree with the model" (entries: List<(Node, Node, Weight)>) {
   set_time_limit(120s)
   allowed = entries.filter(((a, b, _)) => a != b)
-  expect_agreement(allowed.map(((a, b, weight)) => (Int(a), Int(b), Int(weight))))
+  try_graph(allowed.map(((a, b, weight)) => (Int(a), Int(b), Int(weight))))
 }
 
 // Light weights often tie, and those near a billion often differ by less than a float can show.
 test "overlapping groups agree with the model" (seed: u32) {
   set_time_limit(120s)
   (least, most) = [(1, 2), (1, 1000), (1, billion), (billion - 1, billion)][seed % 4]
-  expect_agreement(with_weights(overlapping_groups(seed), least, most, seed))
+  try_graph(with_weights(overlapping_groups(seed), least, most, seed))
 }
 
 test "a graph with hubs and hundreds of levels agrees with the model" {
@@ -43,7 +44,7 @@ test "a graph with hubs and hundreds of levels agrees with the model" {
   entries = with_weights(edges, 1, 1000, 1)
   hierarchy = cluster_weighted(entries)
   expect hierarchy.levels().size >= 200 and edges_at(0, hierarchy.edges).size >= 30
-  expect_agreement(entries)
+  try_graph(entries)
 }
 
 test "shuffling, flipping and splitting entries changes nothing" (seed: u32) {
@@ -100,79 +101,26 @@ test "equal weights give what no weights do" (seed: u32, weight: Weight) {
   }
 }
 
-test "a limit is kept, spares the best cut if it can, and gains by being raised" (seed: u32) {
-  hierarchy = cluster_weighted(with_weights(overlapping_groups(seed), 1, 9, seed))
-  usual = hierarchy.best_cut()
-  var density = 0.0
-  for limit in 2..=node_count {
-    found = hierarchy.best_cut_within(limit)
-    expect found.communities.all(each => each.nodes.size <= limit)
-    expect (found == usual) == usual.communities.all(each => each.nodes.size <= limit)
-    expect found.level.density >= density
-    density = found.level.density
-  }
-}
-
-fn with_weights(edges: [Edge], least: Int, most: Int, seed: u32) -> List<Entry> {
-  var rng = random.new(seed)
-  edges.map(((a, b)) => (a, b, least + rng.below(most - least + 1)))
-}
-
-fn expect_agreement(entries: [Entry]) {
+fn try_graph(entries: [Entry]) {
   (hierarchy, weights) = (cluster_weighted(entries), summed_weights(entries))
   expect hierarchy.edges == weights.keys().sorted()
   expect hierarchy.weights == hierarchy.edges.map(edge => weights[edge])
 
-  model = weighted_levels(weights)
-  densities = model.map(level => level_density(level.groups, weights))
-  expect hierarchy.levels().map(level => level.similarity) == model.map(level => level.similarity)
-  expect hierarchy.levels().map(level => level.density)
-    == densities.map(each => each.nearest_float())
-
-  best = densities.find_last_where(density => densities.all(other => density.is_at_least(other)))
-  expect best == hierarchy.best_level()
-  expect hierarchy.best_cut() == hierarchy.cut(hierarchy.best_level())
-  for (limit, level) in best_by_limit(model, densities) {
-    expect hierarchy.best_cut_within(limit) == hierarchy.cut(level)
-  }
-
-  for at, level in model {
-    found = hierarchy.cut(at)
-    groups = level.groups.sorted_by(group => -group.size)
-    expect found.level == hierarchy.levels()[at] and found.level.community_count == groups.size
-    expect found.communities.map(community => community.edges) == groups
-    for community in found.communities {
-      expect community.nodes == nodes_in(community.edges)
-      expect community.density == partition_density([community.edges]).nearest_float()
-      expect community.weight == community.edges.sum(edge => weights[edge])
-    }
-
-    expect_memberships(found, groups, weights)
-  }
+  levels = weighted_levels(weights)
+  densities = levels.map(level => level_density(level.groups, weights))
+  expected = Expected { weights, levels, densities }
+  expected.expect_agreement(
+    hierarchy.levels(),
+    hierarchy.best_level(),
+    hierarchy.best_cut(),
+    limit => hierarchy.best_cut_within(limit),
+    level => hierarchy.cut(level),
+    see,
+  )
 }
 
-fn expect_memberships(found: WeightedCut<Int>, groups: [List<Edge>], weights: Map<Edge, Int>) {
-  edges = weights.keys()
-  nodes = nodes_in(edges)
-  expect found.memberships.keys() == nodes
-  for node in nodes {
-    total = edges_at(node, edges).sum(edge => weights[edge])
-    var expected = List<WeightedMembership>()
-    for community, group in groups {
-      own = edges_at(node, group)
-      if own.is_empty() { continue }
-      weight = own.sum(edge => weights[edge])
-      share = ratio(weight, total).nearest_float()
-      expected.push(WeightedMembership { community, edge_count: own.size, weight, share })
-    }
-
-    expect found.memberships[node] == expected.sorted_by(membership => -membership.weight)
-    expect found.memberships[node].sum(membership => membership.weight) == total
-  }
-
-  for min_edges in 1..=3 {
-    counted = groups.filter(group => group.size >= min_edges).map(group => nodes_in(group))
-    expect found.bridges(min_edges)
-      == nodes.filter(node => counted.count(each => each.has(node)) > 1)
-  }
+fn see(found: WeightedCut<Int>) -> Seen {
+  WeightedCut { level, communities, memberships } = found
+  bridges = min_edge_counts.map(min_edges => found.bridges(min_edges))
+  Seen { level, communities, memberships, bridges }
 }

@@ -1,6 +1,7 @@
 // Graphs for the tests to try.
 import random
 import ./model { Edge }
+import ./weighted_model { Entry }
 
 pub const node_count = 24
 
@@ -29,6 +30,11 @@ pub fn hubs_and_groups(seed: u32) -> List<Edge> {
   }
 
   edges
+}
+
+pub fn with_weights(edges: [Edge], least: Int, most: Int, seed: u32) -> List<Entry> {
+  var rng = random.new(seed)
+  edges.map(((a, b)) => (a, b, least + rng.below(most - least + 1)))
 }
 
 pub fn clique(nodes: [Int]) -> List<Edge> {

@@ -1,6 +1,6 @@
-// Small graphs with a limit on a community's nodes. The owner gave most of the answers.
+// A limit on a community's nodes. The owner gave most of the answers for the small graphs.
 import linkcommunities { LimitTooSmall, cluster, cluster_weighted }
-import ./graphs { clique }
+import ./graphs { clique, node_count, overlapping_groups, with_weights }
 
 const heavy_tail: List<(Str, Str, Int)> = [
   ("a", "b", 1),
@@ -143,4 +143,17 @@ test "one clique that's larger than the limit leaves every edge alone" {
   expect found.communities.map(each => (each.nodes, each.weight))
     == [([3, 4, 5, 6], 42), ([0, 1, 2], 6)]
   expect found.level.similarity == 1.0 and found.level.density == 1.0
+}
+
+test "a limit is kept, spares the best cut if it can, and gains by being raised" (seed: u32) {
+  hierarchy = cluster_weighted(with_weights(overlapping_groups(seed), 1, 9, seed))
+  usual = hierarchy.best_cut()
+  var density = 0.0
+  for limit in 2..=node_count {
+    found = hierarchy.best_cut_within(limit)
+    expect found.communities.all(each => each.nodes.size <= limit)
+    expect (found == usual) == usual.communities.all(each => each.nodes.size <= limit)
+    expect found.level.density >= density
+    density = found.level.density
+  }
 }
