@@ -20,9 +20,14 @@ pub fn for_strs(entries: [(Str, Str, Int)]) { use_every_rule(entries) }
 fn use_every_rule<Node: Ordered + Key + Copy>(entries: [(Node, Node, Int)]) {
   pairs = entries.map(((a, b, _)) => (a, b))
   (plain, weighted) = (cluster(pairs), cluster_weighted(entries))
-  proof order_is_ignored(pairs, pairs)
-  proof splitting_is_ignored(entries, entries)
-  proof scale_is_ignored(weighted, weighted.weights, 1)
+
+  // No proof needs these steps, but without them the rules wouldn't be proved for Text or Str.
+  proof {
+    order_is_ignored(pairs, pairs)
+    splitting_is_ignored(entries, entries)
+    scale_is_ignored(weighted, weighted.weights, 1)
+  }
+
   _ = raise_limit(plain, weighted, 2, 3)
   _ = cut_of(pairs, 0)
 

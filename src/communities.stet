@@ -44,9 +44,6 @@ pub fn with_weights<Node: Ordered + Key + Copy>(
   var weighted = List<WeightedCommunity<Node>>()
   weighted.reserve(weights.size)
   for at, community in take communities {
-    invariant identical(without_weights(weighted), (old communities)[..at])
-    invariant weighted.map(each => each.weight) == weights[..at]
-
     Community { edges, nodes, density } = take community
     weighted.push(WeightedCommunity { edges, nodes, density, weight: weights[at] })
   }

@@ -44,6 +44,8 @@ pub fn cut_by_labels<Node: Ordered + Key + Copy>(
   claim identical(result.level, old level) and view_of(result).follows(labels, edges, no_weights)
 
   gathered = gather(edges, labels)
+
+  // So each of their edges has a weight to find.
   proof communities_have_listed_edges(gathered, edges)
   (tallies, totals) = tallies_by_node(gathered, edges, no_weights)
   spec tallied = tallies
@@ -65,6 +67,8 @@ pub fn weighted_cut_by_labels<Node: Ordered + Key + Copy>(
     and weighted_view_of(result).follows(labels, edges, weights)
 
   gathered = gather(edges, labels)
+
+  // So each of their edges has a weight to find.
   proof communities_have_listed_edges(gathered, edges)
   (tallies, totals) = tallies_by_node(gathered, edges, weights)
   spec tallied = tallies

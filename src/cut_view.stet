@@ -10,7 +10,6 @@ import ./definition {
   Ratio, Score, are_linked, density_times_weight, sum_of, total_weight, weight_at, weight_of,
   weight_on,
 }
-import ./density { is_ratio_of_parts }
 import ./edges { Weights, degree, is_standard }
 import ./levels { Level }
 import ./memberships {

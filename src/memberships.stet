@@ -124,6 +124,7 @@ internal fn tallies_by_node<Node: Ordered + Key + Copy>(
   var tallies = Map<Node, List<Tally>>(), community_weights = List<Int>()
   community_weights.reserve(communities.size)
   for number, community in communities {
+    // The communities so far are all tallied.
     invariant are_tallied(tallies, community_weights, communities[..number], edges, weights)
 
     community_weights.push(

@@ -48,6 +48,8 @@ proof fn cuts_follow_their_levels<Node: Ordered + Key + Copy, S: Scored, M: AnyM
     }
   } by {
     cuts_compare_as_levels_do(found, other, total)
+
+    // The same, the other way round.
     cuts_compare_as_levels_do(other, found, total)
     prove levels.strictly_sorted((a, b) => a.community_count > b.community_count)
   }

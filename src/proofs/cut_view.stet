@@ -72,13 +72,6 @@ proof fn communities_have_the_density<Node: Ordered + Key + Copy, M: AnyMembersh
   }
 
   parts_add_up_to_the_formula(found.communities, found.densities(), edges, weights)
-  parts_give_the_density(found.level, sum_of(found.densities()), parts, total)
-}
-
-// It's a lemma of its own so that its proof has only the arithmetic to deal with.
-proof fn parts_give_the_density(level: Level, sum: Ratio, parts: Int, total: Int) {
-  require is_ratio_of_parts(sum, parts)
-  claim if level.has_parts(parts, total) { level.has_density(sum, total) }
 }
 
 proof fn memberships_add_up<Node: Ordered + Key + Copy, M: AnyMembership>(
@@ -92,9 +85,6 @@ proof fn memberships_add_up<Node: Ordered + Key + Copy, M: AnyMembership>(
 
   prove every edge in edges {
     found.memberships.has(edge.0) and found.memberships.has(edge.1)
-  } by {
-    count_of_positive(edges, edge)
-    prove any community in found.communities { community.edges.has(edge) }
   }
 
   prove every node, listed in found.memberships {

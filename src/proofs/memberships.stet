@@ -240,8 +240,6 @@ pub proof fn memberships_cover_edges<Node: Ordered + Key + Copy, M: AnyMembershi
 
   prove every community in communities {
     touches(community.edges, node) or community.edges.sum(by_edge) == 0
-  } by {
-    if not touches(community.edges, node) { sum_same(community.edges, by_edge, _ => 0) }
   }
 
   range_has_each_once(communities.size)
@@ -252,6 +250,5 @@ pub proof fn memberships_cover_edges<Node: Ordered + Key + Copy, M: AnyMembershi
     number => if communities.get(number) is some(home) { home.edges.sum(by_edge) } else { 0 },
     each => Int(each.community()),
   )
-  prove listed.sum(by_membership) == communities.sum(each => each.edges.sum(by_edge))
   communities_cover_edges(communities, edges, by_edge)
 }
