@@ -137,9 +137,9 @@ Time grows with the sum of the squares of the degrees, so hubs are what cost. Me
 | One clique | 1,000,000 | 7 s |
 | One hub | 50,000 | 4 s |
 
-Doubling a hub's edges takes four times as long, so one with 200,000 takes over a minute. A sparse graph needs more memory, as its cut has more nodes and communities: a million edges that don't touch take about 530 MB, or 650 MB with weights. Weights cost most where many edges meet: a weighted hub of 20,000 edges takes 6 s, and a weighted clique of a million takes 46 s.
+Doubling a hub's edges takes four times as long, so one with 200,000 takes over a minute. A sparse graph needs more memory, as its cut has more nodes and communities: a million edges that don't touch take about 540 MB, with weights or without. Weights cost most where many edges meet: a weighted hub of 20,000 edges takes 6 s, and a weighted clique of a million takes 46 s.
 
-`best_cut_within` looks its level up, so it costs what `cut` does for that level. With a limit of 20 on the graphs above, that's about 0.3 s without weights and 1 s with them. A cut that has more communities takes more time and memory, and the benchmark peaks at 510 MB when it takes this one too.
+`best_cut_within` looks its level up, so it costs what `cut` does for that level. With a limit of 20 on the graphs above, that's about 0.3 s without weights and 0.7 s with them. A cut that has more communities takes more time and memory.
 
 ## What's proved
 `stet prove` checks the rules below for every graph, of any size, whose nodes are Int, Text or Str. They say that an answer is right, and not that a call will finish without a panic. They're about exact similarities and densities, so two levels may report the same float and still differ.
