@@ -2,8 +2,8 @@
 // for its proofs, and the package's users can't import it.
 //
 // Stet proves a generic function only for the types that something calls it with. So each rule is
-// written once, `use_every_rule` calls them all, and these three say which nodes they're proved
-// for.
+// written once, `use_every_rule` calls them all, and the three `for_…` functions name the types of
+// node that they're proved for.
 import ./linkcommunities { Cut, Hierarchy, WeightedHierarchy, cluster, cluster_weighted }
 import ./src/communities { times_listed }
 import ./src/edges { is_standard_form, joins, no_weights, standardize }

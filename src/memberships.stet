@@ -117,7 +117,7 @@ internal fn tallies_by_node<Node: Ordered + Key + Copy>(
   edges: [(Node, Node)],
   weights: Weights,
 ) -> (Map<Node, List<Tally>>, List<Int>) {
-  from communities
+  from communities  // Without this, a cut would count as borrowing the weights.
 
   claim are_tallied(result.0, result.1, communities, edges, weights)
 
